@@ -1,0 +1,54 @@
+import fares { Fare, Price, Route, RouteError, Stay }
+import ./samples { calendar, day, fare }
+
+test "a route gives back its prices, and none for other dates" {
+  route = Route.new([fare(20, 27, 300), fare(0, 9, 0), fare(1, 8, none)])
+  expect route.price(day(20), day(27)) == 300
+  expect route.price(day(0), day(9)) == 0
+
+  (departs, returns) = each((1, 8), (2, 10), (-1, 7), (21, 28), (0, 6), (0, 10), (27, 20))
+  expect route.price(day(departs), day(returns)) is none
+}
+
+test "only the permitted stays are kept" {
+  matrix = [fare(5, 4, 10), fare(5, 7, 20), fare(5, 8, 30), fare(5, 10, 40), fare(5, 11, 50)]
+  route = Route.new(matrix, Stay { shortest: 3, longest: 5 })
+  expect matrix.map(each => route.price(each.departs, each.returns)) == [none, none, 30, 40, none]
+}
+
+test "a return before its departure is never kept" {
+  expect Route.new([fare(5, 4, 10)]).price(day(5), day(4)) is none
+}
+
+test "fares for the same dates have to agree" {
+  (a, b): (Price?, Price?) = each((1, 2), (2, 1), (1, none), (none, 1))
+  both = [fare(0, 7, a), fare(3, 4, 5), fare(0, 7, b)]
+  expect Route.new(both) fails :conflicting_fares(departs, returns)
+    and departs == day(0)
+    and returns == day(7)
+  expect Route.new(both, Stay { longest: 6 }) succeeds
+  expect Route.new([fare(0, 7, a), fare(0, 7, a)]).price(day(0), day(7)) == a
+}
+
+test "departures and stays can each span 16,000 days" {
+  expect Route.new([fare(0, 1, 5), fare(15_999, 16_000, 6)]).price(day(15_999), day(16_000)) == 6
+  expect Route.new([fare(0, 1, 5), fare(0, 16_000, 6)]).price(day(0), day(16_000)) == 6
+  expect Route.new([fare(0, 1, 5), fare(16_000, 16_001, 6)]) fails :too_many_departures(16_001)
+  expect Route.new([fare(0, 1, 5), fare(0, 16_001, 6)]) fails :too_many_stays(16_001)
+}
+
+test "errors say what's wrong" {
+  conflict = RouteError.conflicting_fares(day(0), day(7))
+  expect "{conflict}" == "the fares for 2027-12-20 to 2027-12-27 disagree"
+  expect "{RouteError.too_many_departures(16_001)}"
+    == "the departures span 16001 days, and the limit is 16000"
+
+  expect "{RouteError.too_many_stays(16_001)}"
+    == "the stays span 16001 lengths, and the limit is 16000"
+}
+
+test "a trip takes one byte with up to 255 prices, and two with more" {
+  (distinct, width) = each((255, 1), (256, 2))
+  all = calendar(320, 30, (departs, nights) => 20_000 + (departs * 30 + nights) % distinct)
+  expect Route.new(all).byte_size() == width * all.size + 2 * distinct
+}

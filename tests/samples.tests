@@ -1,0 +1,26 @@
+// Dates and fares for the other tests.
+
+import fares { Fare, Price }
+import time { Date }
+
+// Day 0 is late in a year before a leap year, so the tests cross a new year and a February 29.
+pub fn day(number: Int) -> Date {
+  Date { year: 2027, month: 12, day: 20 }.plus_days(number) else panic("no such date")
+}
+
+pub fn fare(departs: Int, returns: Int, price: Price?) -> Fare {
+  Fare { departs: day(departs), returns: day(returns), price }
+}
+
+// Returns a fare for each of the first `days` departures and each stay of fewer than `stays`
+// nights.
+pub fn calendar(days: Int, stays: Int, price: fn(Int, Int) -> Price?) -> List<Fare> {
+  var all = List<Fare>()
+  for departs in 0..days {
+    for nights in 0..stays {
+      all.push(fare(departs, departs + nights, price(departs, nights)))
+    }
+  }
+
+  all
+}
