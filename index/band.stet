@@ -1,7 +1,8 @@
 // Stores a grid of prices as narrow codes into a price list.
 
-import ./grid { Cell, Code, Span }
+import ./grid { Cell, Code, Key, Span, cell_in, code_in, key_of }
 import ./narrow { Narrow, Natural }
+import ./region { Interval }
 
 // A strip is this many consecutive rows of one column, and its codes lie side by side in memory.
 // Strips run that way because travelers tend to allow many departures and few lengths of stay.
@@ -48,6 +49,29 @@ pub fn Band.price_at(self, row: Int, column: Int) -> Natural? {
   if not (0 <= row < @rows and 0 <= column < @columns) { return none }
   code = @code_at(Cell { row, column })
   if code == @sold_out { none } else { @price_of(code) }
+}
+
+// Looks at the cells of `cell`'s strip that are in `rows`, and returns their least key that's at
+// least `floor`. That may be a sold-out cell's.
+pub inline fn Band.least_in_strip(self, cell: Cell, rows: Interval, floor: Key) -> Key? {
+  top = cell.row - cell.row % strip_size
+  first_lane = i32(rows.low - top)
+  last_lane = i32(rows.high - top)
+
+  // Within a strip, code * 16 + lane orders cells as their keys do, and it fits a vector's lane.
+  floor_row = cell_in(floor).row + Int(cell.column < cell_in(floor).column)
+  short_floor = u32(code_in(floor) * strip_size + (floor_row - top).clamp(0, strip_size))
+
+  codes = @codes.sixteen_at(position(Cell { row: top, column: cell.column }, @columns))
+  var least = u32.max_value()
+  for lane in 0..strip_size {
+    short_key = (codes[lane] <<% 4) | u32(lane)
+    is_wanted = (first_lane <= i32(lane)) & (i32(lane) <= last_lane) & (short_key >= short_floor)
+    least = min(least, if is_wanted { short_key } else { u32.max_value() })
+  }
+
+  if least == u32.max_value() { return none }
+  key_of(least >> 4, Cell { row: top + Int(least & 15), column: cell.column })
 }
 
 pub fn Band.byte_size(self) -> Int { @prices.byte_size() + @codes.byte_size() }

@@ -27,6 +27,31 @@ pub inline fn Narrow.get(self, at: Int) -> Natural {
   }
 }
 
+// Loads 16 numbers as a vector. Panics if one doesn't fit in 32 bits.
+pub inline fn Narrow.sixteen_at(self, at: Int) -> [u32; 16] {
+  var lanes = [u32(0); 16]
+  match self {
+    :one(items) => {
+      run = items[at..at + 16]
+      for lane in 0..16 { lanes[lane] = run[lane] }
+    }
+    :two(items) => {
+      run = items[at..at + 16]
+      for lane in 0..16 { lanes[lane] = run[lane] }
+    }
+    :four(items) => {
+      run = items[at..at + 16]
+      for lane in 0..16 { lanes[lane] = run[lane] }
+    }
+    :eight(items) => {
+      run = items[at..at + 16]
+      for lane in 0..16 { lanes[lane] = u32(run[lane]) }
+    }
+  }
+
+  lanes
+}
+
 // Panics if the number is too wide for this list.
 pub inline fn Narrow.set(edit self, at: Int, number: Natural) {
   match edit self {

@@ -19,3 +19,9 @@ test "the largest number decides the width" {
   expect narrow.byte_size() == 3 * width
   expect narrow.get(1) == largest and narrow.get(2) == 0
 }
+
+test "sixteen numbers load together at every width" {
+  var numbers = List.filled_by(18, at => Natural(250 - at))
+  numbers[0] = each(0xff, 0xffff, 0xffff_ffff, 1 << 40)
+  expect Narrow.of(numbers).sixteen_at(1).map(lane => Natural(lane)) == numbers[1..17]
+}
