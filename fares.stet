@@ -4,7 +4,10 @@ pub module
 
 import time { Date, DayNumber }
 import ./index/band { Band, Offer }
-import ./index/grid { Cell, Span, max_span }
+import ./index/grid { Cell, Key, Span, cell_in, code_in, max_span }
+import ./index/minima { Minima }
+import ./index/region { Interval, Region }
+import ./index/walk { Walk }
 
 // An amount in the currency's smallest unit, such as cents.
 pub type Price = Int where it >= 0
@@ -17,6 +20,17 @@ pub data Stay { shortest: Nights = 0, longest: Nights = Int.max_value() }
 
 // What a pair of dates costs. A price of none means that it's sold out.
 pub data Fare { departs: Date, returns: Date, price: Price? }
+
+// Dates, including both ends. It allows none if `last` is before `first`.
+pub data Window {
+  first: Date = Date { year: 0, month: 1, day: 1 },
+  last: Date = Date { year: 9999, month: 12, day: 31 },
+}
+
+// What a traveler will accept. Whatever is left out is unlimited.
+pub data Query { departs: Window = Window {}, returns: Window = Window {}, stay: Stay = Stay {} }
+
+pub data Trip { departs: Date, returns: Date, price: Price }
 
 pub type RouteError = conflicting_fares(Date, Date) | too_many_departures(Int) | too_many_stays(Int)
 
@@ -31,7 +45,7 @@ RouteError is Shown {
 }
 
 // One route's prices. Row 0 of its band is `first_day`, and column 0 is `shortest_stay`.
-pub type Route { first_day: DayNumber, shortest_stay: Int, band: Band }
+pub type Route { first_day: DayNumber, shortest_stay: Nights, band: Band, minima: Minima }
 
 // Keeps the fares whose stay is permitted, which may come in any order. Dates that have no fare are
 // sold out. It fails if two fares that it would keep have the same dates and different prices.
@@ -55,8 +69,66 @@ pub fn Route.price(self, departs: Date, returns: Date) -> Price? {
   @band.price_at(day - @first_day, returns.day_number() - day - @shortest_stay)
 }
 
+// Returns the `count` cheapest trips that fit the query, or all of them if there are fewer. They're
+// in order of price, then of departure, then of return.
+pub fn Route.cheapest(self, query: Query, count: Size) -> List<Trip> {
+  var search = @search(query)
+  search.more(count)
+}
+
+// Starts a search that gives the same trips as `cheapest`, for as long as it's asked for more.
+pub fn Route.search(self, query: Query) -> Search {
+  from self
+
+  Search { route: self, walk: @region_for(query).map(region => Walk.start(@band, @minima, region)) }
+}
+
 // The bytes that the route's lists hold.
-pub fn Route.byte_size(self) -> Int { @band.byte_size() }
+pub fn Route.byte_size(self) -> Int { @band.byte_size() + @minima.byte_size() }
+
+// It borrows its route. It has no walk if none of the route's dates fit the query.
+pub type Search { route: read Route, walk: Walk? }
+
+pub Search is Iterator {
+  fn next(edit self) -> Trip? {
+    edit walk = try @walk
+    @route.trip_for(try walk.next(@route.band, @route.minima))
+  }
+}
+
+// Returns the next `count` trips. If it returns fewer, there are no more.
+pub fn Search.more(edit self, count: Size) -> List<Trip> {
+  var trips = List<Trip>()
+  while trips.size < count and @next() is some(trip) { trips.push(trip) }
+  trips
+}
+
+fn Route.region_for(self, query: Query) -> Region? {
+  Region.of(
+    @band.rows,
+    @band.columns,
+    query.departs.days_since(@first_day),
+    Interval {
+      low: query.stay.shortest - @shortest_stay,
+      high: query.stay.longest - @shortest_stay,
+    },
+    query.returns.days_since(@first_day + @shortest_stay),
+  )
+}
+
+fn Route.trip_for(self, key: Key) -> Trip {
+  cell = cell_in(key)
+  day = @first_day + cell.row
+  Trip {
+    departs: Date.from_day_number(day),
+    returns: Date.from_day_number(day + @shortest_stay + cell.column),
+    price: @band.price_of(code_in(key)),
+  }
+}
+
+fn Window.days_since(self, day: Int) -> Interval {
+  Interval { low: @first.day_number() - day, high: @last.day_number() - day }
+}
 
 fn Stay.has(self, nights: Int) -> Bool { @shortest <= nights <= @longest }
 
@@ -81,7 +153,8 @@ fn store(trips: [OnSale]) -> Route fails RouteError {
     price: trip.price,
   })
 
-  Route { first_day, shortest_stay, band: Band.new(rows, columns, offers) }
+  band = Band.new(rows, columns, offers)
+  Route { first_day, shortest_stay, minima: Minima.of(band), band }
 }
 
 // Returns the least value, and how many integers there are from that to the greatest.

@@ -50,5 +50,6 @@ test "errors say what's wrong" {
 test "a trip takes one byte with up to 255 prices, and two with more" {
   (distinct, width) = each((255, 1), (256, 2))
   all = calendar(320, 30, (departs, nights) => 20_000 + (departs * 30 + nights) % distinct)
-  expect Route.new(all).byte_size() == width * all.size + 2 * distinct
+  tables = 32 * (40 + 5 + 2)
+  expect Route.new(all).byte_size() == width * all.size + 2 * distinct + tables
 }

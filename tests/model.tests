@@ -1,0 +1,88 @@
+// Compares the package with a plain filter and sort.
+
+import fares { Price, Query, Route, Stay, Trip }
+import random
+import ./plain { plain_search }
+import ./samples { calendar, days, fare }
+
+// Slopes put each block's minimum at its edge, often just outside the query.
+type Prices = flat | few | many | rising | falling | mostly_sold_out
+
+fn price(prices: Prices, departs: Int, nights: Int, edit rng: random.Rng) -> Price? {
+  if rng.chance(if prices is :mostly_sold_out { 0.98 } else { 0.1 }) { return none }
+  match prices {
+    :flat => 100
+    :few | :mostly_sold_out => rng.below(5)
+    :many => rng.below(1 << 40)
+    :rising => 3 * departs + 2 * nights
+    :falling => 100_000 - departs - 5 * nights
+  }
+}
+
+// Returns a range that may stick out of 0..size, and is often all of it.
+fn some_range(size: Int, edit rng: random.Rng) -> (Int, Int) {
+  if rng.chance(0.3) { return (0, size) }
+  (a, b) = (rng.below(size + 4) - 2, rng.below(size + 4) - 2)
+  (min(a, b), max(a, b))
+}
+
+fn some_query(count: Int, stays: Int, edit rng: random.Rng) -> Query {
+  departs = some_range(count, edit rng)
+  returns = some_range(count + stays, edit rng)
+  stay = some_range(stays, edit rng)
+  Query {
+    departs: days(departs.0, departs.1),
+    returns: days(returns.0, returns.1),
+    stay: Stay { shortest: max(stay.0, 0), longest: max(stay.1, 0) },
+  }
+}
+
+// Asks for pages of random sizes until one is short.
+fn all_pages(route: Route, query: Query, edit rng: random.Rng) -> List<Trip> {
+  var search = route.search(query), trips = List<Trip>()
+  loop {
+    count = rng.below(12)
+    page = search.more(count)
+    expect page.size <= count
+    trips.extend(page)
+    if page.size < count { return trips }
+  }
+}
+
+test "a small calendar's pages are the plain search's trips" (seed: u32, prices: Prices) {
+  var rng = random.new(seed)
+  (count, stays) = (1 + rng.below(50), 1 + rng.below(36))
+  var all = calendar(count, stays, (departs, nights) => price(prices, departs, nights, edit rng))
+  rng.shuffle(edit all)
+  permitted = Stay { shortest: rng.below(4), longest: stays - rng.below(2) * rng.below(stays) }
+  route = Route.new(all, permitted)
+  for _ in 0..6 {
+    query = some_query(count, stays, edit rng)
+    expect all_pages(route, query, edit rng) == plain_search(all, permitted, query)
+  }
+}
+
+// Only a wide query starts at the upper levels, and scattered fares make a wide band cheaply.
+test "a wide, sparse calendar's pages are the plain search's trips" (seed: u32, prices: Prices) {
+  var rng = random.new(seed), dates = Set<(Int, Int)>()
+  (count, stays) = try rng.choice([(130, 130), (330, 270), (1200, 20), (20, 1200)])
+  for _ in 0..500 { dates.add((rng.below(count), rng.below(stays))) }
+  all = dates.map(
+    ((departs, nights)) => fare(departs, departs + nights, price(prices, departs, nights, edit rng))
+  )
+  route = Route.new(all)
+  for _ in 0..6 {
+    query = some_query(count, stays, edit rng)
+    expect all_pages(route, query, edit rng) == plain_search(all, Stay {}, query)
+  }
+}
+
+test "a full year with four-byte codes gives the plain search's trips" {
+  var rng = random.new(1)
+  all = calendar(366, 270, (departs, nights) => price(:many, departs, nights, edit rng))
+  route = Route.new(all)
+  expect route.byte_size() > 4 * all.size + 8 * 65_536
+  for query in [Query {}, Query { departs: days(3, 360), returns: days(100, 500) }] {
+    expect all_pages(route, query, edit rng) == plain_search(all, Stay {}, query)
+  }
+}

@@ -1,0 +1,20 @@
+// The spec's words as slow, obvious code, which calls nothing of the package's.
+
+import fares { Fare, Query, Stay, Trip }
+import time
+
+pub fn plain_search(all: [Fare], permitted: Stay, query: Query) -> List<Trip> {
+  var trips = List<Trip>()
+  for fare in all {
+    price = fare.price else continue
+    nights = time.days_between(fare.departs, fare.returns)
+    if permitted.shortest <= nights <= permitted.longest
+        and query.stay.shortest <= nights <= query.stay.longest
+        and query.departs.first <= fare.departs <= query.departs.last
+        and query.returns.first <= fare.returns <= query.returns.last {
+      trips.push(Trip { departs: fare.departs, returns: fare.returns, price })
+    }
+  }
+
+  trips.sorted_by(trip => (trip.price, trip.departs, trip.returns))
+}
