@@ -65,22 +65,27 @@ pub fn Route.new(fares: [Fare], permitted: Stay = Stay {}) -> Route fails RouteE
 
 // Returns none if the trip is sold out, or its stay isn't permitted.
 pub fn Route.price(self, departs: Date, returns: Date) -> Price? {
-  day = departs.day_number()
-  @band.price_at(day - @first_day, returns.day_number() - day - @shortest_stay)
+  (row, column) = @place_of(departs, returns)
+  @band.price_at(row, column)
 }
 
 // Returns the `count` cheapest trips that fit the query, or all of them if there are fewer. They're
 // in order of price, then of departure, then of return.
-pub fn Route.cheapest(self, query: Query, count: Size) -> List<Trip> {
-  var search = @search(query)
+//
+// To get the next page without keeping a Search, pass the last trip that was shown as `after`. The
+// route needn't have that trip, so this also works on a route that was rebuilt with new prices.
+pub fn Route.cheapest(self, query: Query, count: Size, after: Trip? = none) -> List<Trip> {
+  var search = @search(query, after)
   search.more(count)
 }
 
 // Starts a search that gives the same trips as `cheapest`, for as long as it's asked for more.
-pub fn Route.search(self, query: Query) -> Search {
+pub fn Route.search(self, query: Query, after: Trip? = none) -> Search {
   from self
 
-  Search { route: self, walk: @region_for(query).map(region => Walk.start(@band, @minima, region)) }
+  region = @region_for(query) else return Search { route: self, walk: none }
+  floor = if after is some(trip) { @floor_after(trip) } else { 0 }
+  Search { route: self, walk: Walk.start(@band, @minima, region, floor) }
 }
 
 // The bytes that the route's lists hold.
@@ -114,6 +119,17 @@ fn Route.region_for(self, query: Query) -> Region? {
     },
     query.returns.days_since(@first_day + @shortest_stay),
   )
+}
+
+fn Route.floor_after(self, trip: Trip) -> Key {
+  (row, column) = @place_of(trip.departs, trip.returns)
+  @band.floor_after(trip.price, row, column)
+}
+
+// Returns a row and a column, which may be off the band.
+fn Route.place_of(self, departs: Date, returns: Date) -> (Int, Int) {
+  day = departs.day_number()
+  (day - @first_day, returns.day_number() - day - @shortest_stay)
 }
 
 fn Route.trip_for(self, key: Key) -> Trip {

@@ -51,6 +51,16 @@ pub fn Band.price_at(self, row: Int, column: Int) -> Natural? {
   if code == @sold_out { none } else { @price_of(code) }
 }
 
+// Returns a key that divides the cells that come after a price at a place from those that don't.
+// The band needn't have that price, and the place may be off the grid.
+pub fn Band.floor_after(self, price: Natural, row: Int, column: Int) -> Key {
+  code = @prices.count_below(price)
+  has_price = code < @sold_out and @price_of(code) == price
+  if not has_price or row < 0 { return key_of(code, Cell { row: 0, column: 0 }) }
+  if row >= @rows { return key_of(code, Cell { row: @rows, column: 0 }) }
+  key_of(code, Cell { row, column: (column + 1).clamp(0, @columns) })
+}
+
 // Looks at the cells of `cell`'s strip that are in `rows`, and returns their least key that's at
 // least `floor`. That may be a sold-out cell's.
 pub inline fn Band.least_in_strip(self, cell: Cell, rows: Interval, floor: Key) -> Key? {

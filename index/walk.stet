@@ -18,10 +18,11 @@ const max_first_blocks = 16
 // for a lead that only stands for the rest of its strip.
 type Lead = Int where 0 <= it < 1 << 62
 
-pub type Walk { region: Region, leads: Heap<Lead> }
+// It leaves out the keys below `floor`.
+pub type Walk { region: Region, floor: Key, leads: Heap<Lead> }
 
-pub simd fn Walk.start(band: Band, minima: Minima, region: Region) -> Walk {
-  var walk = Walk { region, leads: Heap() }
+pub simd fn Walk.start(band: Band, minima: Minima, region: Region, floor: Key) -> Walk {
+  var walk = Walk { region, floor, leads: Heap() }
   walk.leads.reserve(64)
   level = first_level(region)
   bits = side_bits(level)
@@ -48,11 +49,11 @@ fn first_level(region: Region) -> Level {
 // Returns the next cell that isn't sold out. The band and the tables have to be those given to
 // `start`.
 pub simd fn Walk.next(edit self, band: Band, minima: Minima) -> Key? {
-  claim if result is some(key) { @region.has(cell_in(key)) }
+  claim if result is some(key) { key >= @floor and @region.has(cell_in(key)) }
 
   loop {
     key = try @follow_lead(band, minima)
-    if @region.has(cell_in(key)) { return key }
+    if key >= @floor and @region.has(cell_in(key)) { return key }
   }
 }
 
@@ -72,7 +73,7 @@ inline fn Walk.follow_lead(edit self, band: Band, minima: Minima) -> Key? {
   }
 
   rows = @region.rows_in(cell.column)
-  if rows.low <= rows.high and band.least_in_strip(cell, rows, key + 1) is some(next) {
+  if rows.low <= rows.high and band.least_in_strip(cell, rows, max(key + 1, @floor)) is some(next) {
     @add(band, next, 0, 0)
   }
 

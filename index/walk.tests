@@ -5,7 +5,7 @@ import ./region { Interval }
 // An upper limit on the codes that are read to find the best `count` cells.
 fn codes_read(band: Band, region: Region, count: Int) -> Int {
   minima = Minima.of(band)
-  var walk = Walk.start(band, minima, region), found = 0, total = max_first_blocks
+  var walk = Walk.start(band, minima, region, 0), found = 0, total = max_first_blocks
   while found < count and walk.follow_lead(band, minima) is some(key) {
     total += 16 + top_level + 1
     found += Int(region.has(cell_in(key)))

@@ -3,7 +3,7 @@
 import fares { Price, Query, Route, Stay, Trip }
 import random
 import ./plain { plain_search }
-import ./samples { calendar, days, fare }
+import ./samples { calendar, days, fare, trip }
 
 // Slopes put each block's minimum at its edge, often just outside the query.
 type Prices = flat | few | many | rising | falling | mostly_sold_out
@@ -59,6 +59,47 @@ test "a small calendar's pages are the plain search's trips" (seed: u32, prices:
   for _ in 0..6 {
     query = some_query(count, stays, edit rng)
     expect all_pages(route, query, edit rng) == plain_search(all, permitted, query)
+  }
+}
+
+test "pages that resume after their last trip are the plain search's trips" (
+  seed: u32,
+  prices: Prices,
+) {
+  var rng = random.new(seed)
+  all = calendar(40, 20, (departs, nights) => price(prices, departs, nights, edit rng))
+  route = Route.new(all)
+  query = some_query(40, 20, edit rng)
+  var trips = List<Trip>()
+  loop {
+    page = route.cheapest(query, 1 + rng.below(40), after: trips.last())
+    if page.is_empty() { break }
+    trips.extend(page)
+    expect trips.size <= all.size
+  }
+
+  expect trips == plain_search(all, Stay {}, query)
+}
+
+test "a search can resume after a trip that the route doesn't have" {
+  all = calendar(18, 5, (departs, nights) => if departs == 3 {
+    none
+  } else {
+    2 + (departs + nights) % 2 * 2
+  })
+
+  permitted = Stay { shortest: 2 }
+  route = Route.new(all, permitted)
+  in_order = plain_search(all, permitted, Query {})
+  departs = each(-20_000, -1, 0, 3, 15, 16, 17, 18, 20_000)
+  for nights in [-20_000, 0, 1, 2, 3, 4, 5, 20_000] {
+    for cents in [0, 2, 3, 4, 5, Int.max_value()] {
+      last = trip(departs, departs + nights, cents)
+      later = in_order.filter(
+        next => (next.price, next.departs, next.returns) > (last.price, last.departs, last.returns)
+      )
+      expect route.search(Query {}, after: last).list() == later
+    }
   }
 }
 

@@ -76,3 +76,10 @@ test "the first and the last dates of the calendar work" {
   route = Route.new([Fare { departs, returns, price: 7 }])
   expect route.cheapest(Query {}, 2) == [Trip { departs, returns, price: 7 }]
 }
+
+test "the next page follows on after the trips that were shown have sold out" {
+  rest = [fare(5, 9, 200), fare(6, 9, 200), fare(4, 9, 300)]
+  shown = Route.new([fare(0, 9, 100), fare(1, 9, 200)] + rest).cheapest(Query {}, 2)
+  expect Route.new(rest).cheapest(Query {}, 2, after: shown.last())
+    == [trip(5, 9, 200), trip(6, 9, 200)]
+}
