@@ -104,6 +104,7 @@ pub Search is Iterator {
 // Returns the next `count` trips. If it returns fewer, there are no more.
 pub fn Search.more(edit self, count: Size) -> List<Trip> {
   var trips = List<Trip>()
+  trips.reserve(min(count, 32))  // The count may be far more than there are trips.
   while trips.size < count and @next() is some(trip) { trips.push(trip) }
   trips
 }

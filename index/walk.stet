@@ -19,7 +19,14 @@ const max_first_blocks = 16
 type Lead = Int where 0 <= it < 1 << 62
 
 // It leaves out the keys below `floor`.
-pub type Walk { region: Region, floor: Key, leads: Heap<Lead> }
+pub type Walk {
+  region: Region,
+  floor: Key,
+  leads: Heap<Lead>,
+
+  // The last lead that was taken. It's only opened if the caller asks for another cell.
+  taken: Lead? = none,
+}
 
 pub simd fn Walk.start(band: Band, minima: Minima, region: Region, floor: Key) -> Walk {
   var walk = Walk { region, floor, leads: Heap() }
@@ -57,10 +64,16 @@ pub simd fn Walk.next(edit self, band: Band, minima: Minima) -> Key? {
   }
 }
 
-// Replaces the least lead with leads for the rest of what it stood for, and returns its key. It
-// reads one strip at most, and one code for each level.
+// Takes the least lead that's left, and returns its key.
 inline fn Walk.follow_lead(edit self, band: Band, minima: Minima) -> Key? {
-  lead = try @leads.pop(is_less)
+  if @taken is some(lead) { @open(band, minima, lead) }
+  @taken = @leads.pop(is_less)
+  (try @taken) >> 6
+}
+
+// Adds leads for all that a lead stood for, apart from its own cell. It reads one strip at most,
+// and one code for each level.
+inline fn Walk.open(edit self, band: Band, minima: Minima, lead: Lead) {
   key = lead >> 6
   depth = (lead >> 4) & 3
   cell = cell_in(key)
@@ -76,8 +89,6 @@ inline fn Walk.follow_lead(edit self, band: Band, minima: Minima) -> Key? {
   if rows.low <= rows.high and band.least_in_strip(cell, rows, max(key + 1, @floor)) is some(next) {
     @add(band, next, 0, 0)
   }
-
-  key
 }
 
 inline fn Walk.add_part(
