@@ -1,7 +1,7 @@
 // Goes through a region's cells from the least key up, and opens a block only when its minimum is
 // the least that's left.
 //
-// The walk keeps a heap of leads. A lead is a cell that's the minimum of one part of a block, and
+// The walk keeps a queue of leads. A lead is a cell that's the minimum of one part of a block, and
 // it stands for that part and for all those ranked after it. Each cell that's still to come belongs
 // to exactly one lead, and has no smaller a key, which is why none is skipped, repeated or out of
 // order.
@@ -9,6 +9,7 @@
 import ./band { Band }
 import ./grid { Cell, Key, cell_in, code_in, key_of }
 import ./minima { Level, Minima, Rank, side_bits, top_level }
+import ./queue { Queue }
 import ./region { Region }
 
 // A walk starts at the lowest level at which its region spans at most this many blocks.
@@ -22,15 +23,14 @@ type Lead = Int where 0 <= it < 1 << 62
 pub type Walk {
   region: Region,
   floor: Key,
-  leads: Heap<Lead>,
+  leads: Queue,
 
   // The last lead that was taken. It's only opened if the caller asks for another cell.
   taken: Lead? = none,
 }
 
 pub simd fn Walk.start(band: Band, minima: Minima, region: Region, floor: Key) -> Walk {
-  var walk = Walk { region, floor, leads: Heap() }
-  walk.leads.reserve(64)
+  var walk = Walk { region, floor, leads: Queue.new() }
   level = first_level(region)
   bits = side_bits(level)
   for down in (region.top >> bits)..=(region.bottom >> bits) {
@@ -67,7 +67,7 @@ pub simd fn Walk.next(edit self, band: Band, minima: Minima) -> Key? {
 // Takes the least lead that's left, and returns its key.
 inline fn Walk.follow_lead(edit self, band: Band, minima: Minima) -> Key? {
   if @taken is some(lead) { @open(band, minima, lead) }
-  @taken = @leads.pop(is_less)
+  @taken = @leads.pop_least().map(lead => Lead(lead))
   (try @taken) >> 6
 }
 
@@ -105,7 +105,5 @@ inline fn Walk.add_part(
 
 // If a lead is sold out, then so is all that it stands for.
 inline fn Walk.add(edit self, band: Band, key: Key, depth: Int, rank: Rank) {
-  if code_in(key) != band.sold_out { @leads.push((key << 6) | (depth << 4) | rank, is_less) }
+  if code_in(key) != band.sold_out { @leads.push((key << 6) | (depth << 4) | rank) }
 }
-
-fn is_less(a: Lead, b: Lead) -> Bool { a < b }
