@@ -50,13 +50,17 @@ pub type Route { first_day: DayNumber, shortest_stay: Nights, band: Band, minima
 // Keeps the fares whose stay is permitted, which may come in any order. Dates that have no fare are
 // sold out. It fails if two fares that it would keep have the same dates and different prices.
 pub fn Route.new(fares: [Fare], permitted: Stay = Stay {}) -> Route fails RouteError {
-  route = store(on_sale(fares, permitted))
+  kept = permitted_fares(fares, permitted)
+  route = store(kept)
 
   // A cell holds one price, so of two fares that disagree, one doesn't read back.
-  for fare in fares {
-    if permitted.has(time.days_between(fare.departs, fare.returns))
-        and route.price(fare.departs, fare.returns) != fare.price {
-      fail :conflicting_fares(fare.departs, fare.returns)
+  for fare in kept {
+    if route.band.price_at(fare.day - route.first_day, fare.nights - route.shortest_stay)
+        != fare.price {
+      fail :conflicting_fares(
+        Date.from_day_number(fare.day),
+        Date.from_day_number(fare.day + fare.nights),
+      )
     }
   }
 
@@ -147,40 +151,51 @@ fn Window.days_since(self, day: Int) -> Interval {
   Interval { low: @first.day_number() - day, high: @last.day_number() - day }
 }
 
-fn Stay.has(self, nights: Int) -> Bool { @shortest <= nights <= @longest }
+// A fare with its dates as numbers. Working those out is a large part of building a route.
+data Numbered { day: DayNumber, nights: Nights, price: Price? }
 
-data OnSale { day: DayNumber, nights: Nights, price: Price }
-
-fn on_sale(fares: [Fare], permitted: Stay) -> List<OnSale> {
-  fares.filter_map(fare => {
+fn permitted_fares(fares: [Fare], permitted: Stay) -> List<Numbered> {
+  var kept = List<Numbered>()
+  kept.reserve(fares.size)
+  for fare in fares {
     day = fare.departs.day_number()
     nights = fare.returns.day_number() - day
-    if permitted.has(nights) { OnSale { day, nights, price: try fare.price } } else { none }
-  })
+    if permitted.shortest <= nights <= permitted.longest {
+      kept.push(Numbered { day, nights, price: fare.price })
+    }
+  }
+
+  kept
 }
 
-// Stores the trips in the smallest band that holds them all.
-fn store(trips: [OnSale]) -> Route fails RouteError {
-  (first_day, days) = extent(trips, trip => trip.day)
-  (shortest_stay, lengths) = extent(trips, trip => trip.nights)
+// Stores the fares in the smallest band that holds all those that are on sale.
+fn store(fares: [Numbered]) -> Route fails RouteError {
+  (first_day, days) = extent(fares, fare => fare.day)
+  (shortest_stay, lengths) = extent(fares, fare => fare.nights)
   rows = Span.of(days) else fail :too_many_departures(days)
   columns = Span.of(lengths) else fail :too_many_stays(lengths)
-  offers = trips.map(trip => Offer {
-    cell: Cell { row: trip.day - first_day, column: trip.nights - shortest_stay },
-    price: trip.price,
-  })
+
+  var offers = List<Offer>()
+  offers.reserve(fares.size)
+  for fare in fares {
+    price = fare.price else continue
+    cell = Cell { row: fare.day - first_day, column: fare.nights - shortest_stay }
+    offers.push(Offer { cell, price })
+  }
 
   band = Band.new(rows, columns, offers)
   Route { first_day, shortest_stay, minima: Minima.of(band), band }
 }
 
-// Returns the least value, and how many integers there are from that to the greatest.
-fn extent(trips: [OnSale], value: fn(OnSale) -> Int) -> (Int, Int) {
-  first = trips.first() else return (0, 0)
+// Returns the least value among the fares on sale, and how many integers there are from that to the
+// greatest.
+fn extent(fares: [Numbered], value: fn(Numbered) -> Int) -> (Int, Int) {
+  first = fares.first_where(fare => fare.price is not none) else return (0, 0)
   var least = value(first), greatest = least
-  for trip in trips {
-    least = min(least, value(trip))
-    greatest = max(greatest, value(trip))
+  for fare in fares {
+    if fare.price is none { continue }
+    least = min(least, value(fare))
+    greatest = max(greatest, value(fare))
   }
 
   (least, greatest - least + 1)

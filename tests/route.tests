@@ -53,3 +53,9 @@ test "a trip takes one byte with up to 255 prices, and two with more" {
   tables = 32 * (40 + 5 + 2)
   expect Route.new(all).byte_size() == width * all.size + 2 * distinct + tables
 }
+
+test "sold-out dates beyond the last ones on sale take no room" {
+  on_sale = [fare(0, 7, 100)]
+  route = Route.new([fare(-90_000, 0, none)] + on_sale + [fare(90_000, 90_000, none)])
+  expect route.byte_size() == Route.new(on_sale).byte_size()
+}
