@@ -79,6 +79,8 @@ pub fn Route.price(self, departs: Date, returns: Date) -> Price? {
 // To get the next page without keeping a Search, pass the last trip that was shown as `after`. The
 // route needn't have that trip, so this also works on a route that was rebuilt with new prices.
 pub fn Route.cheapest(self, query: Query, count: Size, after: Trip? = none) -> List<Trip> {
+  claim every trip in result { query.allows(trip) }
+
   var search = @search(query, after)
   search.more(count)
 }
@@ -86,6 +88,9 @@ pub fn Route.cheapest(self, query: Query, count: Size, after: Trip? = none) -> L
 // Starts a search that gives the same trips as `cheapest`, for as long as it's asked for more.
 pub fn Route.search(self, query: Query, after: Trip? = none) -> Search {
   from self
+  claim every trip: Trip {
+    if result.covers(trip) { query.allows(trip) }
+  }
 
   region = @region_for(query) else return Search { route: self, walk: none }
   floor = if after is some(trip) { @floor_after(trip) } else { 0 }
@@ -100,6 +105,9 @@ pub type Search { route: read Route, walk: Walk? }
 
 pub Search is Iterator {
   fn next(edit self) -> Trip? {
+    claim if result is some(trip) { @covers(trip) }
+    claim every trip: Trip { @covers(trip) == (old self).covers(trip) }
+
     edit walk = try @walk
     @route.trip_for(try walk.next(@route.band, @route.minima))
   }
@@ -107,6 +115,9 @@ pub Search is Iterator {
 
 // Returns the next `count` trips. If it returns fewer, there are no more.
 pub fn Search.more(edit self, count: Size) -> List<Trip> {
+  claim every trip in result { @covers(trip) }
+  claim every trip: Trip { @covers(trip) == (old self).covers(trip) }
+
   var trips = List<Trip>()
   trips.reserve(min(count, 32))  // The count may be far more than there are trips.
   while trips.size < count and @next() is some(trip) { trips.push(trip) }
@@ -199,4 +210,21 @@ fn extent(fares: [Numbered], value: fn(Numbered) -> Int) -> (Int, Int) {
   }
 
   (least, greatest - least + 1)
+}
+
+// Whether a trip fits both windows and the length of stay.
+pub spec fn Query.allows(self, trip: Trip) -> Bool {
+  @departs.first.day_number() <= trip.departs.day_number() <= @departs.last.day_number()
+    and @returns.first.day_number() <= trip.returns.day_number() <= @returns.last.day_number()
+    and @stay.shortest <= time.days_between(trip.departs, trip.returns) <= @stay.longest
+}
+
+// Whether a trip's dates are in the region that a search goes through.
+pub spec fn Search.covers(self, trip: Trip) -> Bool {
+  row = trip.departs.day_number() - @route.first_day
+  column = trip.returns.day_number() - trip.departs.day_number() - @route.shortest_stay
+  @walk is some(walk)
+    and 0 <= row < 1 << 14
+    and 0 <= column < 1 << 14
+    and walk.region.has(Cell { row, column })
 }

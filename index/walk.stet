@@ -21,7 +21,7 @@ type Lead = Int where 0 <= it < 1 << 62
 
 // It leaves out the keys below `floor`.
 pub type Walk {
-  region: Region,
+  pub readonly region: Region,
   floor: Key,
   leads: Queue,
 
@@ -30,6 +30,8 @@ pub type Walk {
 }
 
 pub simd fn Walk.start(band: Band, minima: Minima, region: Region, floor: Key) -> Walk {
+  claim identical(result.region, region)
+
   var walk = Walk { region, floor, leads: Queue.new() }
   level = first_level(region)
   bits = side_bits(level)
@@ -57,6 +59,7 @@ fn first_level(region: Region) -> Level {
 // `start`.
 pub simd fn Walk.next(edit self, band: Band, minima: Minima) -> Key? {
   claim if result is some(key) { key >= @floor and @region.has(cell_in(key)) }
+  claim identical(@region, old @region)
 
   loop {
     key = try @follow_lead(band, minima)
