@@ -80,6 +80,14 @@ pub fn Route.price(self, departs: Date, returns: Date) -> Price? {
 // route needn't have that trip, so this also works on a route that was rebuilt with new prices.
 pub fn Route.cheapest(self, query: Query, count: Size, after: Trip? = none) -> List<Trip> {
   claim every trip in result { query.allows(trip) }
+  claim result.size <= count
+
+  // Nobody is offered a trip that they can't buy at that price, or the same trip twice.
+  tested claim every trip in result { @price(trip.departs, trip.returns) == trip.price }
+  tested claim every at in 1..result.size { comes_before(result[at - 1], result[at]) }
+  tested claim if after is some(last) {
+    every trip in result { comes_before(last, trip) }
+  }
 
   var search = @search(query, after)
   search.more(count)
@@ -115,7 +123,7 @@ pub Search is Iterator {
 
 // Returns the next `count` trips. If it returns fewer, there are no more.
 pub fn Search.more(edit self, count: Size) -> List<Trip> {
-  claim every trip in result { @covers(trip) }
+  claim result.size <= count and every trip in result { @covers(trip) }
   claim every trip: Trip { @covers(trip) == (old self).covers(trip) }
 
   var trips = List<Trip>()
@@ -217,6 +225,10 @@ pub spec fn Query.allows(self, trip: Trip) -> Bool {
   @departs.first.day_number() <= trip.departs.day_number() <= @departs.last.day_number()
     and @returns.first.day_number() <= trip.returns.day_number() <= @returns.last.day_number()
     and @stay.shortest <= time.days_between(trip.departs, trip.returns) <= @stay.longest
+}
+
+spec fn comes_before(a: Trip, b: Trip) -> Bool {
+  (a.price, a.departs, a.returns) < (b.price, b.departs, b.returns)
 }
 
 // Whether a trip's dates are in the region that a search goes through.
