@@ -1,0 +1,39 @@
+// Builds a band of 16,000 by 16,000 days, the largest allowed, and searches out to its corners.
+
+import fares { Fare, Query, Route, Stay, Trip, Window }
+import time { Date }
+
+const last = 15_999
+
+fn trip(departs: Int, nights: Int, price: Int) -> Trip {
+  Trip {
+    departs: Date.from_day_number(departs),
+    returns: Date.from_day_number(departs + nights),
+    price,
+  }
+}
+
+fn main() {
+  trips = [
+    trip(last, last, 1),
+    trip(0, last, 2),
+    trip(last, 0, 2),
+    trip(8191, 8192, 3),
+    trip(0, 0, 4),
+  ]
+  route = Route.new(trips.map(each => Fare {
+    departs: each.departs,
+    returns: each.returns,
+    price: each.price,
+  }))
+
+  if route.cheapest(Query {}, 9) != trips { panic("the whole band's trips are wrong") }
+  if route.cheapest(Query {}, 9, after: trips[1]) != trips[2..] { panic("the next page is wrong") }
+
+  late = Query {
+    returns: Window { first: Date.from_day_number(last + 1) },
+    stay: Stay { shortest: 1 },
+  }
+
+  if route.cheapest(late, 9) != [trips[0], trips[3]] { panic("the late returns are wrong") }
+}
