@@ -1,8 +1,6 @@
 // A priority queue of Ints. Most searches hold only a few, and scanning those takes no branch that
 // the processor could guess wrong, so it's faster than a heap.
 
-import hint
-
 const max_few = 32
 
 pub type Queue = few(List<Int>) | many(Heap<Int>)
@@ -22,7 +20,6 @@ pub inline fn Queue.push(edit self, item: Int) {
 }
 
 fn Queue.push_to_heap(edit self, item: Int) {
-  hint.no_inline()
   match edit self {
     :few(items) => self = :many(Heap.of(items + [item], is_less))
     :many(heap) => heap.push(item, is_less)
