@@ -11,3 +11,11 @@
 3. Cheaper trips come first, even by one cent. At the same price, the earlier departure comes first.
 4. Asking for more never skips a trip or repeats one, and only runs out when I've seen them all.
 5. A search for the best few leaves most prices unread.
+
+## Other rules
+- A length of stay is counted in nights: the return date minus the departure date. A day trip has 0.
+- A fare that returns before it departs is outside every band, so it's left out like any other stay that isn't permitted. A caller can pass a whole square table.
+- A window or a stay whose ends are the wrong way round matches nothing, and isn't an error.
+- A price of 0 is a real price, and comes first. A price can't be negative.
+- A sold-out fare disagrees with a priced one for the same dates.
+- Paging with `after` on a rebuilt route goes on from that trip's price and dates. So a trip whose price moved across that point in between can be missed or shown again. Rule 4 is about one route.
