@@ -4,6 +4,7 @@ pub module
 
 import time { Date, DayNumber }
 import ./index/band { Band, Offer }
+import ./index/calendar { date_of, number_of }
 import ./index/grid { Cell, Key, Span, cell_in, code_in, max_span }
 import ./index/minima { Minima }
 import ./index/region { Interval, Region }
@@ -57,10 +58,7 @@ pub fn Route.new(fares: [Fare], permitted: Stay = Stay {}) -> Route fails RouteE
   for fare in kept {
     if route.band.price_at(fare.day - route.first_day, fare.nights - route.shortest_stay)
         != fare.price {
-      fail :conflicting_fares(
-        Date.from_day_number(fare.day),
-        Date.from_day_number(fare.day + fare.nights),
-      )
+      fail :conflicting_fares(date_of(fare.day), date_of(fare.day + fare.nights))
     }
   }
 
@@ -152,22 +150,22 @@ fn Route.floor_after(self, trip: Trip) -> Key {
 
 // Returns a row and a column, which may be off the band.
 fn Route.place_of(self, departs: Date, returns: Date) -> (Int, Int) {
-  day = departs.day_number()
-  (day - @first_day, returns.day_number() - day - @shortest_stay)
+  day = number_of(departs)
+  (day - @first_day, number_of(returns) - day - @shortest_stay)
 }
 
 fn Route.trip_for(self, key: Key) -> Trip {
   cell = cell_in(key)
   day = @first_day + cell.row
   Trip {
-    departs: Date.from_day_number(day),
-    returns: Date.from_day_number(day + @shortest_stay + cell.column),
+    departs: date_of(day),
+    returns: date_of(day + @shortest_stay + cell.column),
     price: @band.price_of(code_in(key)),
   }
 }
 
 fn Window.days_since(self, day: Int) -> Interval {
-  Interval { low: @first.day_number() - day, high: @last.day_number() - day }
+  Interval { low: number_of(@first) - day, high: number_of(@last) - day }
 }
 
 // A fare with its dates as numbers. Working those out is a large part of building a route.
@@ -177,8 +175,8 @@ fn permitted_fares(fares: [Fare], permitted: Stay) -> List<Numbered> {
   var kept = List<Numbered>()
   kept.reserve(fares.size)
   for fare in fares {
-    day = fare.departs.day_number()
-    nights = fare.returns.day_number() - day
+    day = number_of(fare.departs)
+    nights = number_of(fare.returns) - day
     if permitted.shortest <= nights <= permitted.longest {
       kept.push(Numbered { day, nights, price: fare.price })
     }
