@@ -3,7 +3,9 @@
 pub module
 
 import time { Date, DayNumber }
-import ./index/band { Band, Offer }
+import ./index/band { Band }
+import ./index/feed { Feed }
+import ./index/ranking { no_price }
 import ./index/calendar { date_of, number_of }
 import ./index/grid { Cell, Key, Span, cell_in, code_in, max_span }
 import ./index/minima { Minima }
@@ -51,18 +53,17 @@ pub type Route { first_day: DayNumber, shortest_stay: Nights, band: Band, minima
 // Keeps the fares whose stay is permitted, which may come in any order. Dates that have no fare are
 // sold out. It fails if two fares that it would keep have the same dates and different prices.
 pub fn Route.new(fares: [Fare], permitted: Stay = Stay {}) -> Route fails RouteError {
-  kept = permitted_fares(fares, permitted)
-  route = store(kept)
-
-  // A cell holds one price, so of two fares that disagree, one doesn't read back.
-  for fare in kept {
-    if route.band.price_at(fare.day - route.first_day, fare.nights - route.shortest_stay)
-        != fare.price {
-      fail :conflicting_fares(date_of(fare.day), date_of(fare.day + fare.nights))
-    }
+  feed = permitted_fares(fares, permitted)
+  (days, stays) = feed.extents()
+  rows = Span.of(days.size) else fail :too_many_departures(days.size)
+  columns = Span.of(stays.size) else fail :too_many_stays(stays.size)
+  band = Band.new(feed, i32(days.least), i32(stays.least), rows, columns) else {
+    at = feed.first_conflict() else panic("a band is only refused for a conflict")
+    day = Int(feed.days[at])
+    fail :conflicting_fares(date_of(day), date_of(day + feed.nights[at]))
   }
 
-  route
+  Route { first_day: days.least, shortest_stay: stays.least, minima: Minima.of(band), band }
 }
 
 // Returns none if the trip is sold out, or its stay isn't permitted.
@@ -168,54 +169,22 @@ fn Window.days_since(self, day: Int) -> Interval {
   Interval { low: number_of(@first) - day, high: number_of(@last) - day }
 }
 
-// A fare with its dates as numbers. Working those out is a large part of building a route.
-data Numbered { day: DayNumber, nights: Nights, price: Price? }
-
-fn permitted_fares(fares: [Fare], permitted: Stay) -> List<Numbered> {
-  var kept = List<Numbered>()
-  kept.reserve(fares.size)
+simd fn permitted_fares(fares: [Fare], permitted: Stay) -> Feed {
+  var days = List.filled(fares.size, i32(0)), nights = List.filled(fares.size, i32(0))
+  var prices = List.filled(fares.size, 0), kept = 0
   for fare in fares {
     day = number_of(fare.departs)
-    nights = number_of(fare.returns) - day
-    if permitted.shortest <= nights <= permitted.longest {
-      kept.push(Numbered { day, nights, price: fare.price })
-    }
+    stay = number_of(fare.returns) - day
+    days[kept] = i32(day)
+    nights[kept] = i32(stay)
+    prices[kept] = fare.price else no_price
+    kept += Int((permitted.shortest <= stay) & (stay <= permitted.longest))
   }
 
-  kept
-}
-
-// Stores the fares in the smallest band that holds all those that are on sale.
-fn store(fares: [Numbered]) -> Route fails RouteError {
-  (first_day, days) = extent(fares, fare => fare.day)
-  (shortest_stay, lengths) = extent(fares, fare => fare.nights)
-  rows = Span.of(days) else fail :too_many_departures(days)
-  columns = Span.of(lengths) else fail :too_many_stays(lengths)
-
-  var offers = List<Offer>()
-  offers.reserve(fares.size)
-  for fare in fares {
-    price = fare.price else continue
-    cell = Cell { row: fare.day - first_day, column: fare.nights - shortest_stay }
-    offers.push(Offer { cell, price })
-  }
-
-  band = Band.new(rows, columns, offers)
-  Route { first_day, shortest_stay, minima: Minima.of(band), band }
-}
-
-// Returns the least value among the fares on sale, and how many integers there are from that to the
-// greatest.
-fn extent(fares: [Numbered], value: fn(Numbered) -> Int) -> (Int, Int) {
-  first = fares.first_where(fare => fare.price is not none) else return (0, 0)
-  var least = value(first), greatest = least
-  for fare in fares {
-    if fare.price is none { continue }
-    least = min(least, value(fare))
-    greatest = max(greatest, value(fare))
-  }
-
-  (least, greatest - least + 1)
+  days.truncate(kept)
+  nights.truncate(kept)
+  prices.truncate(kept)
+  Feed { days, nights, prices }
 }
 
 // Whether a trip fits both windows and the length of stay.

@@ -1,5 +1,7 @@
 // Stores a grid of prices as narrow codes into a price list.
 
+import ./feed { Feed }
+import ./ranking { rank }
 import ./grid { Cell, Code, Key, Span, cell_in, code_in, key_of }
 import ./narrow { Narrow, Natural }
 import ./region { Interval }
@@ -7,8 +9,6 @@ import ./region { Interval }
 // A strip is this many consecutive rows of one column, and its codes lie side by side in memory.
 // Strips run that way because travelers tend to allow many departures and few lengths of stay.
 pub const strip_size = 16
-
-pub data Offer { cell: Cell, price: Natural }
 
 pub type Band {
   pub readonly rows: Span,
@@ -21,26 +21,44 @@ pub type Band {
   codes: Narrow,
 }
 
-// A cell that has no offer is sold out. If it has several, it keeps the highest price.
-pub fn Band.new(rows: Span, columns: Span, take offers: List<Offer>) -> Band {
-  offers.sort_by_int(offer => offer.price)
-  var prices = offers.map(offer => offer.price)
-  prices.dedup()
+// Stores a feed in a grid whose first cell is for `first_day` and `shortest_stay`. Only sold-out
+// fares may be off the grid. It returns none if two fares for the same dates disagree.
+pub simd fn Band.new(
+  feed: Feed,
+  first_day: i32,
+  shortest_stay: i32,
+  rows: Span,
+  columns: Span,
+) -> Band? {
+  (prices, ranks) = rank(feed.prices)
+  size = rows.round_up(strip_size) * columns
+  positions = List.filled_by(ranks.size, at => {
+    row = u32.wrap(feed.days[at] -% first_day)
+    column = u32.wrap(feed.nights[at] -% shortest_stay)
+    is_on_grid = (row < u32(rows)) & (column < u32(columns))
+    if is_on_grid { u32.wrap(position(row, column, u32(columns))) } else { u32.max_value() }
+  })
 
-  var codes = Narrow.filled(rows.round_up(strip_size) * columns, prices.size), code = 0
-  for offer in offers {
-    code += Int(offer.price != prices[code])
-    codes.set(position(offer.cell, columns), code)
+  var codes = Narrow.filled(size, prices.size)
+  codes.scatter(positions, ranks)
+
+  // A cell holds one code, so of two fares that disagree, one doesn't read back.
+  if not feed.is_in_date_order() {
+    for at, position in positions {
+      if position < size and codes.get(position) != ranks[at] { return none }
+    }
   }
 
   Band { rows, columns, sold_out: prices.size, prices: Narrow.of(prices), codes }
 }
 
-fn position(cell: Cell, columns: Span) -> Int {
-  (cell.row / strip_size * columns + cell.column) * strip_size + cell.row % strip_size
+inline fn position(row: u32, column: u32, columns: u32) -> u32 {
+  (row / strip_size *% columns +% column) *% strip_size +% row % strip_size
 }
 
-pub inline fn Band.code_at(self, cell: Cell) -> Code { @codes.get(position(cell, @columns)) }
+pub inline fn Band.code_at(self, cell: Cell) -> Code {
+  @codes.get(position(u32(cell.row), u32(cell.column), u32(@columns)))
+}
 
 pub inline fn Band.price_of(self, code: Code) -> Natural { @prices.get(code) }
 
@@ -72,7 +90,7 @@ pub inline fn Band.least_in_strip(self, cell: Cell, rows: Interval, floor: Key) 
   floor_row = cell_in(floor).row + Int(cell.column < cell_in(floor).column)
   short_floor = u32(code_in(floor) * strip_size + (floor_row - top).clamp(0, strip_size))
 
-  codes = @codes.sixteen_at(position(Cell { row: top, column: cell.column }, @columns))
+  codes = @codes.sixteen_at(position(u32(top), u32(cell.column), u32(@columns)))
   var least = u32.max_value()
   for lane in 0..strip_size {
     short_key = (codes[lane] <<% 4) | u32(lane)

@@ -1,3 +1,5 @@
+import ./samples { band_of }
+
 type Row = Int where 0 <= it < 40
 type Column = Int where 0 <= it < 3
 type Cents = Int where 0 <= it < 4
@@ -8,11 +10,8 @@ test "a strip's least key is the one that a plain scan finds" (
   rows: (Row, Row),
   floor: (Cents, Row, Column),
 ) {
-  band = Band.new(40, 3, offers.map(((row, column, price)) => Offer {
-    cell: Cell { row, column },
-    price,
-  }))
-
+  prices = Map.of(offers, ((row, column, price)) => ((Int(row), Int(column)), Int(price)))
+  band = band_of(40, 3, (row, column) => prices.get((row, column)))
   wanted = Interval { low: rows.0, high: rows.1 }
   floor_key = key_of(floor.0, Cell { row: floor.1, column: floor.2 })
 

@@ -1,19 +1,11 @@
 import random
-import ./band { Offer }
+import ./samples { band_of }
 
 test "each block lists its parts' minima in order" {
   (rows, columns) = each((1, 1), (16, 16), (17, 33), (270, 18), (18, 270))
   level: Level = each(0, 1, 2)
-  var rng = random.new(rows), offers = List<Offer>()
-  for row in 0..rows {
-    for column in 0..columns {
-      if rng.chance(0.7) {
-        offers.push(Offer { cell: Cell { row, column }, price: rng.below(90) })
-      }
-    }
-  }
-
-  band = Band.new(rows, columns, offers)
+  var rng = random.new(rows)
+  band = band_of(rows, columns, (_, _) => if rng.chance(0.7) { rng.below(90) } else { none })
   minima = Minima.of(band)
   all = Interval { low: 0, high: 999 }
   whole = try Region.of(rows, columns, all, all, all)

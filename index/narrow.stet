@@ -62,6 +62,27 @@ pub inline fn Narrow.set(edit self, at: Int, number: Natural) {
   }
 }
 
+// Sets the item at each position to the matching number, and skips positions past the end. Panics
+// if a number is too wide for this list.
+pub inline fn Narrow.scatter(edit self, positions: [u32], numbers: [u32]) {
+  require positions.size == numbers.size
+
+  match edit self {
+    :one(items) => for at, position in positions {
+      if position < items.size { items[position] = u8(numbers[at]) }
+    }
+    :two(items) => for at, position in positions {
+      if position < items.size { items[position] = u16(numbers[at]) }
+    }
+    :four(items) => for at, position in positions {
+      if position < items.size { items[position] = numbers[at] }
+    }
+    :eight(items) => for at, position in positions {
+      if position < items.size { items[position] = numbers[at] }
+    }
+  }
+}
+
 // Returns how many items are less than `number`. The list has to be sorted.
 pub fn Narrow.count_below(self, number: Natural) -> Int {
   match self {

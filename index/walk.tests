@@ -1,6 +1,6 @@
 import random
-import ./band { Offer }
 import ./region { Interval }
+import ./samples { band_of }
 
 // An upper limit on the codes that are read to find the best `count` cells.
 fn codes_read(band: Band, region: Region, count: Int) -> Int {
@@ -18,21 +18,13 @@ fn codes_read(band: Band, region: Region, count: Int) -> Int {
 type Prices = flat | scattered | rising | falling
 
 fn year_of(prices: Prices) -> Band {
-  var rng = random.new(7), offers = List<Offer>()
-  for row in 0..365 {
-    for column in 0..60 {
-      price = match prices {
-        :flat => 100
-        :scattered => rng.below(5000)
-        :rising => row + 9 * column
-        :falling => 5000 - 9 * row - column
-      }
-
-      offers.push(Offer { cell: Cell { row, column }, price })
-    }
-  }
-
-  Band.new(365, 60, offers)
+  var rng = random.new(7)
+  band_of(365, 60, (row, column) => match prices {
+    :flat => 100
+    :scattered => rng.below(5000)
+    :rising => row + 9 * column
+    :falling => 5000 - 9 * row - column
+  })
 }
 
 test "the best five of a week or two in spring leave most of its prices unread" {

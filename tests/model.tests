@@ -2,7 +2,7 @@
 
 import fares { Price, Query, Route, Stay, Trip }
 import random
-import ./plain { plain_search }
+import ./plain { plain_conflict, plain_search }
 import ./samples { calendar, days, fare, trip }
 
 // Slopes put each block's minimum at its edge, often just outside the query.
@@ -125,5 +125,25 @@ test "a full year with four-byte codes gives the plain search's trips" {
   expect route.byte_size() > 4 * all.size + 8 * 65_536
   for query in [Query {}, Query { departs: days(3, 360), returns: days(100, 500) }] {
     expect all_pages(route, query, edit rng) == plain_search(all, Stay {}, query)
+  }
+}
+
+type Few = Int where 0 <= it < 4
+
+test "a feed with repeats is refused for its first conflict, in date order or not" (
+  repeats: List<(Few, Few, Few?)>,
+  shortest: Few,
+) {
+  var all =
+    repeats.map(((departs, returns, cents)) => fare(departs, returns, cents.map(n => Price(n))))
+  if each(false, true) { all.sort_by(one => (one.departs, one.returns)) }
+  permitted = Stay { shortest }
+  if plain_conflict(all, permitted) is some(first) {
+    expect Route.new(all, permitted) fails :conflicting_fares(departs, returns)
+      and (departs, returns) == (first.departs, first.returns)
+  } else {
+    var expected = plain_search(all, permitted, Query {})
+    expected.dedup()
+    expect Route.new(all, permitted).search(Query {}).list() == expected
   }
 }

@@ -18,3 +18,15 @@ pub fn plain_search(all: [Fare], permitted: Stay, query: Query) -> List<Trip> {
 
   trips.sorted_by(trip => (trip.price, trip.departs, trip.returns))
 }
+
+// The first permitted fare whose dates are on sale for more, or at all if it's sold out.
+pub fn plain_conflict(all: [Fare], permitted: Stay) -> Fare? {
+  all.first_where(fare => {
+    permitted.shortest <= time.days_between(fare.departs, fare.returns) <= permitted.longest
+      and all.any(other => {
+        other.departs == fare.departs
+          and other.returns == fare.returns
+          and (other.price else -1) > (fare.price else -1)
+      })
+  })
+}

@@ -1,0 +1,16 @@
+// Bands for the other tests in this folder.
+
+import ./band { Band }
+import ./feed { Feed }
+import ./grid { Span }
+import ./ranking { no_price }
+
+pub fn band_of(rows: Span, columns: Span, price: fn(Int, Int) -> Int?) -> Band {
+  feed = Feed {
+    days: List.filled_by(rows * columns, at => i32(at / columns)),
+    nights: List.filled_by(rows * columns, at => i32(at % columns)),
+    prices: List.filled_by(rows * columns, at => price(at / columns, at % columns) else no_price),
+  }
+
+  Band.new(feed, 0, 0, rows, columns) else panic("each cell has one fare")
+}
