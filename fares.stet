@@ -5,10 +5,11 @@ pub module
 import time { Date, DayNumber }
 import ./index/band { Band }
 import ./index/feed { Feed }
-import ./index/ranking { no_price }
+import ./index/ranking { no_price, rank }
 import ./index/calendar { date_of, number_of }
-import ./index/grid { Cell, Key, Span, cell_in, code_in, max_span }
+import ./index/grid { Cell, Key, Span, cell_in, code_in, key_of, max_span }
 import ./index/minima { Minima }
+import ./index/prices { PriceList }
 import ./index/region { Interval, Region }
 import ./index/walk { Walk }
 
@@ -48,7 +49,13 @@ RouteError is Shown {
 }
 
 // One route's prices. Row 0 of its band is `first_day`, and column 0 is `shortest_stay`.
-pub type Route { first_day: DayNumber, shortest_stay: Nights, band: Band, minima: Minima }
+pub type Route {
+  first_day: DayNumber,
+  shortest_stay: Nights,
+  prices: PriceList,
+  band: Band,
+  minima: Minima,
+}
 
 // Keeps the fares whose stay is permitted, which may come in any order. Dates that have no fare are
 // sold out. It fails if two fares that it would keep have the same dates and different prices.
@@ -57,19 +64,26 @@ pub fn Route.new(fares: [Fare], permitted: Stay = Stay {}) -> Route fails RouteE
   (days, stays) = feed.extents()
   rows = Span.of(days.size) else fail :too_many_departures(days.size)
   columns = Span.of(stays.size) else fail :too_many_stays(stays.size)
-  band = Band.new(feed, i32(days.least), i32(stays.least), rows, columns) else {
+  (prices, ranks) = rank(feed.prices)
+  band = Band.new(feed, ranks, prices.size, i32(days.least), i32(stays.least), rows, columns) else {
     at = feed.first_conflict() else panic("a band is only refused for a conflict")
     day = Int(feed.days[at])
     fail :conflicting_fares(date_of(day), date_of(day + feed.nights[at]))
   }
 
-  Route { first_day: days.least, shortest_stay: stays.least, minima: Minima.of(band), band }
+  Route {
+    first_day: days.least,
+    shortest_stay: stays.least,
+    prices: PriceList.of(prices),
+    minima: Minima.of(band),
+    band,
+  }
 }
 
 // Returns none if the trip is sold out, or its stay isn't permitted.
 pub fn Route.price(self, departs: Date, returns: Date) -> Price? {
   (row, column) = @place_of(departs, returns)
-  @band.price_at(row, column)
+  @prices.get(try @code_at(row, column))
 }
 
 // Returns the `count` cheapest trips that fit the query, or all of them if there are fewer. They're
@@ -105,7 +119,9 @@ pub fn Route.search(self, query: Query, after: Trip? = none) -> Search {
 }
 
 // The bytes that the route's lists hold.
-pub fn Route.byte_size(self) -> Int { @band.byte_size() + @minima.byte_size() }
+pub fn Route.byte_size(self) -> Int {
+  @prices.byte_size() + @band.byte_size() + @minima.byte_size()
+}
 
 // It borrows its route. It has no walk if none of the route's dates fit the query.
 pub type Search { route: read Route, walk: Walk? }
@@ -144,9 +160,28 @@ fn Route.region_for(self, query: Query) -> Region? {
   )
 }
 
+// Returns a key that divides the cells that come after a trip from those that don't. The route
+// needn't have the trip's price, and its dates may be off the band.
 fn Route.floor_after(self, trip: Trip) -> Key {
   (row, column) = @place_of(trip.departs, trip.returns)
-  @band.floor_after(trip.price, row, column)
+
+  // The trip is usually the route's own, which saves a search for its price.
+  if @code_at(row, column) is some(own) and @prices.get(own) == trip.price {
+    return key_of(own, Cell { row, column: column + 1 })
+  }
+
+  code = @prices.count_below(trip.price)
+  has_price = code < @prices.size and @prices.get(code) == trip.price
+  if not has_price or row < 0 { return key_of(code, Cell { row: 0, column: 0 }) }
+  if row >= @band.rows { return key_of(code, Cell { row: @band.rows, column: 0 }) }
+  key_of(code, Cell { row, column: (column + 1).clamp(0, @band.columns) })
+}
+
+// Returns none if the cell is sold out, or lies off the band.
+fn Route.code_at(self, row: Int, column: Int) -> u32? {
+  if not (0 <= row < @band.rows and 0 <= column < @band.columns) { return none }
+  code = u32(@band.code_at(Cell { row, column }))
+  if code == @prices.size { none } else { code }
 }
 
 // Returns a row and a column, which may be off the band.
@@ -161,7 +196,7 @@ fn Route.trip_for(self, key: Key) -> Trip {
   Trip {
     departs: date_of(day),
     returns: date_of(day + @shortest_stay + cell.column),
-    price: @band.price_of(code_in(key)),
+    price: @prices.get(u32(code_in(key))),
   }
 }
 

@@ -1,9 +1,8 @@
 // Stores a grid of prices as narrow codes into a price list.
 
 import ./feed { Feed }
-import ./ranking { rank }
 import ./grid { Cell, Code, Key, Span, cell_in, code_in, key_of }
-import ./narrow { Narrow, Natural }
+import ./narrow { Narrow }
 import ./region { Interval }
 
 // A strip is this many consecutive rows of one column, and its codes lie side by side in memory.
@@ -17,20 +16,21 @@ pub type Band {
   // The code of a cell that has no price. It's one past the last price's, so it's never a minimum
   // while anything is on sale.
   pub readonly sold_out: Code,
-  prices: Narrow,
   codes: Narrow,
 }
 
-// Stores a feed in a grid whose first cell is for `first_day` and `shortest_stay`. Only sold-out
-// fares may be off the grid. It returns none if two fares for the same dates disagree.
+// Stores each fare's rank as its code, in a grid whose first cell is for `first_day` and
+// `shortest_stay`. Only sold-out fares may be off the grid. It returns none if two fares for the
+// same dates disagree.
 pub simd fn Band.new(
   feed: Feed,
+  ranks: [u32],
+  sold_out: Code,
   first_day: i32,
   shortest_stay: i32,
   rows: Span,
   columns: Span,
 ) -> Band? {
-  (prices, ranks) = rank(feed.prices)
   size = rows.round_up(strip_size) * columns
   positions = List.filled_by(ranks.size, at => {
     row = u32.wrap(feed.days[at] -% first_day)
@@ -39,7 +39,7 @@ pub simd fn Band.new(
     if is_on_grid { u32.wrap(position(row, column, u32(columns))) } else { u32.max_value() }
   })
 
-  var codes = Narrow.filled(size, prices.size)
+  var codes = Narrow.filled(size, sold_out)
   codes.scatter(positions, ranks)
 
   // A cell holds one code, so of two fares that disagree, one doesn't read back.
@@ -49,7 +49,7 @@ pub simd fn Band.new(
     }
   }
 
-  Band { rows, columns, sold_out: prices.size, prices: Narrow.of(prices), codes }
+  Band { rows, columns, sold_out, codes }
 }
 
 inline fn position(row: u32, column: u32, columns: u32) -> u32 {
@@ -58,25 +58,6 @@ inline fn position(row: u32, column: u32, columns: u32) -> u32 {
 
 pub inline fn Band.code_at(self, cell: Cell) -> Code {
   @codes.get(position(u32(cell.row), u32(cell.column), u32(@columns)))
-}
-
-pub inline fn Band.price_of(self, code: Code) -> Natural { @prices.get(code) }
-
-// Returns none if the cell is sold out, or lies outside the grid.
-pub fn Band.price_at(self, row: Int, column: Int) -> Natural? {
-  if not (0 <= row < @rows and 0 <= column < @columns) { return none }
-  code = @code_at(Cell { row, column })
-  if code == @sold_out { none } else { @price_of(code) }
-}
-
-// Returns a key that divides the cells that come after a price at a place from those that don't.
-// The band needn't have that price, and the place may be off the grid.
-pub fn Band.floor_after(self, price: Natural, row: Int, column: Int) -> Key {
-  code = @prices.count_below(price)
-  has_price = code < @sold_out and @price_of(code) == price
-  if not has_price or row < 0 { return key_of(code, Cell { row: 0, column: 0 }) }
-  if row >= @rows { return key_of(code, Cell { row: @rows, column: 0 }) }
-  key_of(code, Cell { row, column: (column + 1).clamp(0, @columns) })
 }
 
 // Looks at the cells of `cell`'s strip that are in `rows`, and returns their least key that's at
@@ -102,4 +83,4 @@ pub inline fn Band.least_in_strip(self, cell: Cell, rows: Interval, floor: Key) 
   key_of(least >> 4, Cell { row: top + Int(least & 15), column: cell.column })
 }
 
-pub fn Band.byte_size(self) -> Int { @prices.byte_size() + @codes.byte_size() }
+pub fn Band.byte_size(self) -> Int { @codes.byte_size() }

@@ -83,16 +83,6 @@ pub inline fn Narrow.scatter(edit self, positions: [u32], numbers: [u32]) {
   }
 }
 
-// Returns how many items are less than `number`. The list has to be sorted.
-pub fn Narrow.count_below(self, number: Natural) -> Int {
-  match self {
-    :one(items) => items.partition_point(item => item < number)
-    :two(items) => items.partition_point(item => item < number)
-    :four(items) => items.partition_point(item => item < number)
-    :eight(items) => items.partition_point(item => item < number)
-  }
-}
-
 pub fn Narrow.byte_size(self) -> Int {
   match self {
     :one(items) => items.size

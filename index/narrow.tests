@@ -25,10 +25,3 @@ test "sixteen numbers load together at every width" {
   numbers[0] = each(0xff, 0xffff, 0xffff_ffff, 1 << 40)
   expect Narrow.of(numbers).sixteen_at(1).map(lane => Natural(lane)) == numbers[1..17]
 }
-
-test "a sorted list counts the items below a number at every width" {
-  largest = each(0xff, 0xffff, 0xffff_ffff, 1 << 40)
-  narrow = Narrow.of([3, 5, largest])
-  expect [0, 3, 4, largest, largest + 1].map(number => narrow.count_below(number))
-    == [0, 0, 1, 2, 3]
-}

@@ -3,7 +3,7 @@
 import ./band { Band }
 import ./feed { Feed }
 import ./grid { Span }
-import ./ranking { no_price }
+import ./ranking { no_price, rank }
 
 pub fn band_of(rows: Span, columns: Span, price: fn(Int, Int) -> Int?) -> Band {
   feed = Feed {
@@ -12,5 +12,6 @@ pub fn band_of(rows: Span, columns: Span, price: fn(Int, Int) -> Int?) -> Band {
     prices: List.filled_by(rows * columns, at => price(at / columns, at % columns) else no_price),
   }
 
-  Band.new(feed, 0, 0, rows, columns) else panic("each cell has one fare")
+  (prices, ranks) = rank(feed.prices)
+  Band.new(feed, ranks, prices.size, 0, 0, rows, columns) else panic("each cell has one fare")
 }

@@ -122,7 +122,8 @@ test "a full year with four-byte codes gives the plain search's trips" {
   var rng = random.new(1)
   all = calendar(366, 270, (departs, nights) => price(:many, departs, nights, edit rng))
   route = Route.new(all)
-  expect route.byte_size() > 4 * all.size + 8 * 65_536
+  expect Set.of(all.filter_map(one => one.price)).size > 65_536
+  expect route.byte_size() > 4 * all.size + 4 * 65_536
   for query in [Query {}, Query { departs: days(3, 360), returns: days(100, 500) }] {
     expect all_pages(route, query, edit rng) == plain_search(all, Stay {}, query)
   }

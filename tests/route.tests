@@ -51,7 +51,8 @@ test "a trip takes one byte with up to 255 prices, and two with more" {
   (distinct, width) = each((255, 1), (256, 2))
   all = calendar(320, 30, (departs, nights) => 20_000 + (departs * 30 + nights) % distinct)
   tables = 32 * (40 + 5 + 2)
-  expect Route.new(all).byte_size() == width * all.size + 2 * distinct + tables
+  evenly_spaced_prices = 16 + 8
+  expect Route.new(all).byte_size() == width * all.size + evenly_spaced_prices + tables
 }
 
 test "sold-out dates beyond the last ones on sale take no room" {
