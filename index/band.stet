@@ -60,6 +60,12 @@ pub inline fn Band.code_at(self, cell: Cell) -> Code {
   @codes.get(position(u32(cell.row), u32(cell.column), u32(@columns)))
 }
 
+// Returns the codes of `cell`'s strip, from the top down.
+pub inline fn Band.strip_at(self, cell: Cell) -> [u32; 16] {
+  top = cell.row - cell.row % strip_size
+  @codes.sixteen_at(position(u32(top), u32(cell.column), u32(@columns)))
+}
+
 // Looks at the cells of `cell`'s strip that are in `rows`, and returns their least key that's at
 // least `floor`. That may be a sold-out cell's.
 pub inline fn Band.least_in_strip(self, cell: Cell, rows: Interval, floor: Key) -> Key? {
@@ -71,7 +77,7 @@ pub inline fn Band.least_in_strip(self, cell: Cell, rows: Interval, floor: Key) 
   floor_row = cell_in(floor).row + Int(cell.column < cell_in(floor).column)
   short_floor = u32(code_in(floor) * strip_size + (floor_row - top).clamp(0, strip_size))
 
-  codes = @codes.sixteen_at(position(u32(top), u32(cell.column), u32(@columns)))
+  codes = @strip_at(cell)
   var least = u32.max_value()
   for lane in 0..strip_size {
     short_key = (codes[lane] <<% 4) | u32(lane)

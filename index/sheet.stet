@@ -1,0 +1,169 @@
+// A band of the size that airlines sell, laid out for vector code. Its codes take only as many bits
+// as the price list needs, and a table records where the minimum lies in each strip.
+
+import arrays
+import ./band { Band, strip_size }
+import ./grid { Cell, Key, cell_in, code_in }
+import ./lanes { Lanes, blank, lanes_of }
+
+const column_bits = 7
+pub const max_columns = 1 << column_bits
+pub const max_rows = 1 << (16 - column_bits)
+
+pub type Row = Int where 0 <= it < max_rows
+pub type Column = Int where 0 <= it < max_columns
+
+// A tier is the strips that cover the same 16 rows.
+pub type Tier = Int where 0 <= it < max_rows / strip_size
+
+// It orders cells as a Key does, and fits a vector's lane. The code is in its highest bits, and the
+// row and the column in its lowest 16.
+pub type ShortKey = u32
+
+type Width = u8 where 1 <= it <= 16
+type Columns = u8 where it <= max_columns
+
+// Both lists go tier by tier, and column by column within a tier.
+pub type Sheet {
+  columns: Columns,
+  width: Width,
+  sold_out: u16,
+  codes: List<u8>,
+
+  // The highest 12 bits of each strip's least ShortKey, and then that cell's row in the strip.
+  minima: List<u16>,
+}
+
+// A strip is read as this many bytes, however few it has.
+const read_size = 34
+
+// Each lane's row in its strip, by the strip's column. Cheap trips tend to share a departure or a
+// return, so strips are rotated to put those in different lanes.
+pub const lane_rows: [[u32; 16]; 16] = rotations()
+
+fn rotations() -> [[u32; 16]; 16] {
+  var rows = [[u32(0); 16]; 16]
+  for column in 0..16 {
+    for row in 0..16 { rows[column][lane_of(Cell { row, column })] = u32(row) }
+  }
+
+  rows
+}
+
+inline fn lane_of(cell: Cell) -> Int { (cell.row + 3 * cell.column) % strip_size }
+
+// The same rows, in their place in a ShortKey.
+const lane_keys: [[u32; 16]; 16] =
+  arrays.map(lane_rows, rows => arrays.map(rows, row => row << column_bits))
+
+// Returns none if the band's cells or codes don't fit a ShortKey.
+pub simd fn Sheet.of(band: Band) -> Sheet? {
+  if band.rows > max_rows or band.columns > max_columns { return none }
+  sold_out = try u16.of(band.sold_out)
+  width = Width(u8(u64(sold_out | 1).bit_width()))
+  strips = band.rows.ceil_div(strip_size) * band.columns
+
+  var codes = List.filled(strips * 2 * width + read_size, u8(0))
+  var minima = List.filled(strips + 15, u16(0)), at = 0
+  for row in 0..band.rows by strip_size {
+    for column in 0..band.columns {
+      strip = band.strip_at(Cell { row, column })
+      minima[at] = minimum_of(strip, width)
+      rows = lane_rows[column % 16]
+      pack(lanes_of(lane => strip[rows[lane] % 16]), width, edit codes[at * 2 * width..])
+      at += 1
+    }
+  }
+
+  Sheet { columns: u8(band.columns), width, sold_out, codes, minima }
+}
+
+inline fn minimum_of(strip: Lanes, width: Width) -> u16 {
+  var least = blank
+  for row in 0..16 {
+    least = min(least, (strip[row] << (32 - Int(width))) | u32(row))
+  }
+
+  u16(((least >> 16) & 0xfff0) | (least & 15))
+}
+
+// Writes a strip's codes, and zeros over as many as 15 bytes after them.
+inline fn pack(strip: Lanes, width: Width, edit bytes: [u8]) {
+  bits = Int(width)
+  for half in 0..2 {
+    var low: u64 = 0, high: u64 = 0
+    for at in 0..4 {
+      low |= u64(strip[8 * half + at]) << (at * bits)
+      high |= u64(strip[8 * half + 4 + at]) << (at * bits)
+    }
+
+    // The bits of `high` that the first word has no room for begin the second.
+    bytes.store_le64(half * bits, low | ((high <<% (4 * bits - 1)) <<% 1))
+    bytes.store_le64(half * bits + 8, high >> (64 - 4 * bits))
+  }
+}
+
+inline fn Sheet.strip_number(self, tier: Tier, column: Column) -> Int { tier * @columns + column }
+
+pub inline fn Sheet.code_at(self, cell: Cell) -> u32 {
+  bit = (@strip_number(cell.row / strip_size, cell.column) * strip_size + lane_of(cell)) * @width
+  (@codes.load_le32(bit / 8) >> (bit % 8)) & ((u32(1) << @width) - 1)
+}
+
+// Returns the keys of a strip's cells, whose rows are `lane_rows`.
+pub inline fn Sheet.strip_keys(self, tier: Tier, column: Column) -> Lanes {
+  start = @strip_number(tier, column) * 2 * @width
+  bytes = @codes[start..start + read_size]
+
+  // A code lies within four bytes that start at an even one. These are all such words.
+  var words = [u32(0); 16]
+  for at in 0..8 { words[at] = bytes.load_le32(4 * at) }
+  for at in 0..8 { words[8 + at] = bytes.load_le32(4 * at + 2) }
+
+  width = u32(@width)
+  rows = lane_keys[column % 16]
+  lanes_of(lane => {
+    bit = u32(lane) * width
+    word = words[(bit >> 5) | ((bit >> 1) & 8)]
+
+    // The shift drops the later codes, and the mask the earlier ones.
+    code = (word <<% Int(32 - width - (bit & 15))) & @code_mask()
+    code | rows[lane] | place_of(tier * strip_size, column)
+  })
+}
+
+// Returns the least key of each of 16 strips side by side, or less than it by the bits of `doubt`.
+// Lanes past the last column hold nothing of use.
+pub inline fn Sheet.least_keys(self, tier: Tier, left: Column) -> Lanes {
+  start = @strip_number(tier, left)
+  entries = @minima[start..start + 16]
+  lanes_of(lane => {
+    entry = u32(entries[lane])
+    place = ((entry & 15) << column_bits) | place_of(tier * strip_size, 0)
+    ((entry & 0xfff0) << 16) | place | ((u32(left) + u32(lane)) % max_columns)
+  })
+}
+
+// The bits of a code that the table of minima has no room for. There are none below 4,096 prices.
+pub inline fn Sheet.doubt(self) -> u32 { @code_mask() & 0xf_ffff }
+
+inline fn Sheet.code_mask(self) -> u32 { blank <<% (32 - Int(@width)) }
+
+inline fn place_of(row: Row, column: Column) -> u32 { u32((row << column_bits) + column) }
+
+// The keys of the cells on sale are those below this.
+pub inline fn Sheet.first_sold_out(self) -> ShortKey { u32(@sold_out) << (32 - Int(@width)) }
+
+// The key's cell may be just past the end of a row or of the band, as a floor's can be.
+pub inline fn Sheet.shorten(self, key: Key) -> ShortKey {
+  cell = cell_in(key)
+  u32((code_in(key) << (32 - Int(@width))) + (cell.row << column_bits) + cell.column)
+}
+
+pub inline fn Sheet.code_of(self, key: ShortKey) -> u32 { key >> (32 - Int(@width)) }
+
+pub inline fn row_of(key: ShortKey) -> Row { Int((key >> column_bits) % max_rows) }
+
+pub inline fn column_of(key: ShortKey) -> Column { Int(key % max_columns) }
+
+pub fn Sheet.byte_size(self) -> Int { @codes.size + 2 * @minima.size }
