@@ -2,7 +2,7 @@
 
 pub module
 
-import time { Date, DayNumber }
+import time { Date }
 import ./index/band { Band }
 import ./index/feed { Feed }
 import ./index/ranking { no_price, rank }
@@ -11,6 +11,8 @@ import ./index/grid { Cell, Key, Span, cell_in, code_in, key_of, max_span }
 import ./index/minima { Minima }
 import ./index/prices { PriceList }
 import ./index/region { Interval, Region }
+import ./index/sheet { Sheet, ShortKey, column_of, row_of }
+import ./index/sieve { Sieve }
 import ./index/walk { Walk }
 
 // An amount in the currency's smallest unit, such as cents.
@@ -50,12 +52,18 @@ RouteError is Shown {
 
 // One route's prices. Row 0 of its band is `first_day`, and column 0 is `shortest_stay`.
 pub type Route {
-  first_day: DayNumber,
-  shortest_stay: Nights,
+  first_day: i32,
+  shortest_stay: i32,
+  rows: u16,
+  columns: u16,
+  layout: Layout,
   prices: PriceList,
-  band: Band,
-  minima: Minima,
 }
+
+// A band that's too large for a sheet is slower to search, and needs tables at several levels.
+type Layout = small(Sheet) | large(Box<LargeBand>)
+
+data LargeBand { band: Band, minima: Minima }
 
 // Keeps the fares whose stay is permitted, which may come in any order. Dates that have no fare are
 // sold out. It fails if two fares that it would keep have the same dates and different prices.
@@ -72,12 +80,18 @@ pub fn Route.new(fares: [Fare], permitted: Stay = Stay {}) -> Route fails RouteE
   }
 
   Route {
-    first_day: days.least,
-    shortest_stay: stays.least,
+    first_day: i32(days.least),
+    shortest_stay: i32(stays.least),
+    rows: u16(rows),
+    columns: u16(columns),
+    layout: layout_of(band),
     prices: PriceList.of(prices),
-    minima: Minima.of(band),
-    band,
   }
+}
+
+fn layout_of(take band: Band) -> Layout {
+  if Sheet.of(band) is some(sheet) { return :small(sheet) }
+  :large(Box.of(LargeBand { minima: Minima.of(band), band }))
 }
 
 // Returns none if the trip is sold out, or its stay isn't permitted.
@@ -92,7 +106,7 @@ pub fn Route.price(self, departs: Date, returns: Date) -> Price? {
 // To get the next page without keeping a Search, pass the last trip that was shown as `after`. The
 // route needn't have that trip, so this also works on a route that was rebuilt with new prices.
 pub fn Route.cheapest(self, query: Query, count: Size, after: Trip? = none) -> List<Trip> {
-  claim every trip in result { query.allows(trip) }
+  tested claim every trip in result { query.allows(trip) }
   claim result.size <= count
 
   // Nobody is offered a trip that they can't buy at that price, or the same trip twice.
@@ -113,50 +127,74 @@ pub fn Route.search(self, query: Query, after: Trip? = none) -> Search {
     if result.covers(trip) { query.allows(trip) }
   }
 
-  region = @region_for(query) else return Search { route: self, walk: none }
+  region = @region_for(query) else return Search { route: self, cursor: :empty }
   floor = if after is some(trip) { @floor_after(trip) } else { 0 }
-  Search { route: self, walk: Walk.start(@band, @minima, region, floor) }
+  cursor: Cursor = match @layout {
+    :small(sheet) => :sieve(sheet, Sieve.start(sheet, region, floor))
+    :large(large) => :walk(large, Walk.start(large.band, large.minima, region, floor))
+  }
+
+  Search { route: self, cursor }
 }
 
 // The bytes that the route's lists hold.
 pub fn Route.byte_size(self) -> Int {
-  @prices.byte_size() + @band.byte_size() + @minima.byte_size()
+  @prices.byte_size() + match @layout {
+    :small(sheet) => sheet.byte_size()
+    :large(large) => large.band.byte_size() + large.minima.byte_size()
+  }
 }
 
-// It borrows its route. It has no walk if none of the route's dates fit the query.
-pub type Search { route: read Route, walk: Walk? }
+// It borrows its route.
+pub type Search { route: read Route, cursor: Cursor }
+
+// It's empty if none of the route's dates fit the query.
+type Cursor = empty | sieve(read Sheet, Sieve) | walk(read LargeBand, Walk)
 
 pub Search is Iterator {
   fn next(edit self) -> Trip? {
-    claim if result is some(trip) { @covers(trip) }
+    tested claim if result is some(trip) { @covers(trip) }
     claim every trip: Trip { @covers(trip) == (old self).covers(trip) }
 
-    edit walk = try @walk
-    @route.trip_for(try walk.next(@route.band, @route.minima))
+    match edit @cursor {
+      :empty => none
+      :sieve(sheet, sieve) => @route.trip_in(sheet, try sieve.next(sheet))
+      :walk(large, walk) => @route.trip_for(try walk.next(large.band, large.minima))
+    }
   }
 }
 
 // Returns the next `count` trips. If it returns fewer, there are no more.
-pub fn Search.more(edit self, count: Size) -> List<Trip> {
-  claim result.size <= count and every trip in result { @covers(trip) }
+pub simd fn Search.more(edit self, count: Size) -> List<Trip> {
+  claim result.size <= count
+  tested claim every trip in result { @covers(trip) }
   claim every trip: Trip { @covers(trip) == (old self).covers(trip) }
 
   var trips = List<Trip>()
   trips.reserve(min(count, 32))  // The count may be far more than there are trips.
-  while trips.size < count and @next() is some(trip) { trips.push(trip) }
+  if edit @cursor is :sieve(sheet, sieve) {
+    while trips.size < count {
+      keys = sieve.next_few(sheet, count - trips.size)
+      if keys.is_empty() { break }
+      for key in keys { trips.push(@route.trip_in(sheet, key)) }
+    }
+  } else {
+    while trips.size < count and @next() is some(trip) { trips.push(trip) }
+  }
+
   trips
 }
 
 fn Route.region_for(self, query: Query) -> Region? {
   Region.of(
-    @band.rows,
-    @band.columns,
+    @rows,
+    @columns,
     query.departs.days_since(@first_day),
     Interval {
       low: query.stay.shortest - @shortest_stay,
       high: query.stay.longest - @shortest_stay,
     },
-    query.returns.days_since(@first_day + @shortest_stay),
+    query.returns.days_since(Int(@first_day) + @shortest_stay),
   )
 }
 
@@ -173,14 +211,18 @@ fn Route.floor_after(self, trip: Trip) -> Key {
   code = @prices.count_below(trip.price)
   has_price = code < @prices.size and @prices.get(code) == trip.price
   if not has_price or row < 0 { return key_of(code, Cell { row: 0, column: 0 }) }
-  if row >= @band.rows { return key_of(code, Cell { row: @band.rows, column: 0 }) }
-  key_of(code, Cell { row, column: (column + 1).clamp(0, @band.columns) })
+  if row >= @rows { return key_of(code, Cell { row: @rows, column: 0 }) }
+  key_of(code, Cell { row, column: (column + 1).clamp(0, @columns) })
 }
 
 // Returns none if the cell is sold out, or lies off the band.
 fn Route.code_at(self, row: Int, column: Int) -> u32? {
-  if not (0 <= row < @band.rows and 0 <= column < @band.columns) { return none }
-  code = u32(@band.code_at(Cell { row, column }))
+  if not (0 <= row < @rows and 0 <= column < @columns) { return none }
+  code = match @layout {
+    :small(sheet) => sheet.code_at(Cell { row, column })
+    :large(large) => u32(large.band.code_at(Cell { row, column }))
+  }
+
   if code == @prices.size { none } else { code }
 }
 
@@ -190,13 +232,18 @@ fn Route.place_of(self, departs: Date, returns: Date) -> (Int, Int) {
   (day - @first_day, number_of(returns) - day - @shortest_stay)
 }
 
-fn Route.trip_for(self, key: Key) -> Trip {
-  cell = cell_in(key)
+inline fn Route.trip_in(self, sheet: Sheet, key: ShortKey) -> Trip {
+  @trip_at(Cell { row: row_of(key), column: column_of(key) }, sheet.code_of(key))
+}
+
+fn Route.trip_for(self, key: Key) -> Trip { @trip_at(cell_in(key), u32(code_in(key))) }
+
+inline fn Route.trip_at(self, cell: Cell, code: u32) -> Trip {
   day = @first_day + cell.row
   Trip {
     departs: date_of(day),
     returns: date_of(day + @shortest_stay + cell.column),
-    price: @prices.get(u32(code_in(key))),
+    price: @prices.get(code),
   }
 }
 
@@ -237,8 +284,9 @@ spec fn comes_before(a: Trip, b: Trip) -> Bool {
 pub spec fn Search.covers(self, trip: Trip) -> Bool {
   row = trip.departs.day_number() - @route.first_day
   column = trip.returns.day_number() - trip.departs.day_number() - @route.shortest_stay
-  @walk is some(walk)
-    and 0 <= row < 1 << 14
-    and 0 <= column < 1 << 14
-    and walk.region.has(Cell { row, column })
+  0 <= row < 1 << 14 and 0 <= column < 1 << 14 and match @cursor {
+    :empty => false
+    :sieve(_, sieve) => sieve.region.has(Cell { row, column })
+    :walk(_, walk) => walk.region.has(Cell { row, column })
+  }
 }

@@ -1,5 +1,6 @@
 // Bands for the other tests in this folder.
 
+import random
 import ./band { Band }
 import ./feed { Feed }
 import ./grid { Span }
@@ -14,4 +15,16 @@ pub fn band_of(rows: Span, columns: Span, price: fn(Int, Int) -> Int?) -> Band {
 
   (prices, ranks) = rank(feed.prices)
   Band.new(feed, ranks, prices.size, 0, 0, rows, columns) else panic("each cell has one fare")
+}
+
+pub type Prices = flat | scattered | rising | falling
+
+pub fn year_of(prices: Prices) -> Band {
+  var rng = random.new(7)
+  band_of(365, 60, (row, column) => match prices {
+    :flat => 100
+    :scattered => rng.below(5000)
+    :rising => row + 9 * column
+    :falling => 5000 - 9 * row - column
+  })
 }

@@ -124,7 +124,7 @@ pub inline fn Sheet.strip_keys(self, tier: Tier, column: Column) -> Lanes {
   rows = lane_keys[column % 16]
   lanes_of(lane => {
     bit = u32(lane) * width
-    word = words[(bit >> 5) | ((bit >> 1) & 8)]
+    word = words[Int(((bit >> 5) | ((bit >> 1) & 8)) & 15)]
 
     // The shift drops the later codes, and the mask the earlier ones.
     code = (word <<% Int(32 - width - (bit & 15))) & @code_mask()
@@ -139,8 +139,9 @@ pub inline fn Sheet.least_keys(self, tier: Tier, left: Column) -> Lanes {
   entries = @minima[start..start + 16]
   lanes_of(lane => {
     entry = u32(entries[lane])
-    place = ((entry & 15) << column_bits) | place_of(tier * strip_size, 0)
-    ((entry & 0xfff0) << 16) | place | ((u32(left) + u32(lane)) % max_columns)
+    ((entry & 0xfff0) << 16)
+      | ((entry & 15) << column_bits)
+      | (place_of(tier * strip_size, left) + u32(lane))
   })
 }
 

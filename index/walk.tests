@@ -1,6 +1,5 @@
-import random
 import ./region { Interval }
-import ./samples { band_of }
+import ./samples { Prices, year_of }
 
 // An upper limit on the codes that are read to find the best `count` cells.
 fn codes_read(band: Band, region: Region, count: Int) -> Int {
@@ -13,18 +12,6 @@ fn codes_read(band: Band, region: Region, count: Int) -> Int {
 
   expect found == count
   total
-}
-
-type Prices = flat | scattered | rising | falling
-
-fn year_of(prices: Prices) -> Band {
-  var rng = random.new(7)
-  band_of(365, 60, (row, column) => match prices {
-    :flat => 100
-    :scattered => rng.below(5000)
-    :rising => row + 9 * column
-    :falling => 5000 - 9 * row - column
-  })
 }
 
 test "the best five of a week or two in spring leave most of its prices unread" {

@@ -1,8 +1,8 @@
 // Compares the package with a plain filter and sort.
 
-import fares { Price, Query, Route, Stay, Trip }
+import fares { Fare, Price, Query, Route, Stay, Trip }
 import random
-import ./plain { plain_conflict, plain_search }
+import ./plain { plain_after, plain_conflict, plain_search }
 import ./samples { calendar, days, fare, trip }
 
 // Slopes put each block's minimum at its edge, often just outside the query.
@@ -18,6 +18,9 @@ fn price(prices: Prices, departs: Int, nights: Int, edit rng: random.Rng) -> Pri
     :falling => 100_000 - departs - 5 * nights
   }
 }
+
+// Each test that uses this runs twice, and the fare makes its band too large for a sheet.
+fn maybe_a_distant_fare() -> List<Fare> { each([], [fare(600, 603, 3)]) }
 
 // Returns a range that may stick out of 0..size, and is often all of it.
 fn some_range(size: Int, edit rng: random.Rng) -> (Int, Int) {
@@ -53,6 +56,7 @@ test "a small calendar's pages are the plain search's trips" (seed: u32, prices:
   var rng = random.new(seed)
   (count, stays) = (1 + rng.below(50), 1 + rng.below(36))
   var all = calendar(count, stays, (departs, nights) => price(prices, departs, nights, edit rng))
+  all.extend(maybe_a_distant_fare())
   rng.shuffle(edit all)
   permitted = Stay { shortest: rng.below(4), longest: stays - rng.below(2) * rng.below(stays) }
   route = Route.new(all, permitted)
@@ -68,6 +72,7 @@ test "pages that resume after their last trip are the plain search's trips" (
 ) {
   var rng = random.new(seed)
   all = calendar(40, 20, (departs, nights) => price(prices, departs, nights, edit rng))
+    + maybe_a_distant_fare()
   route = Route.new(all)
   query = some_query(40, 20, edit rng)
   var trips = List<Trip>()
@@ -86,7 +91,7 @@ test "a search can resume after a trip that the route doesn't have" {
     none
   } else {
     2 + (departs + nights) % 2 * 2
-  })
+  }) + maybe_a_distant_fare()
 
   permitted = Stay { shortest: 2 }
   route = Route.new(all, permitted)
@@ -95,10 +100,7 @@ test "a search can resume after a trip that the route doesn't have" {
   for nights in [-20_000, 0, 1, 2, 3, 4, 5, 20_000] {
     for cents in [0, 2, 3, 4, 5, Int.max_value()] {
       last = trip(departs, departs + nights, cents)
-      later = in_order.filter(
-        next => (next.price, next.departs, next.returns) > (last.price, last.departs, last.returns)
-      )
-      expect route.search(Query {}, after: last).list() == later
+      expect route.search(Query {}, after: last).list() == plain_after(in_order, last)
     }
   }
 }
@@ -106,7 +108,7 @@ test "a search can resume after a trip that the route doesn't have" {
 // Only a wide query starts at the upper levels, and scattered fares make a wide band cheaply.
 test "a wide, sparse calendar's pages are the plain search's trips" (seed: u32, prices: Prices) {
   var rng = random.new(seed), dates = Set<(Int, Int)>()
-  (count, stays) = try rng.choice([(130, 130), (330, 270), (1200, 20), (20, 1200)])
+  (count, stays) = try rng.choice([(130, 130), (330, 270), (1200, 20), (20, 1200), (512, 128)])
   for _ in 0..500 { dates.add((rng.below(count), rng.below(stays))) }
   all = dates.map(
     ((departs, nights)) => fare(departs, departs + nights, price(prices, departs, nights, edit rng))
@@ -126,6 +128,50 @@ test "a full year with four-byte codes gives the plain search's trips" {
   expect route.byte_size() > 4 * all.size + 4 * 65_536
   for query in [Query {}, Query { departs: days(3, 360), returns: days(100, 500) }] {
     expect all_pages(route, query, edit rng) == plain_search(all, Stay {}, query)
+  }
+}
+
+// With many prices, the table of minima has only part of each code.
+test "a full year's first pages are the plain search's trips" {
+  prices = each(Prices.all)
+  var rng = random.new(2)
+  all = calendar(330, 30, (departs, nights) => price(prices, departs, nights, edit rng))
+  route = Route.new(all)
+  for _ in 0..8 {
+    query = some_query(330, 30, edit rng)
+    var search = route.search(query), kept = List<Trip>(), resumed = List<Trip>()
+    for _ in 0..10 {
+      kept.extend(search.more(10))
+      resumed.extend(route.cheapest(query, 10, after: resumed.last()))
+    }
+
+    expected = plain_search(all, Stay {}, query)
+    expect kept == expected.first_items(100) and resumed == kept
+  }
+}
+
+test "a search resumes after each corner of the largest sheet" {
+  cents = each(5, 6, 7)
+  all = [
+    fare(0, 0, 6),
+    fare(0, 127, 6),
+    fare(1, 1, 6),
+    fare(511, 511, 6),
+    fare(511, 638, 6),
+    fare(9, 9, 7),
+  ]
+  in_order = plain_search(all, Stay {}, Query {})
+  for (departs, returns) in [
+    (0, 0),
+    (0, 127),
+    (0, 128),
+    (511, 511),
+    (511, 638),
+    (511, 639),
+    (512, 512),
+  ] {
+    last = trip(departs, returns, cents)
+    expect Route.new(all).cheapest(Query {}, 9, after: last) == plain_after(in_order, last)
   }
 }
 

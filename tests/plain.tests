@@ -19,6 +19,12 @@ pub fn plain_search(all: [Fare], permitted: Stay, query: Query) -> List<Trip> {
   trips.sorted_by(trip => (trip.price, trip.departs, trip.returns))
 }
 
+pub fn plain_after(trips: [Trip], last: Trip) -> List<Trip> {
+  trips.filter(
+    trip => (trip.price, trip.departs, trip.returns) > (last.price, last.departs, last.returns)
+  )
+}
+
 // The first permitted fare whose dates are on sale for more, or at all if it's sold out.
 pub fn plain_conflict(all: [Fare], permitted: Stay) -> Fare? {
   all.first_where(fare => {

@@ -47,11 +47,17 @@ test "errors say what's wrong" {
     == "the stays span 16001 lengths, and the limit is 16000"
 }
 
-test "a trip takes one byte with up to 255 prices, and two with more" {
-  (distinct, width) = each((255, 1), (256, 2))
+test "a trip takes as many bits as its route's prices and a sold-out mark need" {
+  (distinct, bits) = each((1, 1), (127, 7), (128, 8), (255, 8), (256, 9))
   all = calendar(320, 30, (departs, nights) => 20_000 + (departs * 30 + nights) % distinct)
-  tables = 32 * (40 + 5 + 2)
-  evenly_spaced_prices = 16 + 8
+  (minima, evenly_spaced_prices, padding) = (2 * all.size / 16, 16 + 8, 64)
+  expect Route.new(all).byte_size() == bits * all.size / 8 + minima + evenly_spaced_prices + padding
+}
+
+test "in a large band, a trip takes one byte with up to 255 prices, and two with more" {
+  (distinct, width) = each((255, 1), (256, 2))
+  all = calendar(640, 30, (departs, nights) => 20_000 + (departs * 30 + nights) % distinct)
+  (tables, evenly_spaced_prices) = (32 * (80 + 10 + 3), 16 + 8)
   expect Route.new(all).byte_size() == width * all.size + evenly_spaced_prices + tables
 }
 

@@ -1,0 +1,230 @@
+// Goes through a region of a sheet from the least key up, a batch of up to 16 at a time.
+//
+// For each batch, the table of minima gives a bound that enough cells are known to be within. Only
+// the strips whose minimum is within it are read, and a shortlist keeps their least keys. All that
+// a batch needs from the last one is a floor, so a resumed search costs no more than one that was
+// kept.
+
+import masks
+import ./band { strip_size }
+import ./grid { Cell, Key }
+import ./lanes { Lanes, Shortlist, blank, lanes_of, lesser, sorted }
+import ./region { Diagonal, Region }
+import ./sheet { Column, Row, Sheet, ShortKey, Tier, column_of, lane_rows, max_columns, row_of }
+
+// A region whose rectangle has fewer cells than this is read whole, since the table of minima would
+// cost more than it could save.
+const min_cells_to_skip = 512
+
+// A bound for more keys than this would let most strips through.
+const max_sure_keys = 12
+
+type Count = Int where 0 <= it <= 16
+
+// It has yet to give the keys in `batch[given..found]`, and then those from `floor` up.
+pub type Sieve {
+  pub readonly region: Region,
+  floor: ShortKey,
+  batch: Lanes = [blank; 16],
+  given: Count = 0,
+  found: Count = 0,
+  is_last_batch: Bool = false,
+  strips_read: Int = 0,
+} where given <= found
+  tested claim every at in @given..@found {
+    @region.has(Cell { row: row_of(@batch[at]), column: column_of(@batch[at]) })
+  }
+
+// It leaves out the keys below `floor`.
+pub inline fn Sieve.start(sheet: Sheet, region: Region, floor: Key) -> Sieve {
+  Sieve { region, floor: sheet.shorten(floor) }
+}
+
+// Returns some of the next `wanted` keys, and none only if there are no more on sale. The sheet has
+// to be the one given to `start`.
+pub inline fn Sieve.next_few(edit self, sheet: Sheet, wanted: Size) -> edit [ShortKey] {
+  require wanted > 0
+
+  if @given == @found and not @is_last_batch { @sift(sheet, wanted) }
+  start = @given
+  @given = min(start + wanted, @found)
+  @batch[start..@given]
+}
+
+// Returns the next key. It expects to be asked for more.
+pub inline fn Sieve.next(edit self, sheet: Sheet) -> ShortKey? {
+  if @given == @found and not @is_last_batch { @sift(sheet, max_sure_keys) }
+  @next_few(sheet, 1).first()
+}
+
+// A region, in the ranges of a sheet.
+data Area {
+  top: Row,
+  bottom: Row,
+  left: Column,
+  right: Column,
+  first_diagonal: Diagonal,
+  last_diagonal: Diagonal,
+} where top <= bottom, left <= right, first_diagonal <= last_diagonal
+
+inline fn Area.of(region: Region) -> Area {
+  Area {
+    top: region.top,
+    bottom: region.bottom,
+    left: region.left,
+    right: region.right,
+    first_diagonal: region.first_diagonal,
+    last_diagonal: region.last_diagonal,
+  }
+}
+
+inline fn Area.first_tier(self) -> Tier { @top / strip_size }
+
+inline fn Area.last_tier(self) -> Tier { @bottom / strip_size }
+
+inline fn Area.width(self) -> Int { @right - @left + 1 }
+
+// Returns the first and the last row of 16 columns. Those past the right side have no rows.
+inline fn Area.rows_from(self, left: Column) -> ([i32; 16], [i32; 16]) {
+  var first = [i32(0); 16], last = [i32(0); 16]
+  for lane in 0..16 {
+    column = i32(left) + i32(lane)
+    first[lane] = max(i32(@top), i32(@first_diagonal) - column)
+    last[lane] = if column <= i32(@right) {
+      min(i32(@bottom), i32(@last_diagonal) - column)
+    } else {
+      -1
+    }
+  }
+
+  (first, last)
+}
+
+// Finds the next batch.
+simd fn Sieve.sift(edit self, sheet: Sheet, wanted: Size) {
+  (area, floor) = (Area.of(@region), @floor)
+  var shortlist = Shortlist.new(), bound = blank
+  if (area.bottom - area.top + 1) * area.width() < min_cells_to_skip {
+    for tier in area.first_tier()..=area.last_tier() {
+      for column in area.left..=area.right {
+        shortlist.add(heights(sheet, area, floor, tier, column))
+      }
+    }
+
+    @strips_read += (area.last_tier() - area.first_tier() + 1) * area.width()
+  } else {
+    bound = bound_for(sheet, area, floor, wanted)
+    each_strip_within(sheet, area, min(bound, sheet.first_sold_out()), places => {
+      for place in places {
+        shortlist.add(heights(sheet, area, floor, place / max_columns, place % max_columns))
+      }
+
+      @strips_read += places.size
+    })
+  }
+
+  // Every cell up to this height is on the shortlist. That's at least one, if any is left.
+  complete = min(bound - floor, shortlist.complete_through())
+  sold_out = sheet.first_sold_out() - floor
+  least = shortlist.least()
+  found =
+    masks.bitmask_x16(lane => (least[lane] <= complete) & (least[lane] < sold_out)).count_ones()
+
+  @batch = lanes_of(lane => least[lane] +% floor)
+  @given = 0
+  @found = found
+  @is_last_batch = (found < 16) & (complete >= sold_out)
+  if found > 0 { @floor = @batch[found - 1] + 1 }
+}
+
+// Returns how far each of a strip's keys is above the floor, or a blank if it's outside the area. A
+// key below the floor wraps around, and so comes after those that are sold out.
+inline fn heights(sheet: Sheet, area: Area, floor: ShortKey, tier: Tier, column: Column) -> Lanes {
+  keys = sheet.strip_keys(tier, column)
+  rows = lane_rows[column % 16]
+
+  // A number before a range wraps around too, so that one comparison tests both ends.
+  row = u32.wrap(tier * strip_size - area.top)
+  diagonal = u32.wrap(tier * strip_size + column - area.first_diagonal)
+  (last_row, last_diagonal) =
+    (u32(area.bottom - area.top), u32(area.last_diagonal - area.first_diagonal))
+  lanes_of(lane => {
+    is_inside = (rows[lane] +% row <= last_row) & (rows[lane] +% diagonal <= last_diagonal)
+    if is_inside { keys[lane] -% floor } else { blank }
+  })
+}
+
+// Returns a key with `wanted` of the area's cells between the floor and it, or with `max_sure_keys`
+// if that's fewer. It's blank if the minima don't show that many.
+inline fn bound_for(sheet: Sheet, area: Area, floor: ShortKey, wanted: Size) -> ShortKey {
+  var least = [blank; 16]
+  for left in area.left..=area.right by 16 {
+    (first, last) = area.rows_from(left)
+    for tier in area.first_tier()..=area.last_tier() {
+      keys = sheet.least_keys(tier, left)
+      wanted_keys = lanes_of(lane => {
+        row = i32(row_of(keys[lane]))
+        is_wanted = (first[lane] <= row) & (row <= last[lane]) & (keys[lane] >= floor)
+        if is_wanted { keys[lane] } else { blank }
+      })
+
+      // Rotating gives every lane a share, even if the area has only a few columns.
+      both = lesser(least, wanted_keys)
+      least = lanes_of(lane => both[(lane + 9) % 16])
+    }
+  }
+
+  sorted(least)[wanted.clamp(1, max_sure_keys) - 1] | sheet.doubt()
+}
+
+// A strip's tier times `max_columns`, plus its column.
+type Place = u16
+
+// The positions of each byte's set bits.
+const set_bits: [[u8; 8]; 256] = list_set_bits()
+
+fn list_set_bits() -> [[u8; 8]; 256] {
+  var lists = [[u8(0); 8]; 256]
+  for byte in 0..256 {
+    var count = 0
+    for bit in 0..8 {
+      if (byte >> bit) & 1 == 0 { continue }
+      lists[byte][count] = u8(bit)
+      count += 1
+    }
+  }
+
+  lists
+}
+
+// Visits the area's strips whose minimum may be at most `bound`, many at a time.
+inline fn each_strip_within(sheet: Sheet, area: Area, bound: ShortKey, visit: fn([Place])) {
+  var places = [Place(0); 128], count = 0
+  for left in area.left..=area.right by 16 {
+    (first, last) = area.rows_from(left)
+    for tier in area.first_tier()..=area.last_tier() {
+      keys = sheet.least_keys(tier, left)
+      top = i32(tier * strip_size)
+      within = masks.bitmask_x16(
+        lane => (first[lane] < top + strip_size) & (top <= last[lane]) & (keys[lane] <= bound)
+      )
+      if within == 0 { continue }
+
+      // All eight places are written, and the count moves past those that are real.
+      for half in 0..2 {
+        byte = (within >> (8 * half)) & 0xff
+        start = Place(tier * max_columns + left + 8 * half)
+        edit room = places[count..count + 8]
+        for at in 0..8 { room[at] = start + Place(set_bits[byte][at]) }
+        count += byte.count_ones()
+      }
+
+      if count > places.size - 16 {
+        visit(places[..count])
+        count = 0
+      }
+    }
+  }
+
+  visit(places[..count])
+}

@@ -1,0 +1,45 @@
+import ./band { Band }
+import ./grid { Cell, key_of }
+import ./region { Interval }
+import ./samples { Prices, band_of, year_of }
+
+// Returns the first `count` keys, and how many codes were read to find them.
+fn best(band: Band, region: Region, count: Int) -> (List<ShortKey>, Int) {
+  sheet = Sheet.of(band) else panic("the band fits a sheet")
+  var sieve = Sieve.start(sheet, region, 0), keys = List<ShortKey>()
+  while keys.size < count {
+    few = sieve.next_few(sheet, count - keys.size)
+    if few.is_empty() { break }
+    keys.extend(few)
+  }
+
+  (keys, strip_size * sieve.strips_read)
+}
+
+const all = Interval { low: 0, high: 999 }
+
+test "the best five of a week or two in spring leave most of its prices unread" {
+  spring = Interval { low: 59, high: 150 }
+  region = try Region.of(365, 60, spring, Interval { low: 7, high: 14 }, spring)
+  (keys, codes_read) = best(year_of(each(Prices.all)), region, 5)
+
+  // The region has 652 cells.
+  expect keys.size == 5 and codes_read < 652 / 2
+}
+
+test "the best ten of a whole year read under a fiftieth of its prices" {
+  (keys, codes_read) = best(year_of(each(Prices.all)), try Region.of(365, 60, all, all, all), 10)
+  expect keys.size == 10 and codes_read < 365 * 60 / 50
+}
+
+test "no key is lost when all the cheapest are in one lane" {
+  rows = each(20, 100)
+  band = band_of(rows, 20, (row, column) => if (row + 3 * column) % 16 == 0 { row } else { 500 })
+  sheet = try Sheet.of(band)
+  expected = List.filled_by(rows * 20, at => {
+    cell = Cell { row: at / 20, column: at % 20 }
+    sheet.shorten(key_of(band.code_at(cell), cell))
+  })
+
+  expect best(band, try Region.of(rows, 20, all, all, all), 9999).0 == expected.sorted()
+}
