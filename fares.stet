@@ -128,6 +128,9 @@ pub fn Route.search(self, query: Query, after: Trip? = none) -> Search {
   }
 
   region = @region_for(query) else return Search { route: self, cursor: :empty }
+  if @layout is :small(sheet) { Sieve.prefetch(sheet, region) }
+  if after is none { @prices.prefetch() }
+
   floor = if after is some(trip) { @floor_after(trip) } else { 0 }
   cursor: Cursor = match @layout {
     :small(sheet) => :sieve(sheet, Sieve.start(sheet, region, floor))
@@ -175,7 +178,8 @@ pub simd fn Search.more(edit self, count: Size) -> List<Trip> {
   if edit @cursor is :sieve(sheet, sieve) {
     while trips.size < count {
       keys = sieve.next_few(sheet, count - trips.size)
-      if keys.is_empty() { break }
+      last = keys.last() else break
+      @route.prices.prefetch_after(sheet.code_of(last))  // They're for the next page.
       for key in keys { trips.push(@route.trip_in(sheet, key)) }
     }
   } else {

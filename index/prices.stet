@@ -92,4 +92,17 @@ pub fn PriceList.count_below(self, price: Natural) -> u32 {
   low
 }
 
+// Starts to fetch a list of up to a thousand prices or so, or the runs of a longer one.
+pub inline fn PriceList.prefetch(self) {
+  for line in 0..8 { @runs.prefetch(min(4 * line, @runs.size - 1)) }
+  for line in 0..8 { @bytes.prefetch(min(64 * line, @bytes.size - 1)) }
+}
+
+// Starts to fetch the prices that come a little after a code's.
+pub inline fn PriceList.prefetch_after(self, code: u32) {
+  run = @runs[code / run_size]
+  at = run.start + Int(code % run_size) * run.stride / 8
+  for line in 1..4 { @bytes.prefetch(at + 64 * line) }
+}
+
 pub fn PriceList.byte_size(self) -> Int { 16 * @runs.size + @bytes.size }

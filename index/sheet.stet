@@ -167,4 +167,16 @@ pub inline fn row_of(key: ShortKey) -> Row { Int((key >> column_bits) % max_rows
 
 pub inline fn column_of(key: ShortKey) -> Column { Int(key % max_columns) }
 
+// Starts to fetch the minima of a tier's strips, and their codes too if there are few enough.
+pub inline fn Sheet.prefetch(self, tier: Tier, left: Column, right: Column, has_codes: Bool) {
+  (first, last) = (@strip_number(tier, left), @strip_number(tier, right))
+  @minima.prefetch(first)
+  @minima.prefetch(last)
+  if not has_codes { return }
+
+  // Fetching a line again costs less than a loop whose length can't be guessed.
+  (start, end) = (first * 2 * @width, (last + 1) * 2 * @width)
+  for line in 0..7 { @codes.prefetch(min(start + 64 * line, end)) }
+}
+
 pub fn Sheet.byte_size(self) -> Int { @codes.size + 2 * @minima.size }

@@ -40,6 +40,17 @@ pub inline fn Sieve.start(sheet: Sheet, region: Region, floor: Key) -> Sieve {
   Sieve { region, floor: sheet.shorten(floor) }
 }
 
+// Starts to fetch what the first batch will read. A route is seldom in the cache, so waiting for
+// the minima and then for the strips would take longer than fetching some strips that aren't
+// needed.
+pub inline fn Sieve.prefetch(sheet: Sheet, region: Region) {
+  area = Area.of(region)
+  is_small = area.width() <= 16 and area.last_tier() - area.first_tier() < 8
+  for tier in area.first_tier()..=area.last_tier() {
+    sheet.prefetch(tier, area.left, area.right, is_small)
+  }
+}
+
 // Returns some of the next `wanted` keys, and none only if there are no more on sale. The sheet has
 // to be the one given to `start`.
 pub inline fn Sieve.next_few(edit self, sheet: Sheet, wanted: Size) -> edit [ShortKey] {
