@@ -6,7 +6,7 @@ import time { Date }
 import ./index/band { Band }
 import ./index/feed { Feed }
 import ./index/ranking { no_price, rank }
-import ./index/calendar { date_of, number_of }
+import ./index/calendar { Stretch, date_of, number_of }
 import ./index/grid { Cell, Key, Span, cell_in, code_in, key_of, max_span }
 import ./index/minima { Minima }
 import ./index/prices { PriceList }
@@ -180,7 +180,7 @@ pub simd fn Search.more(edit self, count: Size) -> List<Trip> {
       keys = sieve.next_few(sheet, count - trips.size)
       last = keys.last() else break
       @route.prices.prefetch_after(sheet.code_of(last))  // They're for the next page.
-      for key in keys { trips.push(@route.trip_in(sheet, key)) }
+      @route.add_trips(sheet, keys, edit trips)
     }
   } else {
     while trips.size < count and @next() is some(trip) { trips.push(trip) }
@@ -236,7 +236,23 @@ fn Route.place_of(self, departs: Date, returns: Date) -> (Int, Int) {
   (day - @first_day, number_of(returns) - day - @shortest_stay)
 }
 
-inline fn Route.trip_in(self, sheet: Sheet, key: ShortKey) -> Trip {
+// It's `trip_in` for each key, but finds the route's place in the calendar only once.
+inline fn Route.add_trips(self, sheet: Sheet, keys: [ShortKey], edit trips: List<Trip>) {
+  if Stretch.from(@first_day) is some(departures)
+      and Stretch.from(Int(@first_day) + @shortest_stay) is some(returns) {
+    for key in keys {
+      trips.push(Trip {
+        departs: departures.date(row_of(key)),
+        returns: returns.date(row_of(key) + column_of(key)),
+        price: @prices.get(sheet.code_of(key)),
+      })
+    }
+  } else {
+    for key in keys { trips.push(@trip_in(sheet, key)) }
+  }
+}
+
+fn Route.trip_in(self, sheet: Sheet, key: ShortKey) -> Trip {
   @trip_at(Cell { row: row_of(key), column: column_of(key) }, sheet.code_of(key))
 }
 

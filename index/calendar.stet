@@ -1,49 +1,66 @@
-// Converts between dates and day numbers, as std does. Building a route is mostly that, so the
-// years in which flights are sold go by tables, and the others are left to std.
+// Converts between dates and day numbers by tables, and gives the same answers as std. Its
+// arithmetic would take longer than the rest of building a route or of searching one.
 
 import time { Date, DayNumber }
 
-// In these years every fourth is a leap year, starting with the first.
-const first_year = 2000
-const last_year = 2099
-const first_day = Date { year: first_year, month: 1, day: 1 }.day_number()
-const last_day = Date { year: last_year, month: 12, day: 31 }.day_number()
-const cycle_days = 4 * 365 + 1
-
-// The day before each month, as a count from `first_day - 1`.
-const month_starts: List<u16> = List.filled_by(12 * (last_year - first_year + 1), at => {
-  u16(Date { year: first_year + at / 12, month: at % 12 + 1, day: 1 }.day_number() - first_day)
+// Counting from March puts each leap day last, so that months start at the same offsets in all
+// years. Item 0 is for the March before year 0.
+const march_firsts: List<i32> = List.filled_by(10_001, at => {
+  march = Date { year: max(at - 1, 0), month: 3, day: 1 }
+  i32(march.day_number() - if at == 0 { 366 } else { 0 })
 })
 
-// A date in a cycle of four years.
+const days_since_march: [u16; 12] = [306, 337, 0, 31, 61, 92, 122, 153, 184, 214, 245, 275]
+
+pub inline fn number_of(date: Date) -> Int {
+  tested claim result == date.day_number()
+
+  march_first = march_firsts[date.year + Int(date.month >= 3)]
+  Int(march_first) + Int(days_since_march[date.month - 1]) + date.day - 1
+}
+
+// From this year until 2100 every fourth is a leap year. A stretch starts in one of those cycles,
+// and may end in the next.
+const first_year = 1904
+const first_day = Date { year: first_year, month: 1, day: 1 }.day_number()
+const cycle_days = 4 * 365 + 1
+const cycle_count = 48
+
+pub const stretch_days = 640
+
+// A date by the years since a leap year.
 data CycleDate { year: u8, month: u8, day: u8 }
-  where year < 4 and 1 <= month <= 12 and 1 <= day <= 31,
+  where year < 8 and 1 <= month <= 12 and 1 <= day <= 31,
     if month == 2 {
-      day <= if year == 0 { 29 } else { 28 }
+      day <= if year % 4 == 0 { 29 } else { 28 }
     },
     if month is 4 | 6 | 9 | 11 { day <= 30 }
 
-const cycle: List<CycleDate> = List.filled_by(cycle_days, at => {
+const cycle: List<CycleDate> = List.filled_by(cycle_days + stretch_days, at => {
   date = Date.from_day_number(first_day + at)
   CycleDate { year: u8(date.year - first_year), month: u8(date.month), day: u8(date.day) }
 })
 
-pub inline fn number_of(date: Date) -> DayNumber {
-  tested claim result == date.day_number()
+// A stretch of consecutive days, whose dates can be looked up.
+pub type Stretch { cycles: Int, start: Int }
+  where 0 <= cycles < cycle_count, 0 <= start < cycle_days
 
-  if not (first_year <= date.year <= last_year) { return date.day_number() }
-  first_day - 1 + Int(month_starts[12 * (date.year - first_year) + date.month - 1]) + date.day
+// Returns none if the day is outside the table's years.
+pub inline fn Stretch.from(day: Int) -> Stretch? {
+  if not (first_day <= day < first_day + cycle_count * cycle_days) { return none }
+  days = u32(day - first_day)
+  Stretch { cycles: days / cycle_days, start: days % cycle_days }
+}
+
+pub inline fn Stretch.date(self, days_later: Int) -> Date {
+  require 0 <= days_later < stretch_days
+
+  date = cycle[@start + days_later]
+  Date { year: first_year + 4 * @cycles + Int(date.year), month: date.month, day: date.day }
 }
 
 pub inline fn date_of(number: DayNumber) -> Date {
   tested claim result == Date.from_day_number(number)
 
-  if not (first_day <= number <= last_day) { return Date.from_day_number(number) }
-  days = number - first_day
-  date = cycle[days % cycle_days]
-  Date {
-    year: first_year + days / cycle_days * 4 + Int(date.year),
-    month: date.month,
-    day: date.day,
-  }
+  if Stretch.from(number) is some(stretch) { stretch.date(0) } else { Date.from_day_number(number) }
 }
