@@ -277,10 +277,11 @@ simd fn permitted_fares(fares: [Fare], permitted: Stay) -> Feed {
   for fare in fares {
     day = number_of(fare.departs)
     stay = number_of(fare.returns) - day
+    if not (permitted.shortest <= stay <= permitted.longest) { continue }
     days[kept] = i32(day)
     nights[kept] = i32(stay)
     prices[kept] = fare.price else no_price
-    kept += Int((permitted.shortest <= stay) & (stay <= permitted.longest))
+    kept += 1
   }
 
   days.truncate(kept)

@@ -33,10 +33,11 @@ pub simd fn Band.new(
 ) -> Band? {
   size = rows.round_up(strip_size) * columns
   positions = List.filled_by(ranks.size, at => {
+    // A date before the grid wraps around, so that one comparison tests both ends.
     row = u32.wrap(feed.days[at] -% first_day)
     column = u32.wrap(feed.nights[at] -% shortest_stay)
     is_on_grid = (row < u32(rows)) & (column < u32(columns))
-    if is_on_grid { u32.wrap(position(row, column, u32(columns))) } else { u32.max_value() }
+    if is_on_grid { position(u16(row), u16(column), columns) } else { u32.max_value() }
   })
 
   var codes = Narrow.filled(size, sold_out)
@@ -52,18 +53,18 @@ pub simd fn Band.new(
   Band { rows, columns, sold_out, codes }
 }
 
-inline fn position(row: u32, column: u32, columns: u32) -> u32 {
-  (row / strip_size *% columns +% column) *% strip_size +% row % strip_size
+inline fn position(row: u16, column: u16, columns: Span) -> u32 {
+  (u32(row) / strip_size * u32(columns) + u32(column)) * strip_size + u32(row) % strip_size
 }
 
 pub inline fn Band.code_at(self, cell: Cell) -> Code {
-  @codes.get(position(u32(cell.row), u32(cell.column), u32(@columns)))
+  @codes.get(position(u16(cell.row), u16(cell.column), @columns))
 }
 
 // Returns the codes of `cell`'s strip, from the top down.
 pub inline fn Band.strip_at(self, cell: Cell) -> [u32; 16] {
   top = cell.row - cell.row % strip_size
-  @codes.sixteen_at(position(u32(top), u32(cell.column), u32(@columns)))
+  @codes.sixteen_at(position(u16(top), u16(cell.column), @columns))
 }
 
 // Looks at the cells of `cell`'s strip that are in `rows`, and returns their least key that's at

@@ -25,12 +25,16 @@ pub simd fn rank(prices: [Int]) -> (List<Natural>, List<u32>) {
     return rank_by_sorting(prices)
   }
 
-  // `no_price` gets the bit after the greatest price's.
-  last_bit = greatest - least + 1
-  var ranks = prices.map(price => u32.wrap(if price < 0 { last_bit } else { price -% least }))
-  var marks = List.filled(last_bit / 64 + 1, u64(0))
-  for bit in ranks { marks[Int(bit >> 6)] |= u64(1) << Int(bit & 63) }
-  marks[last_bit / 64] &= ~(u64(1) << (last_bit & 63))
+  rank_by_bitmap(prices, least, u32(greatest - least + 1))
+}
+
+// The prices on sale have to be in `least..least + span`.
+inline fn rank_by_bitmap(prices: [Int], least: Natural, span: u32) -> (List<Natural>, List<u32>) {
+  // Each item is a price's bit at first. `no_price` gets the one after the greatest price's.
+  var ranks = prices.map(price => u32(if price < 0 { Int(span) } else { price - least }))
+  var marks = List.filled(span / 64 + 1, u64(0))
+  for bit in ranks { marks[bit / 64] |= u64(1) << Int(bit % 64) }
+  marks[span / 64] &= ~(u64(1) << Int(span % 64))
 
   var before = List.filled(marks.size, u32(0)), count = 0
   for at, word in marks {
@@ -38,17 +42,15 @@ pub simd fn rank(prices: [Int]) -> (List<Natural>, List<u32>) {
     count += word.count_ones()
   }
 
-  var distinct = List.filled(count + 1, Natural(0))
-  for at, edit bit in ranks {
-    word = Int(bit >> 6)
-    below = marks[word] & ((u64(1) << Int(bit & 63)) - 1)
-    position = before[word] +% u32(below.count_ones())
-    distinct[position] = max(prices[at], 0)
-    bit = position
+  var bits = List.filled(count + 1, u32(0))
+  for edit item in ranks {
+    bit = item
+    below = marks[bit / 64] & ((u64(1) << Int(bit % 64)) - 1)
+    item = before[bit / 64] + u32(below.count_ones())
+    bits[item] = bit
   }
 
-  distinct.truncate(count)
-  (distinct, ranks)
+  (bits[..count].map(bit => Natural(least + bit)), ranks)
 }
 
 fn rank_by_sorting(prices: [Int]) -> (List<Natural>, List<u32>) {

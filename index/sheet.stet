@@ -67,10 +67,10 @@ pub simd fn Sheet.of(band: Band) -> Sheet? {
   var minima = List.filled(strips + 15, u16(0)), at = 0
   for row in 0..band.rows by strip_size {
     for column in 0..band.columns {
-      strip = band.strip_at(Cell { row, column })
+      strip = arrays.map(band.strip_at(Cell { row, column }), code => u16(code))
       minima[at] = minimum_of(strip, width)
       rows = lane_rows[column % 16]
-      pack(lanes_of(lane => strip[rows[lane] % 16]), width, edit codes[at * 2 * width..])
+      pack(arrays.map(rows, each => strip[Int(each & 15)]), width, edit codes[at * 2 * width..])
       at += 1
     }
   }
@@ -78,26 +78,27 @@ pub simd fn Sheet.of(band: Band) -> Sheet? {
   Sheet { columns: u8(band.columns), width, sold_out, codes, minima }
 }
 
-inline fn minimum_of(strip: Lanes, width: Width) -> u16 {
+inline fn minimum_of(strip: [u16; 16], width: Width) -> u16 {
   var least = blank
-  for row in 0..16 {
-    least = min(least, (strip[row] << (32 - Int(width))) | u32(row))
-  }
-
-  u16(((least >> 16) & 0xfff0) | (least & 15))
+  for row in 0..16 { least = min(least, (u32(strip[row]) << 4) | u32(row)) }
+  u16((((least >> 4) << (16 - Int(width))) & 0xfff0) | (least & 15))
 }
 
 // Writes a strip's codes, and zeros over as many as 15 bytes after them.
-inline fn pack(strip: Lanes, width: Width, edit bytes: [u8]) {
+inline fn pack(strip: [u16; 16], width: Width, edit bytes: [u8]) {
   bits = Int(width)
-  for half in 0..2 {
-    var low: u64 = 0, high: u64 = 0
-    for at in 0..4 {
-      low |= u64(strip[8 * half + at]) << (at * bits)
-      high |= u64(strip[8 * half + 4 + at]) << (at * bits)
-    }
+  var pairs = [u32(0); 8], fours = [u64(0); 4]
+  for at in 0..8 {
+    pairs[at] = u32(strip[2 * at]) | (u32(strip[2 * at + 1]) << bits)
+  }
 
-    // The bits of `high` that the first word has no room for begin the second.
+  for at in 0..4 {
+    fours[at] = u64(pairs[2 * at]) | (u64(pairs[2 * at + 1]) << (2 * bits))
+  }
+
+  // Eight codes are a whole number of bytes. The bits that don't fit one word begin the next.
+  for half in 0..2 {
+    (low, high) = (fours[2 * half], fours[2 * half + 1])
     bytes.store_le64(half * bits, low | ((high <<% (4 * bits - 1)) <<% 1))
     bytes.store_le64(half * bits + 8, high >> (64 - 4 * bits))
   }
