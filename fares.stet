@@ -11,7 +11,7 @@ import ./index/grid { Cell, Key, Span, cell_in, code_in, key_of, max_span }
 import ./index/minima { Minima }
 import ./index/prices { PriceList }
 import ./index/region { Interval, Region }
-import ./index/sheet { Sheet, ShortKey, column_of, row_of }
+import ./index/sheet { Sheet, ShortKey, cell_of, column_of, row_of }
 import ./index/sieve { Sieve }
 import ./index/walk { Walk }
 
@@ -253,7 +253,7 @@ inline fn Route.add_trips(self, sheet: Sheet, keys: [ShortKey], edit trips: List
 }
 
 fn Route.trip_in(self, sheet: Sheet, key: ShortKey) -> Trip {
-  @trip_at(Cell { row: row_of(key), column: column_of(key) }, sheet.code_of(key))
+  @trip_at(cell_of(key), sheet.code_of(key))
 }
 
 fn Route.trip_for(self, key: Key) -> Trip { @trip_at(cell_in(key), u32(code_in(key))) }

@@ -168,6 +168,8 @@ pub inline fn row_of(key: ShortKey) -> Row { Int((key >> column_bits) % max_rows
 
 pub inline fn column_of(key: ShortKey) -> Column { Int(key % max_columns) }
 
+pub inline fn cell_of(key: ShortKey) -> Cell { Cell { row: row_of(key), column: column_of(key) } }
+
 // Starts to fetch the minima of a tier's strips, and their codes too if there are few enough.
 pub inline fn Sheet.prefetch(self, tier: Tier, left: Column, right: Column, has_codes: Bool) {
   (first, last) = (@strip_number(tier, left), @strip_number(tier, right))

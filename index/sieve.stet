@@ -7,10 +7,10 @@
 
 import masks
 import ./band { strip_size }
-import ./grid { Cell, Key }
+import ./grid { Key }
 import ./lanes { Lanes, Shortlist, blank, lanes_of, lesser, sorted }
 import ./region { Diagonal, Region }
-import ./sheet { Column, Row, Sheet, ShortKey, Tier, column_of, lane_rows, max_columns, row_of }
+import ./sheet { Column, Row, Sheet, ShortKey, Tier, cell_of, lane_rows, max_columns, row_of }
 
 // A region whose rectangle has fewer cells than this is read whole, since the table of minima would
 // cost more than it could save.
@@ -19,9 +19,14 @@ const min_cells_to_skip = 512
 // A bound for more keys than this would let most strips through.
 const max_sure_keys = 12
 
+// Each batch reads again the strips of all the cells before it. So a search that goes on for longer
+// than this gathers its keys in ever larger lots, and sorts those.
+const max_sifted_batches = 12
+
 type Count = Int where 0 <= it <= 16
 
-// It has yet to give the keys in `batch[given..found]`, and then those from `floor` up.
+// It has yet to give the keys in `batch[given..found]`, then those in `backlog`, and then those
+// from `floor` up.
 pub type Sieve {
   pub readonly region: Region,
   floor: ShortKey,
@@ -29,11 +34,13 @@ pub type Sieve {
   given: Count = 0,
   found: Count = 0,
   is_last_batch: Bool = false,
+  batches: Int = 0,
+  first_key: ShortKey = 0,
+  backlog: List<ShortKey> = [],  // The least is last.
   strips_read: Int = 0,
 } where given <= found
-  tested claim every at in @given..@found {
-    @region.has(Cell { row: row_of(@batch[at]), column: column_of(@batch[at]) })
-  }
+  tested claim every key in @batch[@given..@found] { @region.has(cell_of(key)) }
+  tested claim every key in @backlog { @region.has(cell_of(key)) }
 
 // It leaves out the keys below `floor`.
 pub inline fn Sieve.start(sheet: Sheet, region: Region, floor: Key) -> Sieve {
@@ -56,7 +63,7 @@ pub inline fn Sieve.prefetch(sheet: Sheet, region: Region) {
 pub inline fn Sieve.next_few(edit self, sheet: Sheet, wanted: Size) -> edit [ShortKey] {
   require wanted > 0
 
-  if @given == @found and not @is_last_batch { @sift(sheet, wanted) }
+  @refill(sheet, wanted)
   start = @given
   @given = min(start + wanted, @found)
   @batch[start..@given]
@@ -64,8 +71,16 @@ pub inline fn Sieve.next_few(edit self, sheet: Sheet, wanted: Size) -> edit [Sho
 
 // Returns the next key. It expects to be asked for more.
 pub inline fn Sieve.next(edit self, sheet: Sheet) -> ShortKey? {
-  if @given == @found and not @is_last_batch { @sift(sheet, max_sure_keys) }
+  @refill(sheet, max_sure_keys)
   @next_few(sheet, 1).first()
+}
+
+// Starts the next batch if this one has all been given.
+inline fn Sieve.refill(edit self, sheet: Sheet, wanted: Size) {
+  if @given < @found or @is_last_batch { return }
+  if @batches < max_sifted_batches { @sift(sheet, wanted) } else { @draw_on_backlog(sheet) }
+  if @batches == 0 { @first_key = @batch[0] }
+  @batches += 1
 }
 
 // A region, in the ranges of a sheet.
@@ -146,6 +161,44 @@ simd fn Sieve.sift(edit self, sheet: Sheet, wanted: Size) {
   @found = found
   @is_last_batch = (found < 16) & (complete >= sold_out)
   if found > 0 { @floor = @batch[found - 1] + 1 }
+}
+
+simd fn Sieve.draw_on_backlog(edit self, sheet: Sheet) {
+  while @backlog.is_empty() and @floor < sheet.first_sold_out() {
+    // Any bound would be correct. This one takes the search four times as far as it has come.
+    distance = Int(@floor - @first_key) + 1
+    @gather(sheet, u32(min(@floor + 3 * distance, Int(sheet.first_sold_out()) - 1)))
+  }
+
+  @given = 0
+  @found = 0
+  while @found < 16 and @backlog.pop() is some(key) {
+    @batch[@found] = key
+    @found += 1
+  }
+
+  @is_last_batch = @found < 16 and @floor == sheet.first_sold_out()
+}
+
+// Fills the backlog with the keys from the floor through `bound`, and moves the floor past them.
+inline fn Sieve.gather(edit self, sheet: Sheet, bound: ShortKey) {
+  (area, floor) = (Area.of(@region), @floor)
+  each_strip_within(sheet, area, bound, places => {
+    for place in places {
+      strip = heights(sheet, area, floor, place / max_columns, place % max_columns)
+      var within = u64(masks.bitmask_x16(lane => strip[lane] <= bound - floor))
+      while within != 0 {
+        @backlog.push(floor + strip[masks.first_set_bit(within)])
+        within = masks.clear_first_set_bit(within)
+      }
+    }
+
+    @strips_read += places.size
+  })
+
+  @backlog.sort()
+  @backlog.reverse()
+  @floor = bound + 1
 }
 
 // Returns how far each of a strip's keys is above the floor, or a blank if it's outside the area. A

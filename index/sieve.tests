@@ -43,3 +43,10 @@ test "no key is lost when all the cheapest are in one lane" {
 
   expect best(band, try Region.of(rows, 20, all, all, all), 9999).0 == expected.sorted()
 }
+
+test "reading a whole year to the end reads each price only a few times" {
+  band = year_of(each(Prices.all))
+  (keys, codes_read) = best(band, try Region.of(365, 60, all, all, all), 99_999)
+  expect keys.size == 365 * 60 and keys.is_sorted()
+  expect codes_read < 16 * 365 * 60
+}
