@@ -2,6 +2,7 @@
 // as the price list needs, and a table records where the minimum lies in each strip.
 
 import arrays
+import masks
 import ./band { Band, strip_size }
 import ./grid { Cell, Key, cell_in, code_in }
 import ./lanes { Lanes, blank, lanes_of }
@@ -144,6 +145,13 @@ pub inline fn Sheet.least_keys(self, tier: Tier, left: Column) -> Lanes {
       | ((entry & 15) << column_bits)
       | (place_of(tier * strip_size, left) + u32(lane))
   })
+}
+
+// A quick test that's true if any of `least_keys` is at most `bound`, and sometimes if none is.
+pub inline fn Sheet.may_have_key_within(self, tier: Tier, left: Column, bound: ShortKey) -> Bool {
+  start = @strip_number(tier, left)
+  entries = @minima[start..start + 16]
+  masks.bitmask_x16(lane => entries[lane] <= (u16(bound >> 16) | 15)) != 0
 }
 
 // The bits of a code that the table of minima has no room for. There are none below 4,096 prices.

@@ -267,12 +267,12 @@ inline fn each_strip_within(sheet: Sheet, area: Area, bound: ShortKey, visit: fn
   for left in area.left..=area.right by 16 {
     (first, last) = area.rows_from(left)
     for tier in area.first_tier()..=area.last_tier() {
+      if not sheet.may_have_key_within(tier, left, bound) { continue }
       keys = sheet.least_keys(tier, left)
       top = i32(tier * strip_size)
       within = masks.bitmask_x16(
         lane => (first[lane] < top + strip_size) & (top <= last[lane]) & (keys[lane] <= bound)
       )
-      if within == 0 { continue }
 
       // All eight places are written, and the count moves past those that are real.
       for half in 0..2 {
