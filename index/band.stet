@@ -40,7 +40,7 @@ pub simd fn Band.new(
     if is_on_grid { position(u16(row), u16(column), columns) } else { u32.max_value() }
   })
 
-  var codes = Narrow.filled(size, sold_out)
+  var codes = Narrow.filled(size, u32(sold_out))
   codes.scatter(positions, ranks)
 
   // A cell holds one code, so of two fares that disagree, one doesn't read back.

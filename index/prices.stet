@@ -4,7 +4,7 @@
 // many multiples each price has skipped since the first of its run. Each run takes as many bits a
 // price as it needs, which is none if it skips nothing.
 
-import ./narrow { Natural }
+pub type Natural = Int where it >= 0
 
 const run_size = 256
 

@@ -1,6 +1,6 @@
 // Finds a feed's distinct prices, and replaces each price with its position among them.
 
-import ./narrow { Natural }
+import ./prices { Natural }
 
 // Stands for the price of a fare that's sold out.
 pub const no_price = -1
