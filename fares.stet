@@ -4,12 +4,12 @@ pub module
 
 import time { Date }
 import ./index/band { Band }
-import ./index/feed { Feed }
-import ./index/ranking { no_price, rank }
 import ./index/calendar { Stretch, date_of, number_of }
+import ./index/feed { Feed }
 import ./index/grid { Cell, Key, Span, cell_in, code_in, key_of, max_span }
 import ./index/minima { Minima }
 import ./index/prices { PriceList }
+import ./index/ranking { no_price, rank }
 import ./index/region { Interval, Region }
 import ./index/sheet { Sheet, ShortKey, cell_of, column_of, row_of }
 import ./index/sieve { Sieve }
@@ -156,7 +156,6 @@ type Cursor = empty | sieve(read Sheet, Sieve) | walk(read LargeBand, Walk)
 
 pub Search is Iterator {
   fn next(edit self) -> Trip? {
-    tested claim if result is some(trip) { @covers(trip) }
     claim every trip: Trip { @covers(trip) == (old self).covers(trip) }
 
     match edit @cursor {
@@ -170,7 +169,6 @@ pub Search is Iterator {
 // Returns the next `count` trips. If it returns fewer, there are no more.
 pub simd fn Search.more(edit self, count: Size) -> List<Trip> {
   claim result.size <= count
-  tested claim every trip in result { @covers(trip) }
   claim every trip: Trip { @covers(trip) == (old self).covers(trip) }
 
   var trips = List<Trip>()

@@ -5,15 +5,21 @@ import time { Date, DayNumber }
 
 // Counting from March puts each leap day last, so that months start at the same offsets in all
 // years. Item 0 is for the March before year 0.
-const march_firsts: List<i32> = List.filled_by(10_001, at => {
-  march = Date { year: max(at - 1, 0), month: 3, day: 1 }
-  i32(march.day_number() - if at == 0 { 366 } else { 0 })
-})
+type MarchFirsts = List<i32>
+  where it.size == 10_001 and every at in 0..it.size { it[at] == march_first_of(at - 1) }
+
+const march_firsts: MarchFirsts = List.filled_by(10_001, at => i32(march_first_of(at - 1)))
+
+fn march_first_of(year: Int) -> Int {
+  require -1 <= year <= 9999
+
+  year * 365 + year.floor_div(4) - year.floor_div(100) + year.floor_div(400) - 719_468
+}
 
 const days_since_march: [u16; 12] = [306, 337, 0, 31, 61, 92, 122, 153, 184, 214, 245, 275]
 
 pub inline fn number_of(date: Date) -> Int {
-  tested claim result == date.day_number()
+  claim result == date.day_number()
 
   march_first = march_firsts[date.year + Int(date.month >= 3)]
   Int(march_first) + Int(days_since_march[date.month - 1]) + date.day - 1

@@ -16,8 +16,8 @@ pub type PriceList { pub readonly size: u32, step: Natural, runs: List<Run>, byt
 
 // The prices have to be in order, with no repeats.
 pub simd fn PriceList.of(prices: [Natural]) -> PriceList {
-  tested claim result.size == prices.size
-  tested claim if prices.is_sorted() {
+  claim result.size == prices.size
+  tested claim if (every at in 1..prices.size { prices[at - 1] < prices[at] }) {
     every code in 0..prices.size { result.get(u32(code)) == prices[code] }
   }
 

@@ -10,7 +10,7 @@ import ./band { strip_size }
 import ./grid { Key }
 import ./lanes { Lanes, Shortlist, blank, lanes_of, lesser, sorted }
 import ./region { Diagonal, Region }
-import ./sheet { Column, Row, Sheet, ShortKey, Tier, cell_of, lane_rows, max_columns, row_of }
+import ./sheet { Column, Row, Sheet, ShortKey, Tier, lane_rows, max_columns, row_of }
 
 // A region whose rectangle has fewer cells than this is read whole, since the table of minima would
 // cost more than it could save.
@@ -39,8 +39,6 @@ pub type Sieve {
   backlog: List<ShortKey> = [],  // The least is last.
   strips_read: Int = 0,
 } where given <= found
-  tested claim every key in @batch[@given..@found] { @region.has(cell_of(key)) }
-  tested claim every key in @backlog { @region.has(cell_of(key)) }
 
 // It leaves out the keys below `floor`.
 pub inline fn Sieve.start(sheet: Sheet, region: Region, floor: Key) -> Sieve {

@@ -2,6 +2,7 @@
 
 import fares { Fare, Price, Query, Route, Stay, Trip }
 import random
+import time
 import ./plain { plain_after, plain_conflict, plain_search }
 import ./samples { calendar, days, fare, trip }
 
@@ -128,6 +129,23 @@ test "a full year with four-byte codes gives the plain search's trips" {
   expect route.byte_size() > 4 * all.size + 4 * 65_536
   for query in [Query {}, Query { departs: days(3, 360), returns: days(100, 500) }] {
     expect all_pages(route, query, edit rng) == plain_search(all, Stay {}, query)
+  }
+}
+
+test "each trip from a search that was kept fits its query" (seed: u32, prices: Prices) {
+  var rng = random.new(seed)
+  all = calendar(50, 20, (departs, nights) => price(prices, departs, nights, edit rng))
+    + maybe_a_distant_fare()
+  query = some_query(50, 20, edit rng)
+  route = Route.new(all)
+  var search = route.search(query)
+  while search.next() is some(first) {
+    for each_trip in [first] + search.more(rng.below(20)) {
+      (departs, returns) = (each_trip.departs, each_trip.returns)
+      expect query.departs.first <= departs <= query.departs.last
+      expect query.returns.first <= returns <= query.returns.last
+      expect query.stay.shortest <= time.days_between(departs, returns) <= query.stay.longest
+    }
   }
 }
 
