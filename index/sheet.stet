@@ -1,7 +1,6 @@
 // A band of the size that airlines sell, laid out for vector code. Its codes take only as many bits
 // as the price list needs, and a table records where the minimum lies in each strip.
 
-import arrays
 import masks
 import ./band { Band, strip_size }
 import ./grid { Cell, Key, cell_in, code_in }
@@ -40,12 +39,14 @@ const read_size = 34
 
 // Each lane's row in its strip, by the strip's column. Cheap trips tend to share a departure or a
 // return, so strips are rotated to put those in different lanes.
-pub const lane_rows: [[u32; 16]; 16] = rotations()
+pub const lane_rows: [[u32; 16]; 16] = rotations(0)
 
-fn rotations() -> [[u32; 16]; 16] {
+fn rotations(shift: Int) -> [[u32; 16]; 16] {
   var rows = [[u32(0); 16]; 16]
   for column in 0..16 {
-    for row in 0..16 { rows[column][lane_of(Cell { row, column })] = u32(row) }
+    for row in 0..16 {
+      rows[column][lane_of(Cell { row, column })] = u32(row << shift)
+    }
   }
 
   rows
@@ -54,8 +55,7 @@ fn rotations() -> [[u32; 16]; 16] {
 inline fn lane_of(cell: Cell) -> Int { (cell.row + 3 * cell.column) % strip_size }
 
 // The same rows, in their place in a ShortKey.
-const lane_keys: [[u32; 16]; 16] =
-  arrays.map(lane_rows, rows => arrays.map(rows, row => row << column_bits))
+const lane_keys: [[u32; 16]; 16] = rotations(column_bits)
 
 // Returns none if the band's cells or codes don't fit a ShortKey.
 pub simd fn Sheet.of(band: Band) -> Sheet? {
@@ -68,10 +68,13 @@ pub simd fn Sheet.of(band: Band) -> Sheet? {
   var minima = List.filled(strips + 15, u16(0)), at = 0
   for row in 0..band.rows by strip_size {
     for column in 0..band.columns {
-      strip = arrays.map(band.strip_at(Cell { row, column }), code => u16(code))
-      minima[at] = minimum_of(strip, width)
+      wide = band.strip_at(Cell { row, column })
       rows = lane_rows[column % 16]
-      pack(arrays.map(rows, each => strip[Int(each & 15)]), width, edit codes[at * 2 * width..])
+      var strip = [u16(0); 16], rotated = [u16(0); 16]
+      for lane in 0..16 { strip[lane] = u16(wide[lane]) }
+      for lane in 0..16 { rotated[lane] = strip[Int(rows[lane] & 15)] }
+      minima[at] = minimum_of(strip, width)
+      pack(rotated, width, edit codes[at * 2 * width..])
       at += 1
     }
   }
