@@ -10,7 +10,7 @@
 2. I'm never shown a trip that's sold out, or at any price but the one that was given for it.
 3. Cheaper trips come first, even by one cent. At the same price, the earlier departure comes first.
 4. Asking for more never skips a trip or repeats one, and only runs out when I've seen them all.
-5. A search for the best few leaves most prices unread.
+5. A search for the best few leaves most of a year's prices unread. One of under 512 date pairs, counted as departures times stays, may read all of its own.
 
 ## Other rules
 - A length of stay is counted in nights: the return date minus the departure date. A day trip has 0.

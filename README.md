@@ -1,6 +1,6 @@
 # fares
 
-Finds the cheapest round trips within a departure window, a return window and a length of stay. It's a Stet package. A year of one route's fares, with stays of up to 30 nights, takes about 26 KB, and finding the best five takes about a microsecond.
+Finds the cheapest round trips within a departure window, a return window and a length of stay. It's a Stet package. A year of one route's fares, with stays of up to 30 nights, takes about 10 to 30 KB, depending on how many prices it has, and finding the best ten takes under a microsecond.
 
 Add it with `stet add PATH_TO_THIS_FOLDER travel/fares`, and then:
 
@@ -33,34 +33,42 @@ fn main() {
 |-|-|
 | `Route.new(fares, permitted)` | Indexes the fares whose stay is permitted, and leaves out the others. Dates with no fare are sold out. It fails if two fares for the same dates disagree, or if the departures or the stays on sale span more than 16,000 days. |
 | `route.cheapest(query, count, after)` | Returns the best trips, by price, then departure, then return. A short page is the last. `after` is the last trip already shown, so a server needn't remember anything between requests. If it's left out or none, you get the first page. |
-| `route.search(query, after)` | Returns a Search, which gives the same trips through `more(count)`, `next()` or a `for` loop. It keeps its place, while `after` has to find it again, so use this to go through many pages. |
+| `route.search(query, after)` | Returns a Search, which gives the same trips through `more(count)`, `next()` or a `for` loop. A page costs about the same either way for the first hundred trips or so. Beyond that, keeping a Search is faster. |
 | `route.price(departs, returns)` | Returns one trip's price, or none. |
 | `route.byte_size()` | Returns the memory that the route's lists hold. |
 
 Windows and stays include both ends, and any limit that's left out of a Query is open. Prices are whole numbers of the currency's smallest unit. A route never changes, so build a new one when its prices do. demo/main.stet is a longer example.
 
 ## How it works
-- **The band** (index/band.stet) has a row for each departure and a column for each stay. A cell holds its price's position in the route's sorted price list, in 1, 2 or 4 bytes. Memory goes by the band's area, including its sold-out cells.
-- **The tables** (index/minima.stet) record where the minimum lies in each strip of 16 departures, and in each block of 16 by 16 and 64 by 64 cells. They take 1.2 bits per cell for a year of 31 stays, and more in a narrower band.
-- **A search** (index/walk.stet) takes those minima from the cheapest up, and reads a strip only once its minimum has come up.
+- **The band** has a row for each departure and a column for each stay. A cell holds its price's position in the route's sorted price list. Memory goes by the band's area, including its sold-out cells.
+- **The price list** (index/prices.stet) is packed. Whole dollars take about 4 bits a price, and odd cents about 12.
+- **A band of up to 512 departures by 128 stays is a sheet** (index/sheet.stet). Its codes take only as many bits as they need, and a table records where the minimum lies in each strip of 16 departures, and how low it is, in 1 bit per cell.
+- **A search of a sheet** (index/sieve.stet) gets a bound from those minima, reads the strips that are within it, and picks their best 16 with vector instructions. If its departures times its stays are under 512, it reads them all, which is quicker.
+- **A larger band** (index/band.stet) has codes of 1, 2 or 4 bytes, and tables of minima at three levels (index/minima.stet). Its search (index/walk.stet) takes those minima from the cheapest up, and reads a strip only once its minimum has come up.
 
 ## Speed
-To measure it, run `stet build bench/main.stet -o tmp/bench && tmp/bench`. These are medians on one core of a cloud Xeon, beside a scan of a plain price table that keeps the best so far.
+bench/ has three programs. Run one as in `stet build bench/load.stet -o tmp/load && tmp/load`. These times are from one core of a cloud AMD EPYC with AVX-512. With only AVX2, searching takes about a fifth longer.
+
+**load.stet** is a booking site's traffic. It builds 5,000 routes of 9,900 fares in 0.34 s, at 18 KB each. Then it runs 2 million searches on random routes, which show 4.3 million pages of ten, in 1.8 s. About half of that is spent waiting for memory. It peaks at 93 MB.
+
+**main.stet** compares the index with a scan of a plain price table that keeps the best so far.
 
 | Search | Index | Scan |
 |-|-:|-:|
-| A month, 7 to 14 nights, best 5 | 0.9 µs | 1.4 µs |
-| A season, 7 to 14 nights, best 5 | 0.9 µs | 2.7 µs |
-| The same, on any of 5,000 routes | 2.2 µs | 3.5 µs |
-| A season, 7 to 14 nights, best 100 | 14 µs | 24 µs |
-| A year, 0 to 30 nights, best 5 | 0.7 µs | 19 µs |
-| A year, 0 to 364 nights, best 5 | 1.0 µs | 105 µs |
+| A month, 7 to 14 nights, best 5 | 0.15 µs | 0.7 µs |
+| A season, 7 to 14 nights, best 5 | 0.23 µs | 1.2 µs |
+| The same, on any of 5,000 routes | 0.5 µs | 2.9 µs |
+| A season, 7 to 14 nights, best 100 | 2.1 µs | 14 µs |
+| A year, 0 to 30 nights, best 5 | 0.3 µs | 6.7 µs |
+| A year, 0 to 364 nights, best 5 | 0.5 µs | 41 µs |
 
-Building a route takes about 0.6 ms for a year of 31 stays (11,315 fares), and 9 ms for a year of 365.
+Building a route takes about 60 µs for a year of 31 stays (11,315 fares), and 0.8 ms for a year of 365.
+
+**unusual.stet** times tiny, huge, shuffled and tied routes, and searches that go on to the end.
 
 ## What's proved, and what's tested
-**Proved:** every trip that's returned fits both windows and the length of stay, and a page never has more trips than were asked for.
+**Proved:** a page never has more trips than were asked for. The dates that a search sets out to look through all fit both windows and the length of stay. That it returns no others is only tested.
 
-**Only tested,** against a plain filter and sort: each trip has its fare's price and isn't sold out, trips come in exact order, and paging skips and repeats none. Tests also put a limit on the prices that a few typical searches read. That a search always ends, and doesn't panic, is only tested too.
+**Only tested,** against a plain filter and sort: each trip fits both windows and the length of stay, has its fare's price and isn't sold out, trips come in exact order, and paging skips and repeats none. Tests also put a limit on the prices that a few typical searches read. That a search always ends, and doesn't panic, is only tested too.
 
-**Checked at run time:** `Route.new` reads back every fare that it keeps, and fails if one differs.
+**Checked at run time:** `Route.new` fails if two fares for the same dates disagree. A feed whose dates strictly rise can't have two, and for any other it reads back every fare that it keeps.
