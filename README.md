@@ -41,7 +41,7 @@ Windows and stays include both ends, and any limit that's left out of a Query is
 
 ## How it works
 - **The band** has a row for each departure and a column for each stay. A cell holds its price's position in the route's sorted price list. Memory goes by the band's area, including its sold-out cells.
-- **The price list** (index/prices.stet) is packed. Whole dollars take about 4 bits a price, and odd cents about 12.
+- **The price list** (index/prices.stet) is packed. Evenly spaced prices take almost no room, and thousands of odd ones about 13 bits each.
 - **A band of up to 512 departures by 128 stays is a sheet** (index/sheet.stet). Its codes take only as many bits as they need, and a table records where the minimum lies in each strip of 16 departures, and how low it is, in 1 bit per cell.
 - **A search of a sheet** (index/sieve.stet) gets a bound from those minima, reads the strips that are within it, and picks their best 16 with vector instructions. If its departures times its stays are under 512, it reads them all, which is quicker.
 - **A larger band** (index/band.stet) has codes of 1, 2 or 4 bytes, and tables of minima at three levels (index/minima.stet). Its search (index/walk.stet) takes those minima from the cheapest up, and reads a strip only once its minimum has come up.
