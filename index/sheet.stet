@@ -32,7 +32,14 @@ pub type Sheet {
 
   // The highest 12 bits of each strip's least ShortKey, and then that cell's row in the strip.
   minima: List<u16>,
+
+  // The next 4 bits of each of those keys. It's empty if no code is that wide. Without these, a
+  // search couldn't tell which of many strips that tie have the earliest departures.
+  low_bits: List<u8>,
 }
+
+// The widest codes that fit in `minima` alone.
+const max_short_width = 12
 
 // A strip is read as this many bytes, however few it has.
 const read_size = 34
@@ -66,6 +73,7 @@ pub simd fn Sheet.of(band: Band) -> Sheet? {
 
   var codes = List.filled(strips * 2 * width + read_size, u8(0))
   var minima = List.filled(strips + 15, u16(0)), at = 0
+  var low_bits = List.filled(if width > max_short_width { strips + 15 } else { 0 }, u8(0))
   for row in 0..band.rows by strip_size {
     for column in 0..band.columns {
       wide = band.strip_at(Cell { row, column })
@@ -73,19 +81,23 @@ pub simd fn Sheet.of(band: Band) -> Sheet? {
       var strip = [u16(0); 16], rotated = [u16(0); 16]
       for lane in 0..16 { strip[lane] = u16(wide[lane]) }
       for lane in 0..16 { rotated[lane] = strip[Int(rows[lane] & 15)] }
-      minima[at] = minimum_of(strip, width)
+      (minimum, low) = minimum_of(strip, width)
+      minima[at] = minimum
+      if width > max_short_width { low_bits[at] = low }
       pack(rotated, width, edit codes[at * 2 * width..])
       at += 1
     }
   }
 
-  Sheet { columns: u8(band.columns), width, sold_out, codes, minima }
+  Sheet { columns: u8(band.columns), width, sold_out, codes, minima, low_bits }
 }
 
-inline fn minimum_of(strip: [u16; 16], width: Width) -> u16 {
+// Returns a strip's items of `minima` and of `low_bits`.
+inline fn minimum_of(strip: [u16; 16], width: Width) -> (u16, u8) {
   var least = blank
   for row in 0..16 { least = min(least, (u32(strip[row]) << 4) | u32(row)) }
-  u16((((least >> 4) << (16 - Int(width))) & 0xfff0) | (least & 15))
+  code = (least >> 4) << (16 - Int(width))
+  (u16((code & 0xfff0) | (least & 15)), u8(code & 15))
 }
 
 // Writes a strip's codes, and zeros over as many as 15 bytes after them.
@@ -137,17 +149,21 @@ pub inline fn Sheet.strip_keys(self, tier: Tier, column: Column) -> Lanes {
   })
 }
 
-// Returns the least key of each of 16 strips side by side, or less than it by the bits of `doubt`.
-// Lanes past the last column hold nothing of use.
+// Returns the least key of each of 16 strips side by side. Lanes past the last column hold nothing
+// of use.
 pub inline fn Sheet.least_keys(self, tier: Tier, left: Column) -> Lanes {
   start = @strip_number(tier, left)
   entries = @minima[start..start + 16]
-  lanes_of(lane => {
+  keys = lanes_of(lane => {
     entry = u32(entries[lane])
     ((entry & 0xfff0) << 16)
       | ((entry & 15) << column_bits)
       | (place_of(tier * strip_size, left) + u32(lane))
   })
+
+  if @width <= max_short_width { return keys }
+  low_bits = @low_bits[start..start + 16]
+  lanes_of(lane => keys[lane] | (u32(low_bits[lane]) << 16))
 }
 
 // A quick test that's true if any of `least_keys` is at most `bound`, and sometimes if none is.
@@ -156,9 +172,6 @@ pub inline fn Sheet.may_have_key_within(self, tier: Tier, left: Column, bound: S
   entries = @minima[start..start + 16]
   masks.bitmask_x16(lane => entries[lane] <= (u16(bound >> 16) | 15)) != 0
 }
-
-// The bits of a code that the table of minima has no room for. There are none below 4,096 prices.
-pub inline fn Sheet.doubt(self) -> u32 { @code_mask() & 0xf_ffff }
 
 inline fn Sheet.code_mask(self) -> u32 { blank <<% (32 - Int(@width)) }
 
@@ -186,6 +199,7 @@ pub inline fn Sheet.prefetch(self, tier: Tier, left: Column, right: Column, has_
   (first, last) = (@strip_number(tier, left), @strip_number(tier, right))
   @minima.prefetch(first)
   @minima.prefetch(last)
+  @low_bits.prefetch(first)
   if not has_codes { return }
 
   // Fetching a line again costs less than a loop whose length can't be guessed.
@@ -193,4 +207,4 @@ pub inline fn Sheet.prefetch(self, tier: Tier, left: Column, right: Column, has_
   for line in 0..7 { @codes.prefetch(min(start + 64 * line, end)) }
 }
 
-pub fn Sheet.byte_size(self) -> Int { @codes.size + 2 * @minima.size }
+pub fn Sheet.byte_size(self) -> Int { @codes.size + 2 * @minima.size + @low_bits.size }

@@ -30,7 +30,7 @@ test "a sheet has its band's codes and each strip's minimum, at every width" {
       expect sheet.strip_keys(tier, column).list() == keys
 
       recorded = sheet.least_keys(tier, column / 16 * 16)[column % 16]
-      expect recorded == (try keys.min()) & ~sheet.doubt()
+      expect recorded == keys.min()
     }
   }
 }

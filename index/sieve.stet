@@ -236,7 +236,7 @@ inline fn bound_for(sheet: Sheet, area: Area, floor: ShortKey, wanted: Size) -> 
     }
   }
 
-  sorted(least)[wanted.clamp(1, max_sure_keys) - 1] | sheet.doubt()
+  sorted(least)[wanted.clamp(1, max_sure_keys) - 1]
 }
 
 // A strip's tier times `max_columns`, plus its column.

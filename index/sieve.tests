@@ -32,6 +32,21 @@ test "the best ten of a whole year read under a fiftieth of its prices" {
   expect keys.size == 10 and codes_read < 365 * 60 / 50
 }
 
+test "the best ten in a sale read under a fiftieth of the prices, however many there are" {
+  (rows, columns, price_count) = each((330, 30, 3001), (330, 30, 6007), (512, 128, 60_013))
+
+  // The sale is either the route's lowest price, or only the lowest of the later departures.
+  (sale, first_row) = each((9900, 0), (90_000, 160))
+  band = band_of(rows, columns, (row, column) => {
+    usual = (row * columns + column) * 7919 % price_count
+    if row < first_row { usual } else if row % 7 == 1 { sale } else { sale + 10_100 + usual }
+  })
+
+  region = try Region.of(rows, columns, Interval { low: first_row, high: 999 }, all, all)
+  (keys, codes_read) = best(band, region, 10)
+  expect keys.size == 10 and codes_read < rows * columns / 50
+}
+
 test "no key is lost when all the cheapest are in one lane" {
   rows = each(20, 100)
   band = band_of(rows, 20, (row, column) => if (row + 3 * column) % 16 == 0 { row } else { 500 })

@@ -149,7 +149,7 @@ test "each trip from a search that was kept fits its query" (seed: u32, prices: 
   }
 }
 
-// With many prices, the table of minima has only part of each code.
+// With many prices, each minimum's code is split between two tables.
 test "a full year's first pages are the plain search's trips" {
   prices = each(Prices.all)
   var rng = random.new(2)
