@@ -4,13 +4,14 @@
 - **Two trips with the same price and departure.** The spec doesn't order them. The earlier return comes first.
 - **Two fares for the same dates that disagree.** They could be two airlines, where the cheaper should win, or a correction, where the later should. A wrong guess could offer a sold-out trip, so the route is refused. Repeats that agree are accepted.
 - **Prices that change.** The spec has no updates, so a route never changes, and the caller builds a new one.
+- **Which prices "most prices are never read" counts.** I take it to mean the route's, and not only those that fit the query. Prices are read 16 departures at a time, so the best ten of a month, or of three days either way, lie in nearly all the strips that the query touches. For the same reason, no search can leave most of a route unread if it has only a few strips for each trip that's asked for.
 
 ## Rules that must always hold
 1. Every trip that I'm shown leaves in my departure window, comes back in my return window, and lasts as long as I asked.
 2. I'm never shown a trip that's sold out, or at any price but the one that was given for it.
 3. Cheaper trips come first, even by one cent. At the same price, the earlier departure comes first.
 4. Asking for more never skips a trip or repeats one, and only runs out when I've seen them all.
-5. A search for the best few leaves most of a year's prices unread. One of under 512 date pairs, counted as departures times stays, may read all of its own.
+5. A search for the best few leaves most prices unread.
 
 ## Other rules
 - A length of stay is counted in nights: the return date minus the departure date. A day trip has 0.

@@ -19,9 +19,11 @@ pub fn band_of(rows: Span, columns: Span, price: fn(Int, Int) -> Int?) -> Band {
 
 pub type Prices = flat | scattered | rising | falling
 
-pub fn year_of(prices: Prices) -> Band {
+pub fn year_of(prices: Prices) -> Band { band_with_prices(365, 60, prices) }
+
+pub fn band_with_prices(rows: Span, columns: Span, prices: Prices) -> Band {
   var rng = random.new(7)
-  band_of(365, 60, (row, column) => match prices {
+  band_of(rows, columns, (row, column) => match prices {
     :flat => 100
     :scattered => rng.below(5000)
     :rising => row + 9 * column

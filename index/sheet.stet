@@ -120,6 +120,8 @@ inline fn pack(strip: [u16; 16], width: Width, edit bytes: [u8]) {
   }
 }
 
+pub inline fn Sheet.strip_count(self) -> Int { @minima.size - 15 }
+
 inline fn Sheet.strip_number(self, tier: Tier, column: Column) -> Int { tier * @columns + column }
 
 pub inline fn Sheet.code_at(self, cell: Cell) -> u32 {

@@ -12,8 +12,8 @@ import ./lanes { Lanes, Shortlist, blank, lanes_of, lesser, sorted }
 import ./region { Diagonal, Region }
 import ./sheet { Column, Row, Sheet, ShortKey, Tier, lane_rows, max_columns, row_of }
 
-// A region whose rectangle has fewer cells than this is read whole, since the table of minima would
-// cost more than it could save.
+// If a region's rectangle has fewer cells than this, the table of minima takes more time than it
+// saves.
 const min_cells_to_skip = 512
 
 // A bound for more keys than this would let most strips through.
@@ -108,6 +108,15 @@ inline fn Area.last_tier(self) -> Tier { @bottom / strip_size }
 
 inline fn Area.width(self) -> Int { @right - @left + 1 }
 
+inline fn Area.strip_count(self) -> Int { (@last_tier() - @first_tier() + 1) * @width() }
+
+// A small area is quickest to read whole, but that has to leave most of the sheet unread. The
+// exception is one with no more strips than wanted keys, where a bound would rule out none.
+inline fn Area.is_read_whole(self, sheet: Sheet, wanted: Size) -> Bool {
+  is_small = (@bottom - @top + 1) * @width() < min_cells_to_skip
+  is_small and @strip_count() <= max(sheet.strip_count() / 4, min(wanted, max_sure_keys))
+}
+
 // Returns the first and the last row of 16 columns. Those past the right side have no rows.
 inline fn Area.rows_from(self, left: Column) -> ([i32; 16], [i32; 16]) {
   var first = [i32(0); 16], last = [i32(0); 16]
@@ -128,14 +137,14 @@ inline fn Area.rows_from(self, left: Column) -> ([i32; 16], [i32; 16]) {
 simd fn Sieve.sift(edit self, sheet: Sheet, wanted: Size) {
   (area, floor) = (Area.of(@region), @floor)
   var shortlist = Shortlist.new(), bound = blank
-  if (area.bottom - area.top + 1) * area.width() < min_cells_to_skip {
+  if area.is_read_whole(sheet, wanted) {
     for tier in area.first_tier()..=area.last_tier() {
       for column in area.left..=area.right {
         shortlist.add(heights(sheet, area, floor, tier, column))
       }
     }
 
-    @strips_read += (area.last_tier() - area.first_tier() + 1) * area.width()
+    @strips_read += area.strip_count()
   } else {
     bound = bound_for(sheet, area, floor, wanted)
     each_strip_within(sheet, area, min(bound, sheet.first_sold_out()), places => {

@@ -1,7 +1,7 @@
 import ./band { Band }
 import ./grid { Cell, key_of }
 import ./region { Interval }
-import ./samples { Prices, band_of, year_of }
+import ./samples { Prices, band_of, band_with_prices, year_of }
 
 // Returns the first `count` keys, and how many codes were read to find them.
 fn best(band: Band, region: Region, count: Int) -> (List<ShortKey>, Int) {
@@ -18,6 +18,8 @@ fn best(band: Band, region: Region, count: Int) -> (List<ShortKey>, Int) {
 
 const all = Interval { low: 0, high: 999 }
 
+fn days(first: Int, count: Int) -> Interval { Interval { low: first, high: first + count - 1 } }
+
 test "the best five of a week or two in spring leave most of its prices unread" {
   spring = Interval { low: 59, high: 150 }
   region = try Region.of(365, 60, spring, Interval { low: 7, high: 14 }, spring)
@@ -30,6 +32,28 @@ test "the best five of a week or two in spring leave most of its prices unread" 
 test "the best ten of a whole year read under a fiftieth of its prices" {
   (keys, codes_read) = best(year_of(each(Prices.all)), try Region.of(365, 60, all, all, all), 10)
   expect keys.size == 10 and codes_read < 365 * 60 / 50
+}
+
+test "the best ten of a month, of short stays or of three days either way read each strip once" {
+  band = year_of(each(Prices.all))
+  for start in 40..40 + strip_size {
+    (month, season, week) = (days(start, 31), days(start, 91), days(start, 7))
+    for (departs, stays, returns, strips) in [
+      (month, Interval { low: 7, high: 14 }, month, 3 * 8),
+      (season, Interval { low: 2, high: 3 }, all, 7 * 2),
+      (week, all, days(start + 14, 7), 2 * 13),
+    ] {
+      (keys, codes_read) = best(band, try Region.of(365, 60, departs, stays, returns), 10)
+      expect keys.size == 10 and codes_read <= strips * strip_size
+      expect codes_read < 365 * 60 / 50
+    }
+  }
+}
+
+test "the best five of a route with only a month on sale leave most of its prices unread" {
+  band = band_with_prices(32, 15, each(Prices.all))
+  (keys, codes_read) = best(band, try Region.of(32, 15, all, all, all), 5)
+  expect keys.size == 5 and codes_read < 32 * 15 / 2
 }
 
 test "the best ten in a sale read under a fiftieth of the prices, however many there are" {
