@@ -18,7 +18,7 @@ fn march_first_of(year: Int) -> Int {
 
 const days_since_march: [u16; 12] = [306, 337, 0, 31, 61, 92, 122, 153, 184, 214, 245, 275]
 
-pub inline fn number_of(date: Date) -> Int {
+pub inline fn number_of(date: Date) -> DayNumber {
   claim result == date.day_number()
 
   march_first = march_firsts[date.year + Int(date.month >= 3)]
@@ -42,17 +42,30 @@ data CycleDate { year: u8, month: u8, day: u8 }
     },
     if month is 4 | 6 | 9 | 11 { day <= 30 }
 
-const cycle: List<CycleDate> = List.filled_by(cycle_days + stretch_days, at => {
+inline fn CycleDate.in_cycle(self, cycles: Cycles) -> Date {
+  Date { year: first_year + 4 * cycles + Int(@year), month: @month, day: @day }
+}
+
+type Cycles = Int where 0 <= it < cycle_count
+
+type Cycle = List<CycleDate>
+  where it.size == cycle_days + stretch_days
+    and every at in 0..it.size { it[at].in_cycle(0).day_number() == first_day + at }
+
+const cycle: Cycle = List.filled_by(cycle_days + stretch_days, at => {
   date = Date.from_day_number(first_day + at)
   CycleDate { year: u8(date.year - first_year), month: u8(date.month), day: u8(date.day) }
 })
 
 // A stretch of consecutive days, whose dates can be looked up.
-pub type Stretch { cycles: Int, start: Int }
-  where 0 <= cycles < cycle_count, 0 <= start < cycle_days
+pub type Stretch { cycles: Cycles, start: Int } where 0 <= start < cycle_days
+
+pub spec fn Stretch.first_number(self) -> Int { first_day + @cycles * cycle_days + @start }
 
 // Returns none if the day is outside the table's years.
 pub inline fn Stretch.from(day: Int) -> Stretch? {
+  claim if result is some(stretch) { stretch.first_number() == day }
+
   if not (first_day <= day < first_day + cycle_count * cycle_days) { return none }
   days = u32(day - first_day)
   Stretch { cycles: days / cycle_days, start: days % cycle_days }
@@ -60,13 +73,21 @@ pub inline fn Stretch.from(day: Int) -> Stretch? {
 
 pub inline fn Stretch.date(self, days_later: Int) -> Date {
   require 0 <= days_later < stretch_days
+  claim result.day_number() == @first_number() + days_later
 
-  date = cycle[@start + days_later]
-  Date { year: first_year + 4 * @cycles + Int(date.year), month: date.month, day: date.day }
+  proof cycles_repeat(cycle[@start + days_later], @cycles)
+  cycle[@start + days_later].in_cycle(@cycles)
+}
+
+proof fn cycles_repeat(date: CycleDate, cycles: Cycles) {
+  claim date.in_cycle(cycles).day_number() == date.in_cycle(0).day_number() + cycles * cycle_days
 }
 
 pub inline fn date_of(number: DayNumber) -> Date {
-  tested claim result == Date.from_day_number(number)
+  claim result == Date.from_day_number(number) and result.day_number() == number
 
-  if Stretch.from(number) is some(stretch) { stretch.date(0) } else { Date.from_day_number(number) }
+  proof time.date_round_trip_from_day(number)
+  stretch = Stretch.from(number) else return Date.from_day_number(number)
+  proof time.epoch_day_round_trip(stretch.date(0))
+  stretch.date(0)
 }
