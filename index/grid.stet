@@ -11,7 +11,9 @@ pub data Cell { row: Coordinate, column: Coordinate }
 
 // A price's position in the sorted list of a route's distinct prices, so codes compare as their
 // prices do. A grid has no more prices than cells.
-pub type Code = Int where 0 <= it <= max_span * max_span
+pub type Code = Int where 0 <= it <= max_code
+
+pub const max_code = max_span * max_span
 
 // A code, a row and a column in one number, so that one comparison orders two trips.
 pub type Key = Int where 0 <= it < 1 << 56

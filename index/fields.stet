@@ -1,0 +1,73 @@
+// Lemmas about numbers that are packed into bytes, lowest bit first.
+
+import cursor/low_bits { bit_at, number_at, word_matches }
+
+pub proof fn loading(bytes: [u8], at: Int, shift: Int, width: Int) {
+  require 0 <= at <= bytes.size - 8, 0 <= shift < 8, 0 <= width < 64, shift + width <= 64
+  claim (bytes.load_le64(at) >> shift) & ((u64(1) << width) - 1)
+    == number_at(bytes, 8 * at + shift, width)
+
+  low_bits.load_matches(bytes, at)
+  low_bits.field_is_number(bytes.load_le64(at), bytes, 8 * at, shift, width)
+}
+
+// A number is put above the `used` bits that are waiting in a word, and the word is stored again.
+pub proof fn appending(
+  before: [u8],
+  after: [u8],
+  at: Int,
+  waiting: u64,
+  used: Int,
+  number: u64,
+  width: Int,
+) {
+  spec word = waiting | (number <<% used)
+
+  require 0 <= used < 8,
+    0 <= width < 64,
+    used + width <= 64,
+    waiting >> used == 0,
+    number >> width == 0
+  require word_matches(waiting, before, 8 * at, 0, used), after.size == before.size
+  require has_le64(after, at, word), every byte in 0..at { after[byte] == before[byte] }
+
+  claim every bit in 0..8 * at + used { bit_at(after, bit) == bit_at(before, bit) }
+  claim number_at(after, 8 * at + used, width) == number
+  claim every end in used + width..64 { word >> end == 0 }
+
+  prove every end in used + width..64 { word >> end == 0 } by { cases used }
+  low_bits.stored_word_matches(word, after, at)
+  low_bits.field_is_number(word, after, 8 * at, used, width)
+  prove (word >> used) & low_bits.low_mask(width) == number by { cases used }
+  prove every bit in 0..used { has_bit(word, bit) == has_bit(waiting, bit) }
+  prove every bit in 0..8 * at + used { bit_at(after, bit) == bit_at(before, bit) } by {
+    if bit >= 8 * at {
+      prove has_bit(word, bit - 8 * at) == has_bit(waiting, bit - 8 * at)
+    }
+  }
+}
+
+// The whole bytes of a word that was stored are shifted out of it.
+pub proof fn flushing(bytes: [u8], at: Int, word: u64, used: Int) {
+  spec rest = word >> (used / 8 * 8)
+
+  require 0 <= used < 64, word >> used == 0, has_le64(bytes, at, word)
+
+  claim rest >> (used % 8) == 0 and word_matches(rest, bytes, 8 * (at + used / 8), 0, used % 8)
+
+  low_bits.stored_word_matches(word, bytes, at)
+  low_bits.right_shift_matches(word, bytes, 8 * at, 64, used / 8 * 8)
+}
+
+// Changing the bytes from `end` on leaves the numbers before them alone.
+pub proof fn earlier_numbers_stay(before: [u8], after: [u8], end: Int, first_bit: Int, width: Int) {
+  require after.size == before.size,
+    0 <= first_bit,
+    0 <= width,
+    first_bit + width <= 8 * end,
+    end <= before.size
+  require every byte in 0..end { after[byte] == before[byte] }
+  claim number_at(after, first_bit, width) == number_at(before, first_bit, width)
+
+  low_bits.same_bits_give_same_number(before, first_bit, after, first_bit, width)
+}
