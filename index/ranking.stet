@@ -1,6 +1,10 @@
 // Finds a feed's distinct prices, and replaces each price with its position among them.
 
-import ./prices { Natural }
+part proofs/ranking
+
+must only panic explicitly
+
+import ./prices { Natural, is_rising }
 
 // Stands for the price of a fare that's sold out.
 pub const no_price = -1
@@ -12,10 +16,13 @@ const max_bits_per_price = 256
 // Returns the distinct prices in order, and each price's position in that list. `no_price` gets the
 // position after the last.
 pub simd fn rank(prices: [Int]) -> (List<Natural>, List<u32>) {
-  tested claim same as rank_by_sorting
+  claim is_ranking(prices, result.0, result.1)
 
   var least = Int.max_value(), greatest = no_price
-  for price in prices {
+  for at, price in prices {
+    invariant greatest < 0 or 0 <= least <= greatest
+    invariant every earlier in 0..at { prices[earlier] < 0 or least <= prices[earlier] <= greatest }
+
     least = min(least, if price < 0 { Int.max_value() } else { price })
     greatest = max(greatest, price)
   }
@@ -28,47 +35,173 @@ pub simd fn rank(prices: [Int]) -> (List<Natural>, List<u32>) {
   rank_by_bitmap(prices, least, u32(greatest - least + 1))
 }
 
-// The prices on sale have to be in `least..least + span`.
+// Whether `distinct` has just the prices that are on sale, in order, and `ranks` says where.
+pub spec fn is_ranking(prices: [Int], distinct: [Natural], ranks: [u32]) -> Bool {
+  is_rising(distinct)
+    and ranks.size == prices.size
+    and (every at in 0..prices.size {
+      if prices[at] < 0 {
+        ranks[at] == distinct.size
+      } else {
+        ranks[at] < distinct.size and distinct[ranks[at]] == prices[at]
+      }
+    })
+    and every position in 0..distinct.size { prices.has(distinct[position]) }
+}
+
 inline fn rank_by_bitmap(prices: [Int], least: Natural, span: u32) -> (List<Natural>, List<u32>) {
+  proved require span <= 1 << 31,
+    every price in prices { price < 0 or least <= price < least + span }
+  claim is_ranking(prices, result.0, result.1)
+
   // Each item is a price's bit at first. `no_price` gets the one after the greatest price's.
   var ranks = prices.map(price => u32(if price < 0 { Int(span) } else { price - least }))
-  var marks = List.filled(span / 64 + 1, u64(0))
-  for bit in ranks { marks[bit / 64] |= u64(1) << Int(bit % 64) }
-  marks[span / 64] &= ~(u64(1) << Int(span % 64))
-
-  var before = List.filled(marks.size, u32(0)), count = 0
-  for at, word in marks {
-    before[at] = u32(count)
-    count += word.count_ones()
+  spec wanted = ranks
+  prove every at in 0..prices.size {
+    wanted[at] == if prices[at] < 0 { Int(span) } else { prices[at] - least }
   }
 
+  marks = marks_for(ranks, span)
+  (before, count) = count_marks(marks)
+  proof none_from(marks, span, 64 * marks.size)
+
   var bits = List.filled(count + 1, u32(0))
-  for edit item in ranks {
+  for at, edit item in ranks {
+    invariant bits.size == count + 1
+    invariant every later in at..wanted.size { ranks[later] == wanted[later] }
+    invariant every done in 0..at {
+      ranks[done] == marks_below(marks, wanted[done])
+        and ranks[done] <= count
+        and bits[ranks[done]] == wanted[done]
+    }
+
     bit = item
+    prove bit == span or is_marked(marks, bit)
+    proof word_counts(marks, bit / 64, bit % 64)
+    proof counts_rise(marks, bit, span)
+    prove every done in 0..at {
+      wanted[done] == bit or marks_below(marks, wanted[done]) != marks_below(marks, bit)
+    } by {
+      prove wanted[done] == span or is_marked(marks, wanted[done])
+      counts_rise(marks, min(wanted[done], bit), max(wanted[done], bit))
+    }
+
     below = marks[bit / 64] & ((u64(1) << Int(bit % 64)) - 1)
     item = before[bit / 64] + u32(below.count_ones())
     bits[item] = bit
   }
 
-  (bits[..count].map(bit => Natural(least + bit)), ranks)
+  proof bits_are_in_order(wanted, span, marks, bits)
+  (List.filled_by(count, position => Natural(least + bits[position])), ranks)
+}
+
+// Sets each of the bits, apart from bit `span`.
+inline fn marks_for(bits: [u32], span: u32) -> List<u64> {
+  proved require every bit in bits { bit <= span }
+  claim result.size == span / 64 + 1 and has_marks(result, bits, span)
+
+  var marks = List.filled(span / 64 + 1, u64(0))
+  proof zero_has_no_bits()
+  for at, bit in bits {
+    invariant marks.size == span / 64 + 1
+    invariant every done in 0..at { is_marked(marks, bits[done]) }
+    invariant every other: u32 {
+      if is_marked(marks, other) {
+        any done in 0..at { bits[done] == other }
+      }
+    }
+
+    spec before = marks
+    marks[bit / 64] |= u64(1) << Int(bit % 64)
+    proof marking(before, marks, bit, true)
+  }
+
+  spec before = marks
+  marks[span / 64] &= ~(u64(1) << Int(span % 64))
+  proof marking(before, marks, span, false)
+  marks
+}
+
+// Returns how many bits are set before each word, and in all.
+inline fn count_marks(marks: [u64]) -> (List<u32>, Size) {
+  proved require marks.size < 1 << 26
+  claim result.0.size == marks.size and result.1 == marks_below(marks, 64 * marks.size)
+  claim every at in 0..marks.size { result.0[at] == marks_below(marks, 64 * at) }
+
+  var before = List.filled(marks.size, u32(0)), count: Size = 0
+  for at, word in marks {
+    invariant count == marks_below(marks, 64 * at) and before.size == marks.size
+    invariant every done in 0..at { before[done] == marks_below(marks, 64 * done) }
+
+    before[at] = u32(count)
+    proof whole_word_counts(marks, at)
+    count += word.count_ones()
+  }
+
+  (before, count)
 }
 
 fn rank_by_sorting(prices: [Int]) -> (List<Natural>, List<u32>) {
-  var on_sale = List<(Natural, Int)>()
-  on_sale.reserve(prices.size)
-  for at, price in prices {
-    if price >= 0 { on_sale.push((price, at)) }
-  }
+  claim is_ranking(prices, result.0, result.1)
 
-  on_sale.sort_by_int(((price, _)) => price)
+  on_sale = sorted_offers(prices)
   var distinct = on_sale.map(((price, _)) => price)
   distinct.dedup()
+  count = u32.of(distinct.size) else panic("a feed has under 2^32 prices")
+  prove is_rising(distinct)
+  prove every at in 0..on_sale.size { distinct.has(on_sale[at].0) }
+  prove every position in 0..count {
+    any at in 0..on_sale.size { on_sale[at].0 == distinct[position] }
+  }
 
-  var ranks = List.filled(prices.size, u32(distinct.size)), position = 0
-  for (price, at) in on_sale {
+  var ranks = List.filled(prices.size, count), position = 0
+  for done, (price, at) in on_sale {
+    invariant ranks.size == prices.size
+    invariant if done == 0 {
+      position == 0
+    } else {
+      0 <= position < count and distinct[position] == on_sale[done - 1].0
+    }
+
+    invariant every other in 0..prices.size {
+      if prices[other] < 0 { ranks[other] == count }
+    }
+
+    invariant every earlier in 0..done {
+      ranks[on_sale[earlier].1] < count
+        and distinct[ranks[on_sale[earlier].1]] == on_sale[earlier].0
+    }
+
+    proof next_is_adjacent(on_sale, distinct, done, position)
     position += Int(price != distinct[position])
     ranks[at] = u32(position)
   }
 
   (distinct, ranks)
+}
+
+// Returns each price that's on sale with its position, cheapest first.
+inline fn sorted_offers(prices: [Int]) -> List<(Natural, Int)> {
+  claim every offer in result { 0 <= offer.1 < prices.size and prices[offer.1] == offer.0 }
+  claim every at in 0..prices.size {
+    prices[at] < 0 or any offer in result { offer.1 == at }
+  }
+
+  claim every high in 0..result.size {
+    every low in 0..high { result[low].0 <= result[high].0 }
+  }
+
+  var on_sale = List<(Natural, Int)>()
+  on_sale.reserve(prices.size)
+  for at, price in prices {
+    invariant every offer in on_sale { 0 <= offer.1 < prices.size and prices[offer.1] == offer.0 }
+    invariant every done in 0..at {
+      prices[done] < 0 or any offer in on_sale { offer.1 == done }
+    }
+
+    if price >= 0 { on_sale.push((price, at)) }
+  }
+
+  on_sale.sort_by_int(((price, _)) => price)
+  on_sale
 }
