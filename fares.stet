@@ -73,15 +73,15 @@ pub fn Route.new(fares: [Fare], permitted: Stay = Stay {}) -> Route fails RouteE
   rows = Span.of(days.size) else fail :too_many_departures(days.size)
   columns = Span.of(stays.size) else fail :too_many_stays(stays.size)
   (prices, ranks) = rank(feed.prices)
-  band = Band.new(feed, ranks, prices.size, i32(days.least), i32(stays.least), rows, columns) else {
+  band = Band.new(feed, ranks, prices.size, days.least, stays.least, rows, columns) else {
     at = feed.first_conflict() else panic("a band is only refused for a conflict")
     day = Int(feed.days[at])
     fail :conflicting_fares(date_of(day), date_of(day + feed.nights[at]))
   }
 
   Route {
-    first_day: i32(days.least),
-    shortest_stay: i32(stays.least),
+    first_day: days.least,
+    shortest_stay: stays.least,
     rows: u16(rows),
     columns: u16(columns),
     layout: layout_of(band),

@@ -1,5 +1,9 @@
 // Stores a grid of prices as narrow codes into a price list.
 
+part proofs/band
+
+must only panic explicitly
+
 import ./feed { Feed }
 import ./grid { Cell, Code, Key, Span, cell_in, code_in, key_of }
 import ./narrow { Narrow }
@@ -18,6 +22,25 @@ pub type Band {
   pub readonly sold_out: Code,
   codes: Narrow,
 }
+  claim @codes.size() == @rows.round_up(strip_size) * @columns
+  claim every at in 0..@codes.size() { @codes.item(at) <= @sold_out }
+
+// Whether a cell is in one of the strips, the last of which may stick out below the last row.
+pub spec fn Band.stores(self, cell: Cell) -> Bool {
+  cell.row < @rows.round_up(strip_size) and cell.column < @columns
+}
+
+pub spec fn Band.code(self, cell: Cell) -> Code {
+  opaque
+
+  claim result <= @sold_out
+
+  if not @stores(cell) { return @sold_out }
+  proof position_is_inside(cell, @rows, @columns)
+  @codes.item(position_of(cell, @columns))
+}
+
+pub spec fn Band.key(self, cell: Cell) -> Key { key_of(@code(cell), cell) }
 
 // Stores each fare's rank as its code, in a grid whose first cell is for `first_day` and
 // `shortest_stay`. Only sold-out fares may be off the grid. It returns none if two fares for the
@@ -31,6 +54,28 @@ pub simd fn Band.new(
   rows: Span,
   columns: Span,
 ) -> Band? {
+  require ranks.size == feed.prices.size
+  proved require first_day + rows <= 1 << 31, shortest_stay + columns <= 1 << 31
+  proved require every rank in ranks { rank <= sold_out }
+  spec grid = Grid { first_day, shortest_stay, rows, columns }
+  claim if result is some(band) {
+    band.rows == rows
+      and band.columns == columns
+      and band.sold_out == sold_out
+      and (every at in 0..ranks.size {
+        if grid.cell_of(feed, at) is some(cell) { band.code(cell) == ranks[at] }
+      })
+      and every cell: Cell {
+        band.code(cell) == sold_out or any at in 0..ranks.size { grid.cell_of(feed, at) == cell }
+      }
+  }
+
+  claim if result is none {
+    any a in 0..ranks.size {
+      any b in 0..ranks.size { feed.has_same_dates(a, b) and ranks[a] != ranks[b] }
+    }
+  }
+
   size = rows.round_up(strip_size) * columns
   positions = List.filled_by(ranks.size, at => {
     // A date before the grid wraps around, so that one comparison tests both ends.
@@ -40,36 +85,127 @@ pub simd fn Band.new(
     if is_on_grid { position(u16(row), u16(column), columns) } else { u32.max_value() }
   })
 
+  prove every at in 0..ranks.size {
+    positions[at]
+      == if grid.cell_of(feed, at) is some(cell) {
+        position_of(cell, columns)
+      } else {
+        u32.max_value()
+      }
+  }
+
+  prove size < u32.max_value()
+  proof positions_differ(rows, columns)
+  prove every a in 0..ranks.size {
+    every b in 0..ranks.size {
+      if positions[a] < size and positions[a] == positions[b] { feed.has_same_dates(a, b) }
+    }
+  }
+
   var codes = Narrow.filled(size, u32(sold_out))
   codes.scatter(positions, ranks)
 
   // A cell holds one code, so of two fares that disagree, one doesn't read back.
   if not feed.is_in_date_order() {
     for at, position in positions {
+      invariant every done in 0..at {
+        positions[done] >= size or codes.item(positions[done]) == ranks[done]
+      }
+
       if position < size and codes.get(position) != ranks[at] { return none }
     }
   }
 
-  Band { rows, columns, sold_out, codes }
+  prove every at in 0..ranks.size {
+    positions[at] >= size or codes.item(positions[at]) == ranks[at]
+  }
+
+  band = Band { rows, columns, sold_out, codes }
+  prove every cell: Cell {
+    band.code(cell)
+      == if band.stores(cell) { band.codes.item(position_of(cell, columns)) } else { sold_out }
+  } by {
+    unfold band.code(cell)
+  }
+
+  band
+}
+
+// Where a band lies in the calendar.
+pub spec data Grid { first_day: Int, shortest_stay: Int, rows: Span, columns: Span }
+
+pub spec fn Grid.cell_at(self, day: Int, nights: Int) -> Cell? {
+  (row, column) = (day - @first_day, nights - @shortest_stay)
+  if 0 <= row < @rows and 0 <= column < @columns { Cell { row, column } } else { none }
+}
+
+pub spec fn Grid.cell_of(self, feed: Feed, at: Int) -> Cell? {
+  if 0 <= at < feed.prices.size { @cell_at(feed.days[at], feed.nights[at]) } else { none }
 }
 
 inline fn position(row: u16, column: u16, columns: Span) -> u32 {
+  proved require row < 1 << 14, column < 1 << 14
+  claim result == position_of(Cell { row, column }, columns)
+
+  proof unfold position_of(Cell { row, column }, columns)
   (u32(row) / strip_size * u32(columns) + u32(column)) * strip_size + u32(row) % strip_size
 }
 
 pub inline fn Band.code_at(self, cell: Cell) -> Code {
+  proved require @stores(cell)
+  claim result == @code(cell)
+
+  proof position_is_inside(cell, @rows, @columns)
+  proof unfold @code(cell)
   @codes.get(position(u16(cell.row), u16(cell.column), @columns))
 }
 
 // Returns the codes of `cell`'s strip, from the top down.
 pub inline fn Band.strip_at(self, cell: Cell) -> [u32; 16] {
+  proved require @stores(cell)
+  claim every lane in 0..16 { result[lane] == @code(in_strip(cell, lane)) }
+
   top = cell.row - cell.row % strip_size
+  proof position_is_inside(in_strip(cell, 0), @rows, @columns)
+  prove every lane in 0..16 {
+    @code(in_strip(cell, lane)) == @codes.item(position_of(in_strip(cell, 0), @columns) + lane)
+  } by {
+    unfold @code(in_strip(cell, lane))
+    unfold position_of(in_strip(cell, lane), @columns)
+    unfold position_of(in_strip(cell, 0), @columns)
+  }
+
   @codes.sixteen_at(position(u16(top), u16(cell.column), @columns))
+}
+
+// One of the cells of `cell`'s strip, counting from the top.
+pub spec fn in_strip(cell: Cell, lane: Int) -> Cell {
+  require 0 <= lane < strip_size
+
+  Cell { row: cell.row - cell.row % strip_size + lane, column: cell.column }
+}
+
+pub spec fn shares_strip(a: Cell, b: Cell) -> Bool {
+  a.row / strip_size == b.row / strip_size and a.column == b.column
 }
 
 // Looks at the cells of `cell`'s strip that are in `rows`, and returns their least key that's at
 // least `floor`. That may be a sold-out cell's.
 pub inline fn Band.least_in_strip(self, cell: Cell, rows: Interval, floor: Key) -> Key? {
+  proved require @stores(cell), code_in(floor) <= @sold_out, 0 <= rows.low <= rows.high < 1 << 14
+  claim if result is some(key) {
+    key == @key(cell_in(key))
+      and key >= floor
+      and shares_strip(cell_in(key), cell)
+      and rows.has(cell_in(key).row)
+  }
+
+  claim every other: Cell {
+    if shares_strip(other, cell) and rows.has(other.row) and @key(other) >= floor {
+      result is some(key) and key <= @key(other)
+    }
+  }
+
   top = cell.row - cell.row % strip_size
   first_lane = i32(rows.low - top)
   last_lane = i32(rows.high - top)
@@ -79,14 +215,39 @@ pub inline fn Band.least_in_strip(self, cell: Cell, rows: Interval, floor: Key) 
   short_floor = u32(code_in(floor) * strip_size + (floor_row - top).clamp(0, strip_size))
 
   codes = @strip_at(cell)
+  prove every lane in 0..16 {
+    (codes[lane] * 16 + lane >= short_floor) == (@key(in_strip(cell, lane)) >= floor)
+  }
+
   var least = u32.max_value()
   for lane in 0..strip_size {
+    invariant least == u32.max_value()
+      or least / 16 == codes[least % 16]
+        and least >= short_floor
+        and first_lane <= least % 16 <= last_lane
+    invariant every done in 0..lane {
+      if first_lane <= done <= last_lane and codes[done] * 16 + done >= short_floor {
+        least <= codes[done] * 16 + done
+      }
+    }
+
     short_key = (codes[lane] <<% 4) | u32(lane)
+    prove codes[lane] <= @sold_out
+    prove short_key == codes[lane] * 16 + lane
     is_wanted = (first_lane <= i32(lane)) & (i32(lane) <= last_lane) & (short_key >= short_floor)
     least = min(least, if is_wanted { short_key } else { u32.max_value() })
   }
 
+  prove every other: Cell {
+    if shares_strip(other, cell) and rows.has(other.row) and @key(other) >= floor {
+      least <= @code(other) * 16 + other.row % 16
+    }
+  } by {
+    prove other == in_strip(cell, other.row % 16) and codes[other.row % 16] == @code(other)
+  }
+
   if least == u32.max_value() { return none }
+  prove least >> 4 == @code(in_strip(cell, least % 16))
   key_of(least >> 4, Cell { row: top + Int(least & 15), column: cell.column })
 }
 

@@ -1,0 +1,41 @@
+part of band
+
+spec fn position_of(cell: Cell, columns: Span) -> Int {
+  opaque
+
+  claim result >= 0
+
+  (cell.row / strip_size * columns + cell.column) * strip_size + cell.row % strip_size
+}
+
+proof fn position_is_inside(cell: Cell, rows: Span, columns: Span) {
+  require cell.row < rows.round_up(strip_size), cell.column < columns
+  claim position_of(cell, columns) - cell.row % strip_size + strip_size
+    <= rows.round_up(strip_size) * columns
+
+  unfold position_of(cell, columns)
+}
+
+proof fn positions_differ(rows: Span, columns: Span) {
+  claim every cell: Cell {
+    if cell.row < rows.round_up(strip_size) and cell.column < columns {
+      position_of(cell, columns) < rows.round_up(strip_size) * columns
+    }
+  } by {
+    position_is_inside(cell, rows, columns)
+  }
+
+  claim every a: Cell {
+    every b: Cell {
+      if a.column < columns
+          and b.column < columns
+          and position_of(a, columns) == position_of(b, columns) {
+        a == b
+      }
+    }
+  } by {
+    unfold position_of(a, columns)
+    unfold position_of(b, columns)
+    cases a.row / strip_size < b.row / strip_size, a.row / strip_size > b.row / strip_size
+  }
+}
