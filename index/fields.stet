@@ -11,6 +11,20 @@ pub proof fn loading(bytes: [u8], at: Int, shift: Int, width: Int) {
   low_bits.field_is_number(bytes.load_le64(at), bytes, 8 * at, shift, width)
 }
 
+pub proof fn loading_32(bytes: [u8], at: Int, shift: Int, width: Int) {
+  spec word = bytes.load_le32(at)
+
+  require 0 <= at <= bytes.size - 4, 0 <= shift < 16, 0 <= width <= 16
+
+  claim (word >> shift) & ((u32(1) << width) - 1) == number_at(bytes, 8 * at + shift, width)
+
+  prove every bit in 0..32 { Int(has_bit(word, bit)) == bit_at(bytes, 8 * at + bit) } by {
+    cases bit
+  }
+
+  low_bits.field_is_number(word, bytes, 8 * at, shift, width)
+}
+
 // A number is put above the `used` bits that are waiting in a word, and the word is stored again.
 pub proof fn appending(
   before: [u8],
