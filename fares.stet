@@ -305,7 +305,7 @@ pub spec fn Search.covers(self, trip: Trip) -> Bool {
   column = trip.returns.day_number() - trip.departs.day_number() - @route.shortest_stay
   0 <= row < 1 << 14 and 0 <= column < 1 << 14 and match @cursor {
     :empty => false
-    :sieve(_, sieve) => sieve.region.has(Cell { row, column })
+    :sieve(_, sieve) => sieve.area.has(Cell { row, column })
     :walk(_, walk) => walk.region.has(Cell { row, column })
   }
 }

@@ -7,10 +7,10 @@
 
 import masks
 import ./band { strip_size }
-import ./grid { Key }
+import ./grid { Cell, Key }
 import ./lanes { Lanes, Shortlist, blank, lanes_of, lesser, sorted }
 import ./region { Diagonal, Region }
-import ./sheet { Column, Row, Sheet, ShortKey, Tier, lane_rows, max_columns, row_of }
+import ./sheet { Column, Row, Sheet, ShortKey, Tier, lane_rows, max_columns, max_rows, row_of }
 
 // If a region's rectangle has fewer cells than this, the table of minima takes more time than it
 // saves.
@@ -28,7 +28,7 @@ type Count = Int where 0 <= it <= 16
 // It has yet to give the keys in `batch[given..found]`, then those in `backlog`, and then those
 // from `floor` up.
 pub type Sieve {
-  pub readonly region: Region,
+  pub readonly area: Area,
   floor: ShortKey,
   batch: Lanes = [blank; 16],
   given: Count = 0,
@@ -42,7 +42,7 @@ pub type Sieve {
 
 // It leaves out the keys below `floor`.
 pub inline fn Sieve.start(sheet: Sheet, region: Region, floor: Key) -> Sieve {
-  Sieve { region, floor: sheet.shorten(floor) }
+  Sieve { area: Area.of(region), floor: sheet.shorten(floor) }
 }
 
 // Starts to fetch what the first batch will read. A route is seldom in the cache, so waiting for
@@ -82,7 +82,7 @@ inline fn Sieve.refill(edit self, sheet: Sheet, wanted: Size) {
 }
 
 // A region, in the ranges of a sheet.
-data Area {
+pub data Area {
   top: Row,
   bottom: Row,
   left: Column,
@@ -102,6 +102,12 @@ inline fn Area.of(region: Region) -> Area {
   }
 }
 
+pub spec fn Area.has(self, cell: Cell) -> Bool {
+  @top <= cell.row <= @bottom
+    and @left <= cell.column <= @right
+    and @first_diagonal <= cell.row + cell.column <= @last_diagonal
+}
+
 inline fn Area.first_tier(self) -> Tier { @top / strip_size }
 
 inline fn Area.last_tier(self) -> Tier { @bottom / strip_size }
@@ -116,6 +122,9 @@ inline fn Area.is_read_whole(self, sheet: Sheet, wanted: Size) -> Bool {
   is_small = (@bottom - @top + 1) * @width() < min_cells_to_skip
   is_small and @strip_count() <= max(sheet.strip_count() / 4, min(wanted, max_sure_keys))
 }
+
+// The table of minima is read in groups of 16 columns.
+inline fn Area.group_count(self) -> Int { @width().ceil_div(16) }
 
 // Returns the first and the last row of 16 columns. Those past the right side have no rows.
 inline fn Area.rows_from(self, left: Column) -> ([i32; 16], [i32; 16]) {
@@ -135,25 +144,15 @@ inline fn Area.rows_from(self, left: Column) -> ([i32; 16], [i32; 16]) {
 
 // Finds the next batch.
 simd fn Sieve.sift(edit self, sheet: Sheet, wanted: Size) {
-  (area, floor) = (Area.of(@region), @floor)
+  (area, floor) = (@area, @floor)
   var shortlist = Shortlist.new(), bound = blank
   if area.is_read_whole(sheet, wanted) {
-    for tier in area.first_tier()..=area.last_tier() {
-      for column in area.left..=area.right {
-        shortlist.add(heights(sheet, area, floor, tier, column))
-      }
-    }
-
+    sift_whole(sheet, area, floor, edit shortlist)
     @strips_read += area.strip_count()
   } else {
     bound = bound_for(sheet, area, floor, wanted)
-    each_strip_within(sheet, area, min(bound, sheet.first_sold_out()), places => {
-      for place in places {
-        shortlist.add(heights(sheet, area, floor, place / max_columns, place % max_columns))
-      }
-
-      @strips_read += places.size
-    })
+    strips = sift_within(sheet, area, floor, min(bound, sheet.first_sold_out()), edit shortlist)
+    @strips_read += strips
   }
 
   // Every cell up to this height is on the shortlist. That's at least one, if any is left.
@@ -168,6 +167,35 @@ simd fn Sieve.sift(edit self, sheet: Sheet, wanted: Size) {
   @found = found
   @is_last_batch = (found < 16) & (complete >= sold_out)
   if found > 0 { @floor = @batch[found - 1] + 1 }
+}
+
+inline fn sift_whole(sheet: Sheet, area: Area, floor: ShortKey, edit shortlist: Shortlist) {
+  for tier in area.first_tier()..area.last_tier() + 1 {
+    for column in area.left..area.right + 1 {
+      shortlist.add(heights(sheet, area, floor, tier, column))
+    }
+  }
+}
+
+// Returns how many strips it read.
+inline fn sift_within(
+  sheet: Sheet,
+  area: Area,
+  floor: ShortKey,
+  bound: ShortKey,
+  edit shortlist: Shortlist,
+) -> Int {
+  var places: Places = [0; max_places], strips = 0
+  for group in 0..area.group_count() {
+    count = list_strips(sheet, area, bound, area.left + 16 * group, edit places)
+    for place in places[..count] {
+      shortlist.add(heights(sheet, area, floor, place / max_columns, place % max_columns))
+    }
+
+    strips += count
+  }
+
+  strips
 }
 
 simd fn Sieve.draw_on_backlog(edit self, sheet: Sheet) {
@@ -189,9 +217,11 @@ simd fn Sieve.draw_on_backlog(edit self, sheet: Sheet) {
 
 // Fills the backlog with the keys from the floor through `bound`, and moves the floor past them.
 inline fn Sieve.gather(edit self, sheet: Sheet, bound: ShortKey) {
-  (area, floor) = (Area.of(@region), @floor)
-  each_strip_within(sheet, area, bound, places => {
-    for place in places {
+  (area, floor) = (@area, @floor)
+  var places: Places = [0; max_places]
+  for group in 0..area.group_count() {
+    count = list_strips(sheet, area, bound, area.left + 16 * group, edit places)
+    for place in places[..count] {
       strip = heights(sheet, area, floor, place / max_columns, place % max_columns)
       var within = u64(masks.bitmask_x16(lane => strip[lane] <= bound - floor))
       while within != 0 {
@@ -200,8 +230,8 @@ inline fn Sieve.gather(edit self, sheet: Sheet, bound: ShortKey) {
       }
     }
 
-    @strips_read += places.size
-  })
+    @strips_read += count
+  }
 
   @backlog.sort()
   @backlog.reverse()
@@ -229,9 +259,10 @@ inline fn heights(sheet: Sheet, area: Area, floor: ShortKey, tier: Tier, column:
 // if that's fewer. It's blank if the minima don't show that many.
 inline fn bound_for(sheet: Sheet, area: Area, floor: ShortKey, wanted: Size) -> ShortKey {
   var least = [blank; 16]
-  for left in area.left..=area.right by 16 {
+  for group in 0..area.group_count() {
+    left = area.left + 16 * group
     (first, last) = area.rows_from(left)
-    for tier in area.first_tier()..=area.last_tier() {
+    for tier in area.first_tier()..area.last_tier() + 1 {
       keys = sheet.least_keys(tier, left)
       wanted_keys = lanes_of(lane => {
         row = i32(row_of(keys[lane]))
@@ -251,6 +282,11 @@ inline fn bound_for(sheet: Sheet, area: Area, floor: ShortKey, wanted: Size) -> 
 // A strip's tier times `max_columns`, plus its column.
 type Place = u16
 
+// There's room for all the strips of a group.
+type Places = [Place; max_places]
+
+const max_places = 16 * max_rows / strip_size
+
 // The positions of each byte's set bits.
 const set_bits: [[u8; 8]; 256] = list_set_bits()
 
@@ -268,34 +304,34 @@ fn list_set_bits() -> [[u8; 8]; 256] {
   lists
 }
 
-// Visits the area's strips whose minimum may be at most `bound`, many at a time.
-inline fn each_strip_within(sheet: Sheet, area: Area, bound: ShortKey, visit: fn([Place])) {
-  var places = [Place(0); 128], count = 0
-  for left in area.left..=area.right by 16 {
-    (first, last) = area.rows_from(left)
-    for tier in area.first_tier()..=area.last_tier() {
-      if not sheet.may_have_key_within(tier, left, bound) { continue }
-      keys = sheet.least_keys(tier, left)
-      top = i32(tier * strip_size)
-      within = masks.bitmask_x16(
-        lane => (first[lane] < top + strip_size) & (top <= last[lane]) & (keys[lane] <= bound)
-      )
+// Lists the area's strips whose minimum is at most `bound`, among the 16 columns from `left`.
+// Returns how many there are.
+inline fn list_strips(
+  sheet: Sheet,
+  area: Area,
+  bound: ShortKey,
+  left: Column,
+  edit places: Places,
+) -> Int {
+  (first, last) = area.rows_from(left)
+  var count = 0
+  for tier in area.first_tier()..area.last_tier() + 1 {
+    if not sheet.may_have_key_within(tier, left, bound) { continue }
+    keys = sheet.least_keys(tier, left)
+    top = i32(tier * strip_size)
+    within = masks.bitmask_x16(
+      lane => (first[lane] < top + strip_size) & (top <= last[lane]) & (keys[lane] <= bound)
+    )
 
-      // All eight places are written, and the count moves past those that are real.
-      for half in 0..2 {
-        byte = (within >> (8 * half)) & 0xff
-        start = Place(tier * max_columns + left + 8 * half)
-        edit room = places[count..count + 8]
-        for at in 0..8 { room[at] = start + Place(set_bits[byte][at]) }
-        count += byte.count_ones()
-      }
-
-      if count > places.size - 16 {
-        visit(places[..count])
-        count = 0
-      }
+    // All eight places are written, and the count moves past those that are real.
+    for half in 0..2 {
+      byte = (within >> (8 * half)) & 0xff
+      start = Place(tier * max_columns + left + 8 * half)
+      edit room = places[count..count + 8]
+      for at in 0..8 { room[at] = start + Place(set_bits[byte][at]) }
+      count += byte.count_ones()
     }
   }
 
-  visit(places[..count])
+  count
 }

@@ -1,5 +1,5 @@
 import ./band { Band }
-import ./grid { Cell, key_of }
+import ./grid { key_of }
 import ./region { Interval }
 import ./samples { Prices, band_of, band_with_prices, year_of }
 
