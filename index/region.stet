@@ -1,6 +1,8 @@
 // The cells that a search may return. A departure window limits the rows and a length of stay the
 // columns. A return window limits row + column, which cuts two corners off and leaves a hexagon.
 
+must only panic explicitly
+
 import ./grid { Cell, Coordinate, Span }
 
 // The integers from `low` to `high`, including both.
@@ -20,7 +22,7 @@ pub type Region {
   pub readonly right: Coordinate,
   pub readonly first_diagonal: Diagonal,
   pub readonly last_diagonal: Diagonal,
-}
+} where top <= bottom, left <= right, first_diagonal <= last_diagonal
 
 // Returns the cells of a grid that lie in all three intervals, or none if there aren't any.
 pub fn Region.of(
@@ -30,6 +32,7 @@ pub fn Region.of(
   columns: Interval,
   diagonals: Interval,
 ) -> Region? {
+  claim if result is some(region) { region.bottom < height and region.right < width }
   claim every cell: Cell {
     (result is some(region) and region.has(cell))
       == (cell.row < height
@@ -66,6 +69,11 @@ pub inline fn Region.has(self, cell: Cell) -> Bool {
 // Whether a rectangle has a cell in the region. It has no branches and works in 16 bits, so that
 // one vector can test 16 blocks.
 pub inline fn Region.overlaps(self, top: i16, bottom: i16, left: i16, right: i16) -> Bool {
+  proved require 0 <= top < 1 << 14,
+    0 <= bottom < 1 << 14,
+    0 <= left < 1 << 14,
+    0 <= right < 1 << 14
+
   (top <= i16(@bottom))
     & (bottom >= i16(@top))
     & (left <= i16(@right))

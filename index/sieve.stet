@@ -5,12 +5,19 @@
 // a batch needs from the last one is a floor, so a resumed search costs no more than one that was
 // kept.
 
-import masks
+part proofs/sieve
+
+must only panic explicitly
+
+import masks { Lane16 }
 import ./band { strip_size }
 import ./grid { Cell, Key }
 import ./lanes { Lanes, Shortlist, blank, lanes_of, lesser, sorted }
 import ./region { Diagonal, Region }
-import ./sheet { Column, Row, Sheet, ShortKey, Tier, lane_rows, max_columns, max_rows, row_of }
+import ./sheet {
+  Column, Row, Sheet, ShortKey, Tier, cell_of, column_of, lane_of, lane_rows, lane_rows_are,
+  max_columns, max_rows, row_in_lane, row_of,
+}
 
 // If a region's rectangle has fewer cells than this, the table of minima takes more time than it
 // saves.
@@ -37,11 +44,36 @@ pub type Sieve {
   batches: Int = 0,
   first_key: ShortKey = 0,
   backlog: List<ShortKey> = [],  // The least is last.
-  strips_read: Int = 0,
+  strips_read: Int = 0,          // Only tests read this, so it may wrap around.
 } where given <= found
+
+// Whether a key is that of a cell in the area that's on sale, and hasn't been given or left out.
+pub spec fn Sieve.has_left(self, sheet: Sheet, key: ShortKey) -> Bool {
+  is_wanted(sheet, @area, key) and key >= @next_key()
+}
+
+pub spec fn is_wanted(sheet: Sheet, area: Area, key: ShortKey) -> Bool {
+  is_in(sheet, area, key) and key < sheet.sold_out_key()
+}
+
+pub spec fn is_in(sheet: Sheet, area: Area, key: ShortKey) -> Bool {
+  area.has(cell_of(key)) and key == sheet.key_at(row_of(key), column_of(key))
+}
 
 // It leaves out the keys below `floor`.
 pub inline fn Sieve.start(sheet: Sheet, region: Region, floor: Key) -> Sieve {
+  proved require region.bottom < sheet.band.rows,
+    region.right < sheet.band.columns,
+    sheet.can_shorten(floor)
+  claim result.is_for(sheet)
+  claim every key: ShortKey {
+    result.has_left(sheet, key)
+      == (key == sheet.key_at(row_of(key), column_of(key))
+        and key < sheet.sold_out_key()
+        and region.has(cell_of(key))
+        and sheet.band.key(cell_of(key)) >= floor)
+  }
+
   Sieve { area: Area.of(region), floor: sheet.shorten(floor) }
 }
 
@@ -49,6 +81,8 @@ pub inline fn Sieve.start(sheet: Sheet, region: Region, floor: Key) -> Sieve {
 // the minima and then for the strips would take longer than fetching some strips that aren't
 // needed.
 pub inline fn Sieve.prefetch(sheet: Sheet, region: Region) {
+  proved require region.bottom < sheet.band.rows, region.right < sheet.band.columns
+
   area = Area.of(region)
   is_small = area.width() <= 16 and area.last_tier() - area.first_tier() < 8
   for tier in area.first_tier()..=area.last_tier() {
@@ -56,25 +90,66 @@ pub inline fn Sieve.prefetch(sheet: Sheet, region: Region) {
   }
 }
 
-// Returns some of the next `wanted` keys, and none only if there are no more on sale. The sheet has
-// to be the one given to `start`.
+// Returns some of the next `wanted` keys, and none only if there are no more on sale.
 pub inline fn Sieve.next_few(edit self, sheet: Sheet, wanted: Size) -> edit [ShortKey] {
   require wanted > 0
 
+  start = @advance(sheet, wanted)
+  @batch[start..@given]
+}
+
+// Moves past the keys for `next_few`, and returns where they start in the batch.
+inline fn Sieve.advance(edit self, sheet: Sheet, wanted: Size) -> Count {
+  require wanted > 0
+  proved require @is_for(sheet)
+  claim @is_for(sheet) and result <= @given <= result + wanted
+  claim @has_given(old self, sheet, @batch[result..@given])
+
   @refill(sheet, wanted)
+  spec before = self
   start = @given
   @given = min(start + wanted, @found)
-  @batch[start..@given]
+  proof giving(before, self, sheet)
+  start
+}
+
+// Whether `keys` are the least that were left before, in order, and just the others are left now.
+pub spec fn Sieve.has_given(self, before: Sieve, sheet: Sheet, keys: [ShortKey]) -> Bool {
+  (every at in 0..keys.size { before.has_left(sheet, keys[at]) })
+    and (every at in 0..keys.size {
+      every earlier in 0..at { keys[earlier] < keys[at] }
+    })
+    and every key: ShortKey {
+      if keys.size == 0 {
+        not before.has_left(sheet, key) and not @has_left(sheet, key)
+      } else if key <= keys[keys.size - 1] {
+        not @has_left(sheet, key) and (keys.has(key) or not before.has_left(sheet, key))
+      } else {
+        @has_left(sheet, key) == before.has_left(sheet, key)
+      }
+    }
 }
 
 // Returns the next key. It expects to be asked for more.
 pub inline fn Sieve.next(edit self, sheet: Sheet) -> ShortKey? {
+  proved require @is_for(sheet)
+  claim @is_for(sheet)
+  claim if result is some(key) {
+    @has_given(old self, sheet, [key])
+  } else {
+    @has_given(old self, sheet, [])
+  }
+
   @refill(sheet, max_sure_keys)
   @next_few(sheet, 1).first()
 }
 
 // Starts the next batch if this one has all been given.
 inline fn Sieve.refill(edit self, sheet: Sheet, wanted: Size) {
+  proved require @is_for(sheet)
+  claim @is_for(sheet) and (@given < @found or @is_last_batch)
+  claim every key: ShortKey { @has_left(sheet, key) == (old self).has_left(sheet, key) }
+
   if @given < @found or @is_last_batch { return }
   if @batches < max_sifted_batches { @sift(sheet, wanted) } else { @draw_on_backlog(sheet) }
   if @batches == 0 { @first_key = @batch[0] }
@@ -92,6 +167,8 @@ pub data Area {
 } where top <= bottom, left <= right, first_diagonal <= last_diagonal
 
 inline fn Area.of(region: Region) -> Area {
+  proved require region.bottom < max_rows, region.right < max_columns
+
   Area {
     top: region.top,
     bottom: region.bottom,
@@ -128,6 +205,15 @@ inline fn Area.group_count(self) -> Int { @width().ceil_div(16) }
 
 // Returns the first and the last row of 16 columns. Those past the right side have no rows.
 inline fn Area.rows_from(self, left: Column) -> ([i32; 16], [i32; 16]) {
+  proved require left >= @left
+  claim every lane in 0..16 {
+    every row: Row {
+      (result.0[lane] <= row <= result.1[lane]) == @has(Cell { row, column: left + lane })
+    }
+  }
+
+  claim every lane in 0..16 { left + lane <= @right or result.1[lane] < 0 }
+
   var first = [i32(0); 16], last = [i32(0); 16]
   for lane in 0..16 {
     column = i32(left) + i32(lane)
@@ -144,35 +230,67 @@ inline fn Area.rows_from(self, left: Column) -> ([i32; 16], [i32; 16]) {
 
 // Finds the next batch.
 simd fn Sieve.sift(edit self, sheet: Sheet, wanted: Size) {
+  proved require @has_valid_lists(sheet), @given == @found, @backlog.is_empty()
+  claim @has_next_batch(old self, sheet) and @backlog.is_empty()
+
   (area, floor) = (@area, @floor)
   var shortlist = Shortlist.new(), bound = blank
   if area.is_read_whole(sheet, wanted) {
     sift_whole(sheet, area, floor, edit shortlist)
-    @strips_read += area.strip_count()
+    @strips_read +%= area.strip_count()
   } else {
     bound = bound_for(sheet, area, floor, wanted)
     strips = sift_within(sheet, area, floor, min(bound, sheet.first_sold_out()), edit shortlist)
-    @strips_read += strips
+    @strips_read +%= strips
   }
+
+  prove has_sifted(
+    shortlist,
+    sheet,
+    area,
+    floor,
+    min(bound, sheet.sold_out_key()),
+    Progress.finish(),
+  )
 
   // Every cell up to this height is on the shortlist. That's at least one, if any is left.
   complete = min(bound - floor, shortlist.complete_through())
   sold_out = sheet.first_sold_out() - floor
   least = shortlist.least()
-  found =
-    masks.bitmask_x16(lane => (least[lane] <= complete) & (least[lane] < sold_out)).count_ones()
+  found = count_within(least, complete, sold_out)
 
   @batch = lanes_of(lane => least[lane] +% floor)
+  proof batch_is_next(shortlist, sheet, area, floor, bound, complete, least, found, @batch)
   @given = 0
   @found = found
   @is_last_batch = (found < 16) & (complete >= sold_out)
   if found > 0 { @floor = @batch[found - 1] + 1 }
 }
 
+// Counts the heights that are at most `complete` and below `sold_out`.
+inline fn count_within(least: Lanes, complete: u32, sold_out: u32) -> Count {
+  proved require every lane in 1..16 { least[lane - 1] <= least[lane] }
+  claim every lane in 0..16 {
+    (lane < result) == (least[lane] <= complete and least[lane] < sold_out)
+  }
+
+  mask = masks.bitmask_x16(lane => (least[lane] <= complete) & (least[lane] < sold_out))
+  proof low_bits_count(mask)
+  mask.count_ones()
+}
+
 inline fn sift_whole(sheet: Sheet, area: Area, floor: ShortKey, edit shortlist: Shortlist) {
+  proved require area.is_on(sheet),
+    has_sifted(shortlist, sheet, area, floor, blank, Progress.start())
+  claim has_sifted(shortlist, sheet, area, floor, blank, Progress.finish())
+
   for tier in area.first_tier()..area.last_tier() + 1 {
+    invariant has_sifted(shortlist, sheet, area, floor, blank, Progress.by_tiers(tier, 0))
+
     for column in area.left..area.right + 1 {
-      shortlist.add(heights(sheet, area, floor, tier, column))
+      invariant has_sifted(shortlist, sheet, area, floor, blank, Progress.by_tiers(tier, column))
+
+      sift_strip(sheet, area, floor, tier, column, edit shortlist)
     }
   }
 }
@@ -184,63 +302,244 @@ inline fn sift_within(
   floor: ShortKey,
   bound: ShortKey,
   edit shortlist: Shortlist,
-) -> Int {
-  var places: Places = [0; max_places], strips = 0
+) -> Size {
+  proved require area.is_on(sheet),
+    has_sifted(shortlist, sheet, area, floor, bound, Progress.start())
+  claim has_sifted(shortlist, sheet, area, floor, bound, Progress.finish())
+
+  var places: Places = [0; max_places], strips: Size = 0
   for group in 0..area.group_count() {
-    count = list_strips(sheet, area, bound, area.left + 16 * group, edit places)
-    for place in places[..count] {
-      shortlist.add(heights(sheet, area, floor, place / max_columns, place % max_columns))
+    invariant has_sifted(
+      shortlist,
+      sheet,
+      area,
+      floor,
+      bound,
+      Progress.in_group(area.left + 16 * group, 0),
+    )
+    invariant strips <= group * max_places
+
+    left = area.left + 16 * group
+    count = list_strips(sheet, area, bound, left, edit places)
+    for at in 0..count {
+      invariant has_sifted(
+        shortlist,
+        sheet,
+        area,
+        floor,
+        bound,
+        Progress.in_group(left, place_after(places, at)),
+      )
+
+      place = places[at]
+      sift_strip(sheet, area, floor, place / max_columns, place % max_columns, edit shortlist)
+      proof none_between(sheet, area, bound, left, places, count, at)
     }
 
+    proof none_between(sheet, area, bound, left, places, count, count)
     strips += count
   }
 
   strips
 }
 
-simd fn Sieve.draw_on_backlog(edit self, sheet: Sheet) {
-  while @backlog.is_empty() and @floor < sheet.first_sold_out() {
-    // Any bound would be correct. This one takes the search four times as far as it has come.
-    distance = Int(@floor - @first_key) + 1
-    @gather(sheet, u32(min(@floor + 3 * distance, Int(sheet.first_sold_out()) - 1)))
+inline fn sift_strip(
+  sheet: Sheet,
+  area: Area,
+  floor: ShortKey,
+  tier: Tier,
+  column: Column,
+  edit shortlist: Shortlist,
+) {
+  spec place = tier * max_columns + column
+
+  proved require sheet.stores(tier, column),
+    area.left <= column <= area.right,
+    shortlist.has_no_repeats()
+  proved require every key: ShortKey {
+    if holds(shortlist, floor, key) { strip_of(key) != place }
   }
 
+  claim shortlist.has_no_repeats()
+  claim every key: ShortKey {
+    if holds(shortlist, floor, key) {
+      holds(old shortlist, floor, key) or is_in(sheet, area, key) and strip_of(key) == place
+    }
+  }
+
+  claim every key: ShortKey {
+    if covers(old shortlist, floor, key) or is_in(sheet, area, key) and strip_of(key) == place {
+      covers(shortlist, floor, key)
+    }
+  }
+
+  numbers = heights(sheet, area, floor, tier, column)
+  prove shortlist.lacks(numbers) by { strip_is_new(shortlist, sheet, area, floor, place, numbers) }
+  shortlist.add(numbers)
+}
+
+simd fn Sieve.draw_on_backlog(edit self, sheet: Sheet) {
+  proved require @has_valid_lists(sheet), @given == @found, @first_key <= @floor
+  claim @has_next_batch(old self, sheet) and @floor >= old @floor
+
+  spec start = @next_key()
+  while @backlog.is_empty() and @floor < sheet.first_sold_out() {
+    invariant old @floor <= @floor <= sheet.sold_out_key()
+      and is_backlog(sheet, @area, @backlog, start, @floor)
+    decreases sheet.sold_out_key() - @floor
+
+    // Any bound would be correct. This one takes the search four times as far as it has come.
+    distance = Int(@floor - @first_key) + 1
+    bound = u32(min(@floor + 3 * distance, Int(sheet.first_sold_out()) - 1))
+    strips = gather(sheet, @area, @floor, bound, edit @backlog)
+    @strips_read +%= strips
+    @floor = bound + 1
+  }
+
+  spec whole = @backlog
   @given = 0
   @found = 0
   while @found < 16 and @backlog.pop() is some(key) {
+    invariant @given == 0 and @found <= whole.size and @backlog == whole[..whole.size - @found]
+    invariant every at in 0..@found { @batch[at] == whole[whole.size - 1 - at] }
+
     @batch[@found] = key
     @found += 1
   }
 
+  proof drawing(sheet, @area, whole, start, @floor, @batch, @found)
   @is_last_batch = @found < 16 and @floor == sheet.first_sold_out()
 }
 
-// Fills the backlog with the keys from the floor through `bound`, and moves the floor past them.
-inline fn Sieve.gather(edit self, sheet: Sheet, bound: ShortKey) {
-  (area, floor) = (@area, @floor)
-  var places: Places = [0; max_places]
+// Fills the backlog with the keys from `floor` through `bound`. Returns how many strips it read.
+inline fn gather(
+  sheet: Sheet,
+  area: Area,
+  floor: ShortKey,
+  bound: ShortKey,
+  edit backlog: List<ShortKey>,
+) -> Size {
+  proved require area.is_on(sheet), floor <= bound < sheet.sold_out_key(), backlog.is_empty()
+  claim is_backlog(sheet, area, backlog, floor, bound + 1)
+
+  var places: Places = [0; max_places], strips: Size = 0
   for group in 0..area.group_count() {
-    count = list_strips(sheet, area, bound, area.left + 16 * group, edit places)
-    for place in places[..count] {
-      strip = heights(sheet, area, floor, place / max_columns, place % max_columns)
-      var within = u64(masks.bitmask_x16(lane => strip[lane] <= bound - floor))
-      while within != 0 {
-        @backlog.push(floor + strip[masks.first_set_bit(within)])
-        within = masks.clear_first_set_bit(within)
-      }
+    invariant has_gathered(
+      backlog,
+      sheet,
+      area,
+      floor,
+      bound,
+      Progress.in_group(area.left + 16 * group, 0),
+    )
+    invariant strips <= group * max_places
+
+    left = area.left + 16 * group
+    count = list_strips(sheet, area, bound, left, edit places)
+    for at in 0..count {
+      invariant has_gathered(
+        backlog,
+        sheet,
+        area,
+        floor,
+        bound,
+        Progress.in_group(left, place_after(places, at)),
+      )
+
+      place = places[at]
+      gather_strip(
+        sheet,
+        area,
+        floor,
+        bound,
+        place / max_columns,
+        place % max_columns,
+        edit backlog,
+      )
+      proof none_between(sheet, area, bound, left, places, count, at)
     }
 
-    @strips_read += count
+    proof none_between(sheet, area, bound, left, places, count, count)
+    strips += count
   }
 
-  @backlog.sort()
-  @backlog.reverse()
-  @floor = bound + 1
+  prove every key: ShortKey {
+    backlog.count_of(key) == Int(is_in(sheet, area, key) and floor <= key <= bound)
+  }
+
+  spec unsorted = backlog
+  backlog.sort()
+  spec rising = backlog
+  prove every key: ShortKey { rising.count_of(key) == unsorted.count_of(key) } by {
+    permutation_count_of(rising, unsorted, key)
+  }
+
+  backlog.reverse()
+  proof reversed_is_backlog(sheet, area, floor, bound, rising, backlog)
+  strips
+}
+
+inline fn gather_strip(
+  sheet: Sheet,
+  area: Area,
+  floor: ShortKey,
+  bound: ShortKey,
+  tier: Tier,
+  column: Column,
+  edit backlog: List<ShortKey>,
+) {
+  spec place = tier * max_columns + column
+
+  proved require sheet.stores(tier, column),
+    area.left <= column <= area.right,
+    floor <= bound < blank
+  claim every key: ShortKey {
+    backlog.count_of(key)
+      == (old backlog).count_of(key)
+        + Int(is_in(sheet, area, key) and strip_of(key) == place and floor <= key <= bound)
+  }
+
+  strip = heights(sheet, area, floor, tier, column)
+  var within = u64(masks.bitmask_x16(lane => strip[lane] <= bound - floor))
+  spec var next = 0
+  while within != 0 {
+    invariant 0 <= next <= 16 and every lane in 0..64 {
+      has_bit(within, lane) == (next <= lane < 16 and strip[lane] <= bound - floor)
+    }
+
+    invariant every key: ShortKey {
+      backlog.count_of(key)
+        == (old backlog).count_of(key) + Int(
+          is_in(sheet, area, key)
+            and strip_of(key) == place
+            and floor <= key <= bound
+            and lane_for(key) < next
+        )
+    }
+
+    lane = masks.first_set_bit(within)
+    prove every key: ShortKey {
+      (key == floor + strip[lane])
+        == (is_in(sheet, area, key)
+          and strip_of(key) == place
+          and floor <= key <= bound
+          and next <= lane_for(key) <= lane)
+    }
+
+    backlog.push(floor + strip[lane])
+    within = masks.clear_first_set_bit(within)
+    spec next = lane + 1
+  }
+
+  proof zero_has_no_bits()
 }
 
 // Returns how far each of a strip's keys is above the floor, or a blank if it's outside the area. A
 // key below the floor wraps around, and so comes after those that are sold out.
 inline fn heights(sheet: Sheet, area: Area, floor: ShortKey, tier: Tier, column: Column) -> Lanes {
+  proved require sheet.stores(tier, column), area.left <= column <= area.right
+  claim are_heights(result, sheet, area, floor, tier * max_columns + column)
+
   keys = sheet.strip_keys(tier, column)
   rows = lane_rows[column % 16]
 
@@ -249,26 +548,46 @@ inline fn heights(sheet: Sheet, area: Area, floor: ShortKey, tier: Tier, column:
   diagonal = u32.wrap(tier * strip_size + column - area.first_diagonal)
   (last_row, last_diagonal) =
     (u32(area.bottom - area.top), u32(area.last_diagonal - area.first_diagonal))
-  lanes_of(lane => {
+  numbers = lanes_of(lane => {
     is_inside = (rows[lane] +% row <= last_row) & (rows[lane] +% diagonal <= last_diagonal)
     if is_inside { keys[lane] -% floor } else { blank }
   })
+
+  prove every lane in 0..16 {
+    numbers[lane] == height_in_lane(sheet, area, floor, tier, column, lane)
+  } by {
+    prove rows[lane] == row_in_lane(tier, column, lane) - tier * strip_size by {
+      lane_rows_are(tier, column, lane)
+    }
+  }
+
+  proof lanes_have_heights(sheet, area, floor, tier, column, numbers)
+  numbers
 }
 
 // Returns a key with `wanted` of the area's cells between the floor and it, or with `max_sure_keys`
 // if that's fewer. It's blank if the minima don't show that many.
 inline fn bound_for(sheet: Sheet, area: Area, floor: ShortKey, wanted: Size) -> ShortKey {
+  proved require area.is_on(sheet)
+  claim is_bound(sheet, area, floor, result)
+
   var least = [blank; 16]
   for group in 0..area.group_count() {
+    invariant every lane in 0..16 { is_bound(sheet, area, floor, least[lane]) }
+
     left = area.left + 16 * group
     (first, last) = area.rows_from(left)
     for tier in area.first_tier()..area.last_tier() + 1 {
+      invariant every lane in 0..16 { is_bound(sheet, area, floor, least[lane]) }
+
       keys = sheet.least_keys(tier, left)
       wanted_keys = lanes_of(lane => {
         row = i32(row_of(keys[lane]))
-        is_wanted = (first[lane] <= row) & (row <= last[lane]) & (keys[lane] >= floor)
-        if is_wanted { keys[lane] } else { blank }
+        is_left = (first[lane] <= row) & (row <= last[lane]) & (keys[lane] >= floor)
+        if is_left { keys[lane] } else { blank }
       })
+
+      prove every lane in 0..16 { is_bound(sheet, area, floor, wanted_keys[lane]) }
 
       // Rotating gives every lane a share, even if the area has only a few columns.
       both = lesser(least, wanted_keys)
@@ -285,10 +604,24 @@ type Place = u16
 // There's room for all the strips of a group.
 type Places = [Place; max_places]
 
+const end_of_places = max_rows / strip_size * max_columns
+
 const max_places = 16 * max_rows / strip_size
 
 // The positions of each byte's set bits.
-const set_bits: [[u8; 8]; 256] = list_set_bits()
+const set_bits: SetBits = list_set_bits()
+
+type SetBits = [[u8; 8]; 256] where every byte in 0..256 { lists_set_bits(it[byte], u8(byte)) }
+
+fn lists_set_bits(list: [u8; 8], byte: u8) -> Bool {
+  (every at in 0..8 { list[at] < 8 })
+    and (every at in 0..byte.count_ones() {
+      (byte >> list[at]) & 1 == 1 and every earlier in 0..at { list[earlier] < list[at] }
+    })
+    and every bit in 0..8 {
+      (byte >> bit) & 1 == 0 or any at in 0..byte.count_ones() { list[at] == bit }
+    }
+}
 
 fn list_set_bits() -> [[u8; 8]; 256] {
   var lists = [[u8(0); 8]; 256]
@@ -312,26 +645,77 @@ inline fn list_strips(
   bound: ShortKey,
   left: Column,
   edit places: Places,
-) -> Int {
+) -> Size {
+  proved require area.is_on(sheet), area.left <= left <= area.right
+  claim lists_strips(places, result, sheet, area, bound, left, end_of_places)
+
   (first, last) = area.rows_from(left)
-  var count = 0
+  var count: Size = 0
   for tier in area.first_tier()..area.last_tier() + 1 {
-    if not sheet.may_have_key_within(tier, left, bound) { continue }
+    invariant count <= 16 * tier
+      and lists_strips(places, count, sheet, area, bound, left, tier * max_columns)
+
+    if not sheet.may_have_key_within(tier, left, bound) {
+      prove every key: ShortKey {
+        not (is_sought(sheet, area, bound, left, key) and row_of(key) / strip_size == tier)
+      }
+
+      continue
+    }
+
     keys = sheet.least_keys(tier, left)
     top = i32(tier * strip_size)
     within = masks.bitmask_x16(
       lane => (first[lane] < top + strip_size) & (top <= last[lane]) & (keys[lane] <= bound)
     )
 
-    // All eight places are written, and the count moves past those that are real.
-    for half in 0..2 {
-      byte = (within >> (8 * half)) & 0xff
-      start = Place(tier * max_columns + left + 8 * half)
-      edit room = places[count..count + 8]
-      for at in 0..8 { room[at] = start + Place(set_bits[byte][at]) }
-      count += byte.count_ones()
+    prove every lane in 0..16 {
+      if has_bit(within, lane) { left + lane <= area.right }
     }
+
+    prove every key: ShortKey {
+      if is_sought(sheet, area, bound, left, key) and row_of(key) / strip_size == tier {
+        has_bit(within, column_of(key) - left)
+      }
+    } by {
+      lane = column_of(key) - left
+      prove first[lane] <= row_of(key) <= last[lane]
+      prove sheet.is_least(keys[lane], tier, column_of(key))
+      prove keys[lane] <= key
+    }
+
+    spec before = places
+    spec known = count
+    count = add_places(within, Place(tier * max_columns + left), count, edit places)
+    proof listing(before, known, places, count, sheet, area, bound, left, tier, within)
   }
 
   count
+}
+
+// Adds `start` plus the position of each of a mask's set bits, and returns the new count.
+inline fn add_places(mask: u16, start: Place, count: Size, edit places: Places) -> Size {
+  proved require count <= max_places - 16, start < end_of_places
+  claim has_added(old places, count, places, result, mask, start, 16)
+
+  spec before = places
+  middle = add_eight_places(u8(mask & 0xff), start, count, edit places)
+  spec halfway = places
+  end = add_eight_places(u8(mask >> 8), start + 8, middle, edit places)
+  proof halves_add_up(before, count, halfway, middle, places, end, mask, start)
+  end
+}
+
+// All eight places are written, and the count moves past those that are real.
+inline fn add_eight_places(byte: u8, start: Place, count: Size, edit places: Places) -> Size {
+  proved require count <= max_places - 8, start < end_of_places + 8
+  claim has_added(old places, count, places, result, byte, start, 8)
+
+  prove lists_set_bits(set_bits[byte], byte)
+  edit room = places[count..count + 8]
+  for at in 0..8 { room[at] = start + Place(set_bits[byte][at]) }
+  prove every at in 0..8 { places[count + at] == start + set_bits[byte][at] }
+  prove every at in 0..count { places[at] == (old places)[at] }
+  proof byte_is_added(old places, count, places, byte, start)
+  count + byte.count_ones()
 }

@@ -43,7 +43,7 @@ proof fn unscaling(code: Int, width: Width, key: ShortKey) {
   scaling(code, width)
 }
 
-proof fn lane_rows_are(tier: Tier, column: Column, lane: Lane16) {
+pub proof fn lane_rows_are(tier: Tier, column: Column, lane: Lane16) {
   spec row = row_in_lane(tier, column, lane) - tier * strip_size
 
   claim lane_rows[column % 16][lane] == row and lane_keys[column % 16][lane] == row * max_columns
