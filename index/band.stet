@@ -25,6 +25,8 @@ pub type Band {
   claim @codes.size() == @rows.round_up(strip_size) * @columns
   claim every at in 0..@codes.size() { @codes.item(at) <= @sold_out }
 
+pub spec fn Band.has(self, cell: Cell) -> Bool { cell.row < @rows and cell.column < @columns }
+
 // Whether a cell is in one of the strips, the last of which may stick out below the last row.
 pub spec fn Band.stores(self, cell: Cell) -> Bool {
   cell.row < @rows.round_up(strip_size) and cell.column < @columns

@@ -24,7 +24,7 @@ test "each block lists its parts' minima in order" {
   for (down, across), parts in blocks {
     corner = Cell { row: down * side, column: across * side }
     var listed = List<Cell>(), skipped = 0
-    while minima.next_part(level, corner, skipped, whole) is some((rank, cell)) {
+    while minima.next_part(band, level, corner, skipped, whole) is some((rank, cell)) {
       listed.push(cell)
       skipped = rank + 1
     }
