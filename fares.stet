@@ -2,16 +2,22 @@
 
 pub module
 
+part index/proofs/fares
+
+must only panic explicitly
+
 import time { Date }
-import ./index/band { Band }
+import ./index/band { Band, Grid }
 import ./index/calendar { Stretch, date_of, number_of }
-import ./index/feed { Feed }
-import ./index/grid { Cell, Key, Span, cell_in, code_in, key_of, max_span }
+import ./index/feed { Extent, Feed }
+import ./index/grid { Cell, Code, Key, Span, cell_in, code_in, key_of, max_span }
 import ./index/minima { Minima }
-import ./index/prices { PriceList }
+import ./index/prices { Natural, PriceList }
 import ./index/ranking { no_price, rank }
 import ./index/region { Interval, Region }
-import ./index/sheet { Sheet, ShortKey, cell_of, column_of, row_of }
+import ./index/sheet {
+  Sheet, ShortKey, cell_of, column_of, keys_keep_order, max_columns, max_rows, row_of,
+}
 import ./index/sieve { Sieve }
 import ./index/walk { Walk }
 
@@ -59,6 +65,9 @@ pub type Route {
   layout: Layout,
   prices: PriceList,
 }
+  claim @shortest_stay >= 0 and @rows == @layout.band().rows and @columns == @layout.band().columns
+  claim @prices.size == @layout.band().sold_out and @layout.is_valid()
+  claim has_real_dates(@layout.band(), @first_day, @shortest_stay)
 
 // A band that's too large for a sheet is slower to search, and needs tables at several levels.
 type Layout = small(Sheet) | large(Box<LargeBand>)
@@ -68,18 +77,40 @@ data LargeBand { band: Band, minima: Minima }
 // Keeps the fares whose stay is permitted, which may come in any order. Dates that have no fare are
 // sold out. It fails if two fares that it would keep have the same dates and different prices.
 pub fn Route.new(fares: [Fare], permitted: Stay = Stay {}) -> Route fails RouteError {
+  // It sells each permitted fare at its price, and nothing else.
+  claim if succeeds {
+    every trip: Trip {
+      result.sells(trip) == fares.any(fare => permitted.allows(fare) and fare.is_for(trip))
+    }
+  }
+
+  // Nobody can book dates that the feed says are sold out, or pay another price than it gave.
+  claim if succeeds {
+    every fare in fares {
+      if permitted.allows(fare) { result.agrees_with(fare) }
+    }
+  }
+
+  claim if fails error { error.is_true_of(fares, permitted) }
+
   feed = permitted_fares(fares, permitted)
   (days, stays) = feed.extents()
+  proof extents_are_real(fares, permitted, feed, days, stays)
   rows = Span.of(days.size) else fail :too_many_departures(days.size)
   columns = Span.of(stays.size) else fail :too_many_stays(stays.size)
   (prices, ranks) = rank(feed.prices)
-  band = Band.new(feed, ranks, prices.size, days.least, stays.least, rows, columns) else {
-    at = feed.first_conflict() else panic("a band is only refused for a conflict")
+  sold_out = Code.of(prices.size) else panic("a feed has at most 256 million prices")
+  band = Band.new(feed, ranks, sold_out, days.least, stays.least, rows, columns) else {
+    at = feed.first_conflict() else never
+    proof conflict_is_real(fares, permitted, feed, at)
     day = Int(feed.days[at])
     fail :conflicting_fares(date_of(day), date_of(day + feed.nights[at]))
   }
 
-  Route {
+  spec grid = Grid { first_day: days.least, shortest_stay: stays.least, rows, columns }
+  prove has_feed(band, grid, feed, prices)
+  proof dates_are_real(fares, permitted, feed, band, grid, prices)
+  route = Route {
     first_day: days.least,
     shortest_stay: stays.least,
     rows: u16(rows),
@@ -87,15 +118,22 @@ pub fn Route.new(fares: [Fare], permitted: Stay = Stay {}) -> Route fails RouteE
     layout: layout_of(band),
     prices: PriceList.of(prices),
   }
+
+  proof route_has_fares(fares, permitted, feed, route)
+  route
 }
 
 fn layout_of(take band: Band) -> Layout {
+  claim identical(result.band(), band) and result.is_valid()
+
   if Sheet.of(band) is some(sheet) { return :small(sheet) }
   :large(Box.of(LargeBand { minima: Minima.of(band), band }))
 }
 
 // Returns none if the trip is sold out, or its stay isn't permitted.
 pub fn Route.price(self, departs: Date, returns: Date) -> Price? {
+  claim @agrees_with(Fare { departs, returns, price: result })
+
   (row, column) = @place_of(departs, returns)
   @prices.get(try @code_at(row, column))
 }
@@ -106,14 +144,15 @@ pub fn Route.price(self, departs: Date, returns: Date) -> Price? {
 // To get the next page without keeping a Search, pass the last trip that was shown as `after`. The
 // route needn't have that trip, so this also works on a route that was rebuilt with new prices.
 pub fn Route.cheapest(self, query: Query, count: Size, after: Trip? = none) -> List<Trip> {
-  tested claim every trip in result { query.allows(trip) }
-  claim result.size <= count
+  claim terminates
+  claim every trip in result { query.allows(trip) and @sells(trip) and follows(after, trip) }
+  claim result.size <= count and is_in_order(result)
 
-  // Nobody is offered a trip that they can't buy at that price, or the same trip twice.
-  tested claim every trip in result { @price(trip.departs, trip.returns) == trip.price }
-  tested claim every at in 1..result.size { comes_before(result[at - 1], result[at]) }
-  tested claim if after is some(last) {
-    every trip in result { comes_before(last, trip) }
+  // A trip is only left off a page that's full of better ones.
+  claim every trip: Trip {
+    if query.allows(trip) and @sells(trip) and follows(after, trip) and not result.has(trip) {
+      result.size == count and every shown in result { comes_before(shown, trip) }
+    }
   }
 
   var search = @search(query, after)
@@ -124,7 +163,7 @@ pub fn Route.cheapest(self, query: Query, count: Size, after: Trip? = none) -> L
 pub fn Route.search(self, query: Query, after: Trip? = none) -> Search {
   from self
   claim every trip: Trip {
-    if result.covers(trip) { query.allows(trip) }
+    result.has_left(trip) == (query.allows(trip) and @sells(trip) and follows(after, trip))
   }
 
   region = @region_for(query) else return Search { route: self, cursor: :empty }
@@ -137,7 +176,19 @@ pub fn Route.search(self, query: Query, after: Trip? = none) -> Search {
     :large(large) => :walk(large, Walk.start(large.band, large.minima, region, floor))
   }
 
-  Search { route: self, cursor }
+  search = Search { route: self, cursor }
+  prove every trip: Trip {
+    search.has_left(trip)
+      == (@sells(trip) and region.has(@cell_for(trip)) and @key_for(trip) >= floor)
+  } by {
+    unfold search.has_left(trip)
+    if @sells(trip) {
+      sold_trip_has_cell(self, trip)
+      if @layout is :small(sheet) { short_keys_order_trips(self, sheet, trip, trip) }
+    }
+  }
+
+  search
 }
 
 // The bytes that the route's lists hold.
@@ -150,44 +201,98 @@ pub fn Route.byte_size(self) -> Int {
 
 // It borrows its route.
 pub type Search { route: read Route, cursor: Cursor }
+  claim @cursor.is_for(@route)
 
 // It's empty if none of the route's dates fit the query.
 type Cursor = empty | sieve(read Sheet, Sieve) | walk(read LargeBand, Walk)
 
 pub Search is Iterator {
   fn next(edit self) -> Trip? {
-    claim every trip: Trip { @covers(trip) == (old self).covers(trip) }
+    claim terminates
+    claim if result is some(trip) {
+      @has_given(old self, [trip])
+    } else {
+      (old self).is_done() and @is_done()
+    }
 
     match edit @cursor {
       :empty => none
-      :sieve(sheet, sieve) => @route.trip_in(sheet, try sieve.next(sheet))
-      :walk(large, walk) => @route.trip_for(try walk.next(large.band, large.minima))
+      :sieve(sheet, sieve) => {
+        key = sieve.next(sheet) else {
+          proof sieve_step(old self, self, [], [])
+          return none
+        }
+
+        trip = @route.trip_in(sheet, key)
+        proof sieve_step(old self, self, [key], [trip])
+        trip
+      }
+      :walk(large, walk) => {
+        key = try walk.next(large.band, large.minima)
+        trip = @route.trip_for(key)
+        proof walk_step(old self, self, trip)
+        trip
+      }
     }
   }
 }
 
 // Returns the next `count` trips. If it returns fewer, there are no more.
 pub simd fn Search.more(edit self, count: Size) -> List<Trip> {
-  claim result.size <= count
-  claim every trip: Trip { @covers(trip) == (old self).covers(trip) }
+  claim terminates
+  claim @has_given(old self, result)
+  claim result.size == count or result.size < count and @is_done()
 
   var trips = List<Trip>()
   trips.reserve(min(count, 32))  // The count may be far more than there are trips.
-  if edit @cursor is :sieve(sheet, sieve) {
-    while trips.size < count {
-      keys = sieve.next_few(sheet, count - trips.size)
-      last = keys.last() else break
-      @route.prices.prefetch_after(sheet.code_of(last))  // They're for the next page.
-      @route.add_trips(sheet, keys, edit trips)
-    }
-  } else {
-    while trips.size < count and @next() is some(trip) { trips.push(trip) }
+  while trips.size < count {
+    invariant trips.size <= count and @has_given(old self, trips)
+    decreases count - trips.size
+
+    spec (halfway, earlier) = (self, trips)
+    size = trips.size
+    @add_few(count - size, edit trips)
+    proof pages_add_up(old self, halfway, self, earlier, trips)
+    if trips.size == size { break }
   }
 
   trips
 }
 
+// Adds some of the next `wanted` trips, and none only if there are no more.
+inline fn Search.add_few(edit self, wanted: Size, edit trips: List<Trip>) {
+  spec size = old trips.size
+
+  require wanted > 0
+  claim size <= trips.size <= size + wanted and trips[..size] == old trips
+  claim @has_given(old self, trips[size..]) and (trips.size > size or @is_done())
+
+  if edit @cursor is :sieve(sheet, sieve) {
+    (start, end) = sieve.next_few(sheet, wanted)
+    keys = sieve.batch[start..end]
+    spec given = keys
+    if keys.last() is some(last) {
+      proof keys_keep_order(sheet, last, last)
+      @route.prices.prefetch_after(sheet.code_of(last))  // They're for the next page.
+      @route.add_trips(sheet, keys, edit trips)
+    }
+
+    proof sieve_step(old self, self, given, trips[size..])
+  } else if @next() is some(trip) {
+    trips.push(trip)
+  }
+}
+
 fn Route.region_for(self, query: Query) -> Region? {
+  claim if result is some(region) { region.bottom < @rows and region.right < @columns }
+  claim every trip: Trip {
+    if @sells(trip) {
+      query.allows(trip) == (result is some(region) and region.has(@cell_for(trip)))
+    }
+  } by {
+    if @sells(trip) { sold_trip_has_cell(self, trip) }
+  }
+
   Region.of(
     @rows,
     @columns,
@@ -203,6 +308,19 @@ fn Route.region_for(self, query: Query) -> Region? {
 // Returns a key that divides the cells that come after a trip from those that don't. The route
 // needn't have the trip's price, and its dates may be off the band.
 fn Route.floor_after(self, trip: Trip) -> Key {
+  spec floor = cell_in(result)
+
+  claim (code_in(result), floor.row, floor.column) <= (Int(@prices.size), 0, 0)
+  claim (floor.row, floor.column) <= (Int(@rows), 0) and floor.column <= @columns
+  claim every other: Trip {
+    if @sells(other) { (@key_for(other) >= result) == comes_before(trip, other) }
+  } by {
+    if @sells(other) {
+      sold_trip_has_cell(self, other)
+      numbers_order_trips(trip, other)
+    }
+  }
+
   (row, column) = @place_of(trip.departs, trip.returns)
 
   // The trip is usually the route's own, which saves a search for its price.
@@ -219,6 +337,9 @@ fn Route.floor_after(self, trip: Trip) -> Key {
 
 // Returns none if the cell is sold out, or lies off the band.
 fn Route.code_at(self, row: Int, column: Int) -> u32? {
+  claim if result is some(code) { code < @prices.size }
+  claim result == @code_for(row, column)
+
   if not (0 <= row < @rows and 0 <= column < @columns) { return none }
   code = match @layout {
     :small(sheet) => sheet.code_at(Cell { row, column })
@@ -236,49 +357,104 @@ fn Route.place_of(self, departs: Date, returns: Date) -> (Int, Int) {
 
 // It's `trip_in` for each key, but finds the route's place in the calendar only once.
 inline fn Route.add_trips(self, sheet: Sheet, keys: [ShortKey], edit trips: List<Trip>) {
+  spec size = old trips.size
+
+  proved require @has_sheet(sheet), every key in keys { is_on_sale(sheet, key) }
+  claim trips.size == size + keys.size and trips[..size] == old trips
+  claim every at in 0..keys.size { @has_short_key(sheet, trips[size + at], keys[at]) }
+
   if Stretch.from(@first_day) is some(departures)
       and Stretch.from(Int(@first_day) + @shortest_stay) is some(returns) {
-    for key in keys {
-      trips.push(Trip {
+    for at, key in keys {
+      invariant trips.size == size + at and trips[..size] == old trips
+      invariant every done in 0..at { @has_short_key(sheet, trips[size + done], keys[done]) }
+
+      proof keys_keep_order(sheet, key, key)
+      trip = Trip {
         departs: departures.date(row_of(key)),
         returns: returns.date(row_of(key) + column_of(key)),
         price: @prices.get(sheet.code_of(key)),
-      })
+      }
+
+      proof cell_has_trip(self, cell_of(key), trip)
+      trips.push(trip)
     }
   } else {
-    for key in keys { trips.push(@trip_in(sheet, key)) }
+    for at, key in keys {
+      invariant trips.size == size + at and trips[..size] == old trips
+      invariant every done in 0..at { @has_short_key(sheet, trips[size + done], keys[done]) }
+
+      trips.push(@trip_in(sheet, key))
+    }
   }
 }
 
 fn Route.trip_in(self, sheet: Sheet, key: ShortKey) -> Trip {
+  proved require @has_sheet(sheet), is_on_sale(sheet, key)
+  claim @has_short_key(sheet, result, key)
+
+  proof keys_keep_order(sheet, key, key)
   @trip_at(cell_of(key), sheet.code_of(key))
 }
 
-fn Route.trip_for(self, key: Key) -> Trip { @trip_at(cell_in(key), u32(code_in(key))) }
+fn Route.trip_for(self, key: Key) -> Trip {
+  proved require key == @layout.band().key(cell_in(key)), code_in(key) < @prices.size
+  claim @sells(result) and @cell_for(result) == cell_in(key)
+
+  @trip_at(cell_in(key), u32(code_in(key)))
+}
 
 inline fn Route.trip_at(self, cell: Cell, code: u32) -> Trip {
+  proved require code == @layout.band().code(cell), code < @prices.size
+  claim @sells(result) and @cell_for(result) == cell
+
   day = @first_day + cell.row
-  Trip {
+  trip = Trip {
     departs: date_of(day),
     returns: date_of(day + @shortest_stay + cell.column),
     price: @prices.get(code),
   }
+
+  proof cell_has_trip(self, cell, trip)
+  trip
 }
 
 fn Window.days_since(self, day: Int) -> Interval {
+  require -(1 << 32) <= day <= 1 << 32
+
   Interval { low: number_of(@first) - day, high: number_of(@last) - day }
 }
 
 simd fn permitted_fares(fares: [Fare], permitted: Stay) -> Feed {
+  claim is_feed_of(result, fares, permitted)
+
   var days = List.filled(fares.size, i32(0)), nights = List.filled(fares.size, i32(0))
   var prices = List.filled(fares.size, 0), kept = 0
-  for fare in fares {
+  for at, fare in fares {
+    invariant 0 <= kept <= at
+      and days.size == fares.size
+      and nights.size == fares.size
+      and prices.size == fares.size
+    invariant every row in 0..kept {
+      any done in 0..at {
+        permitted.allows(fares[done])
+          and fares[done].has_numbers(days[row], nights[row], prices[row])
+      }
+    }
+
+    invariant every done in 0..at {
+      if permitted.allows(fares[done]) {
+        any row in 0..kept { fares[done].has_numbers(days[row], nights[row], prices[row]) }
+      }
+    }
+
     day = number_of(fare.departs)
     stay = number_of(fare.returns) - day
     if not (permitted.shortest <= stay <= permitted.longest) { continue }
     days[kept] = i32(day)
     nights[kept] = i32(stay)
     prices[kept] = fare.price else no_price
+    prove fare.has_numbers(days[kept], nights[kept], prices[kept])
     kept += 1
   }
 
@@ -295,17 +471,90 @@ pub spec fn Query.allows(self, trip: Trip) -> Bool {
     and @stay.shortest <= time.days_between(trip.departs, trip.returns) <= @stay.longest
 }
 
-spec fn comes_before(a: Trip, b: Trip) -> Bool {
+pub spec fn Stay.allows(self, fare: Fare) -> Bool { @shortest <= fare.nights() <= @longest }
+
+pub spec fn Fare.nights(self) -> Int { time.days_between(@departs, @returns) }
+
+pub spec fn Fare.is_for(self, trip: Trip) -> Bool {
+  @departs == trip.departs and @returns == trip.returns and @price == trip.price
+}
+
+// Whether the permitted fares really have the fault that an error names.
+pub spec fn RouteError.is_true_of(self, fares: [Fare], permitted: Stay) -> Bool {
+  any a in fares {
+    any b in fares {
+      permitted.allows(a) and permitted.allows(b) and @is_shown_by(a, b)
+    }
+  }
+}
+
+spec fn RouteError.is_shown_by(self, a: Fare, b: Fare) -> Bool {
+  are_on_sale = a.price is not none and b.price is not none
+  match self {
+    :conflicting_fares(out, back) => a.departs == out
+      and b.departs == out
+      and a.returns == back
+      and b.returns == back
+      and a.price != b.price
+    :too_many_departures(days) =>
+      are_on_sale and days > 16_000 and days == time.days_between(a.departs, b.departs) + 1
+    :too_many_stays(lengths) =>
+      are_on_sale and lengths > 16_000 and lengths == b.nights() - a.nights() + 1
+  }
+}
+
+// Whether a route has this price for these dates. The claims of `Route.new` say when that is.
+pub spec fn Route.agrees_with(self, fare: Fare) -> Bool {
+  code = @code_for(fare.departs.day_number() - @first_day, fare.nights() - @shortest_stay)
+    else return fare.price is none
+  fare.price == @prices.prices[code]
+}
+
+pub spec fn Route.sells(self, trip: Trip) -> Bool {
+  opaque
+  @agrees_with(Fare { departs: trip.departs, returns: trip.returns, price: trip.price })
+}
+
+pub spec fn comes_before(a: Trip, b: Trip) -> Bool {
+  opaque
   (a.price, a.departs, a.returns) < (b.price, b.departs, b.returns)
 }
 
-// Whether a trip's dates are in the region that a search goes through.
-pub spec fn Search.covers(self, trip: Trip) -> Bool {
-  row = trip.departs.day_number() - @route.first_day
-  column = trip.returns.day_number() - trip.departs.day_number() - @route.shortest_stay
-  0 <= row < 1 << 14 and 0 <= column < 1 << 14 and match @cursor {
-    :empty => false
-    :sieve(_, sieve) => sieve.area.has(Cell { row, column })
-    :walk(_, walk) => walk.region.has(Cell { row, column })
+pub spec fn follows(after: Trip?, trip: Trip) -> Bool {
+  if after is some(last) { comes_before(last, trip) } else { true }
+}
+
+pub spec fn is_in_order(trips: [Trip]) -> Bool {
+  every at in 0..trips.size {
+    every earlier in 0..at { comes_before(trips[earlier], trips[at]) }
   }
+}
+
+// Whether a search has yet to give a trip. The claim of `Route.search` says which those are at
+// first.
+pub spec fn Search.has_left(self, trip: Trip) -> Bool {
+  opaque
+  @route.sells(trip) and match @cursor {
+    :empty => false
+    :sieve(sheet, sieve) => sieve.has_left(sheet, @route.short_key_for(sheet, trip))
+    :walk(large, walk) => walk.has_left(large.band, @route.cell_for(trip))
+  }
+}
+
+pub spec fn Search.is_done(self) -> Bool {
+  every trip: Trip { not @has_left(trip) }
+}
+
+// Whether `trips` are the best that were left before, in order, and just the others are left now.
+pub spec fn Search.has_given(self, before: Search, trips: [Trip]) -> Bool {
+  is_in_order(trips)
+    and (every trip in trips { before.has_left(trip) })
+    and (every trip: Trip {
+      @has_left(trip) == (before.has_left(trip) and not trips.has(trip))
+    })
+    and every trip: Trip {
+      if @has_left(trip) {
+        every shown in trips { comes_before(shown, trip) }
+      }
+    }
 }

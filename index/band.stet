@@ -22,14 +22,14 @@ pub type Band {
   pub readonly sold_out: Code,
   codes: Narrow,
 }
-  claim @codes.size() == @rows.round_up(strip_size) * @columns
+  claim @codes.size() == @rows.ceil_div(strip_size) * strip_size * @columns
   claim every at in 0..@codes.size() { @codes.item(at) <= @sold_out }
 
 pub spec fn Band.has(self, cell: Cell) -> Bool { cell.row < @rows and cell.column < @columns }
 
 // Whether a cell is in one of the strips, the last of which may stick out below the last row.
 pub spec fn Band.stores(self, cell: Cell) -> Bool {
-  cell.row < @rows.round_up(strip_size) and cell.column < @columns
+  cell.row < @rows.ceil_div(strip_size) * strip_size and cell.column < @columns
 }
 
 pub spec fn Band.code(self, cell: Cell) -> Code {
@@ -78,7 +78,7 @@ pub simd fn Band.new(
     }
   }
 
-  size = rows.round_up(strip_size) * columns
+  size = rows.ceil_div(strip_size) * strip_size * columns
   positions = List.filled_by(ranks.size, at => {
     // A date before the grid wraps around, so that one comparison tests both ends.
     row = u32.wrap(feed.days[at] -% first_day)

@@ -30,14 +30,14 @@ const max_sure_keys = 12
 // than this gathers its keys in ever larger lots, and sorts those.
 const max_sifted_batches = 12
 
-type Count = Int where 0 <= it <= 16
+pub type Count = Int where 0 <= it <= 16
 
 // It has yet to give the keys in `batch[given..found]`, then those in `backlog`, and then those
 // from `floor` up.
 pub type Sieve {
-  pub readonly area: Area,
+  area: Area,
   floor: ShortKey,
-  batch: Lanes = [blank; 16],
+  pub readonly batch: Lanes = [blank; 16],
   given: Count = 0,
   found: Count = 0,
   is_last_batch: Bool = false,
@@ -90,27 +90,20 @@ pub inline fn Sieve.prefetch(sheet: Sheet, region: Region) {
   }
 }
 
-// Returns some of the next `wanted` keys, and none only if there are no more on sale.
-pub inline fn Sieve.next_few(edit self, sheet: Sheet, wanted: Size) -> edit [ShortKey] {
-  require wanted > 0
-
-  start = @advance(sheet, wanted)
-  @batch[start..@given]
-}
-
-// Moves past the keys for `next_few`, and returns where they start in the batch.
-inline fn Sieve.advance(edit self, sheet: Sheet, wanted: Size) -> Count {
+// Moves past some of the next `wanted` keys, and past none only if there are no more on sale.
+// Returns where they start and end in `batch`.
+pub inline fn Sieve.next_few(edit self, sheet: Sheet, wanted: Size) -> (Count, Count) {
   require wanted > 0
   proved require @is_for(sheet)
-  claim @is_for(sheet) and result <= @given <= result + wanted
-  claim @has_given(old self, sheet, @batch[result..@given])
+  claim @is_for(sheet) and result.0 <= result.1 <= result.0 + wanted
+  claim @has_given(old self, sheet, @batch[result.0..result.1])
 
   @refill(sheet, wanted)
   spec before = self
   start = @given
   @given = min(start + wanted, @found)
   proof giving(before, self, sheet)
-  start
+  (start, @given)
 }
 
 // Whether `keys` are the least that were left before, in order, and just the others are left now.
@@ -141,7 +134,8 @@ pub inline fn Sieve.next(edit self, sheet: Sheet) -> ShortKey? {
   }
 
   @refill(sheet, max_sure_keys)
-  @next_few(sheet, 1).first()
+  (start, end) = @next_few(sheet, 1)
+  if start < end { @batch[start] } else { none }
 }
 
 // Starts the next batch if this one has all been given.

@@ -8,9 +8,9 @@ fn best(band: Band, region: Region, count: Int) -> (List<ShortKey>, Int) {
   sheet = Sheet.of(band) else panic("the band fits a sheet")
   var sieve = Sieve.start(sheet, region, 0), keys = List<ShortKey>()
   while keys.size < count {
-    few = sieve.next_few(sheet, count - keys.size)
-    if few.is_empty() { break }
-    keys.extend(few)
+    (start, end) = sieve.next_few(sheet, count - keys.size)
+    if start == end { break }
+    keys.extend(sieve.batch[start..end])
   }
 
   (keys, strip_size * sieve.strips_read)

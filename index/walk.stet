@@ -28,7 +28,7 @@ type Lead = Int where 0 <= it < 1 << 62
 
 // It has given the keys below `floor`, or leaves them out.
 pub type Walk {
-  pub readonly region: Region,
+  region: Region,
   floor: Key,
   leads: Queue,
 

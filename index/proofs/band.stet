@@ -9,17 +9,17 @@ spec fn position_of(cell: Cell, columns: Span) -> Int {
 }
 
 proof fn position_is_inside(cell: Cell, rows: Span, columns: Span) {
-  require cell.row < rows.round_up(strip_size), cell.column < columns
+  require cell.row < rows.ceil_div(strip_size) * strip_size, cell.column < columns
   claim position_of(cell, columns) - cell.row % strip_size + strip_size
-    <= rows.round_up(strip_size) * columns
+    <= rows.ceil_div(strip_size) * strip_size * columns
 
   unfold position_of(cell, columns)
 }
 
 proof fn positions_differ(rows: Span, columns: Span) {
   claim every cell: Cell {
-    if cell.row < rows.round_up(strip_size) and cell.column < columns {
-      position_of(cell, columns) < rows.round_up(strip_size) * columns
+    if cell.row < rows.ceil_div(strip_size) * strip_size and cell.column < columns {
+      position_of(cell, columns) < rows.ceil_div(strip_size) * strip_size * columns
     }
   } by {
     position_is_inside(cell, rows, columns)

@@ -1,0 +1,366 @@
+// Ties the index's cells and keys to fares and trips.
+
+part of fares
+
+spec fn Layout.band(self) -> Band {
+  match self {
+    :small(sheet) => sheet.band
+    :large(large) => large.band
+  }
+}
+
+spec fn Layout.is_valid(self) -> Bool {
+  if self is :large(large) { large.minima.is_for(large.band) } else { true }
+}
+
+spec fn is_day(number: Int) -> Bool { -719_528 <= number <= 2_932_896 }
+
+// Whether each cell on sale is on the band, and within the calendar.
+spec fn has_real_dates(band: Band, first_day: Int, shortest_stay: Int) -> Bool {
+  every cell: Cell {
+    if band.code(cell) < band.sold_out {
+      band.has(cell)
+        and is_day(first_day + cell.row)
+        and is_day(first_day + cell.row + shortest_stay + cell.column)
+    }
+  }
+}
+
+spec fn Route.code_for(self, row: Int, column: Int) -> u32? {
+  if not (0 <= row < @rows and 0 <= column < @columns) { return none }
+  code = @layout.band().code(Cell { row, column })
+  if code < @prices.size { u32(code) } else { none }
+}
+
+spec fn Route.grid(self) -> Grid {
+  Grid { first_day: @first_day, shortest_stay: @shortest_stay, rows: @rows, columns: @columns }
+}
+
+// The cell of a trip that the route sells.
+spec fn Route.cell_for(self, trip: Trip) -> Cell {
+  opaque
+  day = trip.departs.day_number()
+  @grid().cell_at(day, trip.returns.day_number() - day) else Cell { row: 0, column: 0 }
+}
+
+spec fn Route.key_for(self, trip: Trip) -> Key { @layout.band().key(@cell_for(trip)) }
+
+spec fn Route.is_trip_at(self, cell: Cell, trip: Trip) -> Bool {
+  code = @layout.band().code(cell)
+  code < @prices.size
+    and trip.price == @prices.prices[code]
+    and trip.departs.day_number() == @first_day + cell.row
+    and trip.returns.day_number() == @first_day + cell.row + @shortest_stay + cell.column
+}
+
+proof fn sold_trip_has_cell(route: Route, trip: Trip) {
+  require route.sells(trip)
+  claim route.layout.band().has(route.cell_for(trip))
+    and route.is_trip_at(route.cell_for(trip), trip)
+
+  unfold route.sells(trip)
+  unfold route.cell_for(trip)
+}
+
+proof fn cell_has_trip(route: Route, cell: Cell, trip: Trip) {
+  require route.is_trip_at(cell, trip)
+  claim route.sells(trip) and route.cell_for(trip) == cell
+
+  unfold route.sells(trip)
+  unfold route.cell_for(trip)
+}
+
+proof fn numbers_order_dates(a: Date, b: Date) {
+  claim (a < b) == (a.day_number() < b.day_number())
+    and (a == b) == (a.day_number() == b.day_number())
+
+  time.epoch_day_is_monotonic(a, b)
+  time.epoch_day_is_monotonic(b, a)
+}
+
+proof fn numbers_order_trips(a: Trip, b: Trip) {
+  spec first = (a.price, a.departs.day_number(), a.returns.day_number())
+  spec second = (b.price, b.departs.day_number(), b.returns.day_number())
+
+  claim comes_before(a, b) == (first < second) and (a == b) == (first == second)
+
+  numbers_order_dates(a.departs, b.departs)
+  numbers_order_dates(a.returns, b.returns)
+  unfold comes_before(a, b)
+}
+
+proof fn keys_order_trips(route: Route, a: Trip, b: Trip) {
+  require route.sells(a), route.sells(b)
+  claim comes_before(a, b) == (route.key_for(a) < route.key_for(b))
+  claim (a == b) == (route.key_for(a) == route.key_for(b))
+
+  sold_trip_has_cell(route, a)
+  sold_trip_has_cell(route, b)
+  numbers_order_trips(a, b)
+}
+
+spec fn Route.has_sheet(self, sheet: Sheet) -> Bool {
+  @layout is :small(own) and identical(own, sheet)
+}
+
+spec fn is_on_sale(sheet: Sheet, key: ShortKey) -> Bool {
+  key == sheet.key_at(row_of(key), column_of(key)) and key < sheet.sold_out_key()
+}
+
+spec fn Route.short_key_for(self, sheet: Sheet, trip: Trip) -> ShortKey {
+  cell = @cell_for(trip)
+  if cell.row < max_rows and cell.column < max_columns {
+    sheet.key_at(cell.row, cell.column)
+  } else {
+    0
+  }
+}
+
+spec fn Route.has_short_key(self, sheet: Sheet, trip: Trip, key: ShortKey) -> Bool {
+  @sells(trip) and @short_key_for(sheet, trip) == key
+}
+
+proof fn short_keys_order_trips(route: Route, sheet: Sheet, a: Trip, b: Trip) {
+  spec first = route.short_key_for(sheet, a)
+  spec second = route.short_key_for(sheet, b)
+
+  require route.has_sheet(sheet), route.sells(a), route.sells(b)
+
+  claim is_on_sale(sheet, first) and cell_of(first) == route.cell_for(a)
+  claim comes_before(a, b) == (first < second) and (a == b) == (first == second)
+
+  sold_trip_has_cell(route, a)
+  sold_trip_has_cell(route, b)
+  keys_order_trips(route, a, b)
+  keys_keep_order(sheet, first, second)
+  keys_keep_order(sheet, second, first)
+}
+
+spec fn Cursor.is_for(self, route: Route) -> Bool {
+  match self {
+    :empty => true
+    :sieve(sheet, sieve) => route.has_sheet(sheet) and sieve.is_for(sheet)
+    :walk(large, walk) => route.layout is :large(own)
+      and identical(own.band, large.band)
+      and walk.is_for(large.band, large.minima)
+  }
+}
+
+proof fn sieve_step(before: Search, after: Search, keys: [ShortKey], trips: [Trip]) {
+  spec route = before.route
+
+  require identical(after.route, route), trips.size == keys.size
+  require before.cursor is :sieve(sheet, earlier)
+    and after.cursor is :sieve(same, later)
+    and identical(same, sheet)
+    and later.has_given(earlier, sheet, keys)
+    and every at in 0..keys.size { route.has_short_key(sheet, trips[at], keys[at]) }
+
+  claim after.has_given(before, trips) and (trips.size > 0 or after.is_done())
+
+  if before.cursor is :sieve(sheet, earlier) and after.cursor is :sieve(_, later) {
+    prove every trip: Trip {
+      key = route.short_key_for(sheet, trip)
+      before.has_left(trip) == (route.sells(trip) and earlier.has_left(sheet, key))
+        and after.has_left(trip) == (route.sells(trip) and later.has_left(sheet, key))
+    } by {
+      unfold before.has_left(trip)
+      unfold after.has_left(trip)
+    }
+
+    prove every trip: Trip {
+      every at in 0..keys.size {
+        key = route.short_key_for(sheet, trip)
+        if route.sells(trip) {
+          comes_before(trips[at], trip) == (keys[at] < key)
+            and (trips[at] == trip) == (keys[at] == key)
+        }
+      }
+    } by {
+      if route.sells(trip) { short_keys_order_trips(route, sheet, trips[at], trip) }
+    }
+  }
+}
+
+proof fn walk_step(before: Search, after: Search, given: Trip) {
+  spec route = before.route
+  spec band = route.layout.band()
+
+  require identical(after.route, route), route.sells(given)
+  require before.cursor is :walk(_, earlier)
+    and after.cursor is :walk(_, later)
+    and earlier.has_left(band, route.cell_for(given))
+    and (every cell: Cell {
+      if earlier.has_left(band, cell) { route.key_for(given) <= band.key(cell) }
+    })
+    and every cell: Cell {
+      later.has_left(band, cell)
+        == (earlier.has_left(band, cell) and route.key_for(given) != band.key(cell))
+    }
+
+  claim after.has_given(before, [given])
+
+  prove before.has_left(given) by { unfold before.has_left(given) }
+  prove every trip: Trip {
+    after.has_left(trip) == (before.has_left(trip) and trip != given)
+      and (not after.has_left(trip) or comes_before(given, trip))
+  } by {
+    unfold before.has_left(trip)
+    unfold after.has_left(trip)
+    if route.sells(trip) { keys_order_trips(route, given, trip) }
+  }
+}
+
+proof fn pages_add_up(start: Search, halfway: Search, end: Search, earlier: [Trip], all: [Trip]) {
+  require earlier.size <= all.size, all[..earlier.size] == earlier
+  require halfway.has_given(start, earlier), end.has_given(halfway, all[earlier.size..])
+  claim end.has_given(start, all)
+
+  later = all[earlier.size..]
+  prove all == earlier + later
+  prove every at in 0..all.size {
+    all[at] == if at < earlier.size { earlier[at] } else { later[at - earlier.size] }
+  }
+
+  prove every trip: Trip { all.has(trip) == (earlier.has(trip) or later.has(trip)) }
+}
+
+spec fn Fare.has_numbers(self, day: Int, nights: Int, price: Int) -> Bool {
+  @departs.day_number() == day
+    and @returns.day_number() == day + nights
+    and (@price else no_price) == price
+}
+
+spec fn has_row(feed: Feed, row: Int, fare: Fare) -> Bool {
+  0 <= row < feed.prices.size
+    and fare.has_numbers(feed.days[row], feed.nights[row], feed.prices[row])
+}
+
+// Whether a feed has the permitted fares, and no others.
+spec fn is_feed_of(feed: Feed, fares: [Fare], permitted: Stay) -> Bool {
+  (every row in 0..feed.prices.size {
+    any fare in fares { permitted.allows(fare) and has_row(feed, row, fare) }
+  })
+    and every fare in fares {
+      if permitted.allows(fare) {
+        any row in 0..feed.prices.size { has_row(feed, row, fare) }
+      }
+    }
+}
+
+proof fn extents_are_real(fares: [Fare], permitted: Stay, feed: Feed, days: Extent, stays: Extent) {
+  require is_feed_of(feed, fares, permitted),
+    feed.has_extent(feed.days, days),
+    feed.has_extent(feed.nights, stays)
+  claim if days.size > max_span {
+    RouteError.too_many_departures(days.size).is_true_of(fares, permitted)
+  }
+
+  claim if stays.size > max_span {
+    RouteError.too_many_stays(stays.size).is_true_of(fares, permitted)
+  }
+
+  claim stays.least >= 0
+  claim every row in 0..feed.prices.size {
+    feed.prices[row] >= no_price
+      and is_day(feed.days[row])
+      and is_day(feed.days[row] + feed.nights[row])
+  }
+}
+
+proof fn conflict_is_real(fares: [Fare], permitted: Stay, feed: Feed, at: Int) {
+  require is_feed_of(feed, fares, permitted), 0 <= at < feed.prices.size
+  require any other in 0..feed.prices.size {
+    feed.has_same_dates(at, other) and feed.prices[at] < feed.prices[other]
+  }
+
+  claim every out: Date {
+    every back: Date {
+      if out.day_number() == feed.days[at]
+          and back.day_number() == feed.days[at] + feed.nights[at] {
+        RouteError.conflicting_fares(out, back).is_true_of(fares, permitted)
+      }
+    }
+  } by {
+    prove every fare in fares {
+      if has_row_dates(feed, at, fare) { fare.departs == out and fare.returns == back }
+    } by {
+      numbers_order_dates(fare.departs, out)
+      numbers_order_dates(fare.returns, back)
+    }
+  }
+}
+
+spec fn has_row_dates(feed: Feed, row: Int, fare: Fare) -> Bool {
+  0 <= row < feed.prices.size
+    and fare.departs.day_number() == feed.days[row]
+    and fare.nights() == feed.nights[row]
+}
+
+// Whether a band has a code for each of a feed's prices, and has nothing else on sale.
+spec fn has_feed(band: Band, grid: Grid, feed: Feed, prices: [Natural]) -> Bool {
+  band.rows == grid.rows
+    and band.columns == grid.columns
+    and band.sold_out == prices.size
+    and (every row in 0..feed.prices.size {
+      if grid.cell_of(feed, row) is some(cell) {
+        (prices.get(band.code(cell)) else no_price) == feed.prices[row]
+      } else {
+        feed.prices[row] == no_price
+      }
+    })
+    and every cell: Cell {
+      band.code(cell) == band.sold_out
+        or any row in 0..feed.prices.size { grid.cell_of(feed, row) == cell }
+    }
+}
+
+proof fn dates_are_real(
+  fares: [Fare],
+  permitted: Stay,
+  feed: Feed,
+  band: Band,
+  grid: Grid,
+  prices: [Natural],
+) {
+  require is_feed_of(feed, fares, permitted), has_feed(band, grid, feed, prices)
+  claim has_real_dates(band, grid.first_day, grid.shortest_stay)
+}
+
+proof fn route_has_fares(fares: [Fare], permitted: Stay, feed: Feed, route: Route) {
+  require is_feed_of(feed, fares, permitted),
+    has_feed(route.layout.band(), route.grid(), feed, route.prices.prices)
+  claim every fare in fares {
+    if permitted.allows(fare) { route.agrees_with(fare) }
+  }
+
+  claim every trip: Trip {
+    route.sells(trip) == fares.any(fare => permitted.allows(fare) and fare.is_for(trip))
+  }
+
+  prove every fare in fares {
+    if permitted.allows(fare) { route.agrees_with(fare) }
+  }
+
+  prove every trip: Trip {
+    route.sells(trip) == fares.any(fare => permitted.allows(fare) and fare.is_for(trip))
+  } by {
+    unfold route.sells(trip)
+    if route.sells(trip) {
+      sold_trip_has_cell(route, trip)
+      prove any row in 0..feed.prices.size {
+        route.grid().cell_of(feed, row) == route.cell_for(trip)
+      }
+
+      prove every fare in fares {
+        if fare.departs.day_number() == trip.departs.day_number()
+            and fare.returns.day_number() == trip.returns.day_number() {
+          fare.departs == trip.departs and fare.returns == trip.returns
+        }
+      } by {
+        numbers_order_dates(fare.departs, trip.departs)
+        numbers_order_dates(fare.returns, trip.returns)
+      }
+    }
+  }
+}
