@@ -77,6 +77,8 @@ data LargeBand { band: Band, minima: Minima }
 // Keeps the fares whose stay is permitted, which may come in any order. Dates that have no fare are
 // sold out. It fails if two fares that it would keep have the same dates and different prices.
 pub fn Route.new(fares: [Fare], permitted: Stay = Stay {}) -> Route fails RouteError {
+  claim terminates
+
   // It sells each permitted fare at its price, and nothing else.
   claim if succeeds {
     every trip: Trip {
@@ -132,6 +134,7 @@ fn layout_of(take band: Band) -> Layout {
 
 // Returns none if the trip is sold out, or its stay isn't permitted.
 pub fn Route.price(self, departs: Date, returns: Date) -> Price? {
+  claim never panics
   claim @agrees_with(Fare { departs, returns, price: result })
 
   (row, column) = @place_of(departs, returns)
@@ -144,6 +147,7 @@ pub fn Route.price(self, departs: Date, returns: Date) -> Price? {
 // To get the next page without keeping a Search, pass the last trip that was shown as `after`. The
 // route needn't have that trip, so this also works on a route that was rebuilt with new prices.
 pub fn Route.cheapest(self, query: Query, count: Size, after: Trip? = none) -> List<Trip> {
+  claim never panics
   claim terminates
   claim every trip in result { query.allows(trip) and @sells(trip) and follows(after, trip) }
   claim result.size <= count and is_in_order(result)
@@ -159,9 +163,31 @@ pub fn Route.cheapest(self, query: Query, count: Size, after: Trip? = none) -> L
   search.more(count)
 }
 
+// A traveler who asks for more sees just what one longer page would have shown.
+pub proof fn pages_join(route: Route, query: Query, after: Trip?, count: Size, more: Size) {
+  spec first = route.cheapest(query, count, after)
+  spec second = route.cheapest(query, more, first.last() else after)
+
+  require count + more <= 1 << 56
+
+  claim first + second == route.cheapest(query, count + more, after)
+
+  joined_is_page(route, query, after, count, more, first, second)
+  page_is_unique(
+    route,
+    query,
+    after,
+    count + more,
+    first + second,
+    route.cheapest(query, count + more, after),
+  )
+}
+
 // Starts a search that gives the same trips as `cheapest`, for as long as it's asked for more.
 pub fn Route.search(self, query: Query, after: Trip? = none) -> Search {
   from self
+  claim never panics
+  claim terminates
   claim every trip: Trip {
     result.has_left(trip) == (query.allows(trip) and @sells(trip) and follows(after, trip))
   }
@@ -208,6 +234,7 @@ type Cursor = empty | sieve(read Sheet, Sieve) | walk(read LargeBand, Walk)
 
 pub Search is Iterator {
   fn next(edit self) -> Trip? {
+    claim never panics
     claim terminates
     claim if result is some(trip) {
       @has_given(old self, [trip])
@@ -239,6 +266,7 @@ pub Search is Iterator {
 
 // Returns the next `count` trips. If it returns fewer, there are no more.
 pub simd fn Search.more(edit self, count: Size) -> List<Trip> {
+  claim never panics
   claim terminates
   claim @has_given(old self, result)
   claim result.size == count or result.size < count and @is_done()

@@ -30,6 +30,8 @@ const max_sure_keys = 12
 // than this gathers its keys in ever larger lots, and sorts those.
 const max_sifted_batches = 12
 
+type SiftedBatches = Int where 0 <= it <= max_sifted_batches
+
 pub type Count = Int where 0 <= it <= 16
 
 // It has yet to give the keys in `batch[given..found]`, then those in `backlog`, and then those
@@ -41,7 +43,7 @@ pub type Sieve {
   given: Count = 0,
   found: Count = 0,
   is_last_batch: Bool = false,
-  batches: Int = 0,
+  sifted_batches: SiftedBatches = 0,
   first_key: ShortKey = 0,
   backlog: List<ShortKey> = [],  // The least is last.
   strips_read: Int = 0,          // Only tests read this, so it may wrap around.
@@ -145,9 +147,13 @@ inline fn Sieve.refill(edit self, sheet: Sheet, wanted: Size) {
   claim every key: ShortKey { @has_left(sheet, key) == (old self).has_left(sheet, key) }
 
   if @given < @found or @is_last_batch { return }
-  if @batches < max_sifted_batches { @sift(sheet, wanted) } else { @draw_on_backlog(sheet) }
-  if @batches == 0 { @first_key = @batch[0] }
-  @batches += 1
+  if @sifted_batches < max_sifted_batches {
+    @sift(sheet, wanted)
+    if @sifted_batches == 0 { @first_key = @batch[0] }
+    @sifted_batches += 1
+  } else {
+    @draw_on_backlog(sheet)
+  }
 }
 
 // A region, in the ranges of a sheet.

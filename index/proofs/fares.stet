@@ -225,6 +225,98 @@ proof fn pages_add_up(start: Search, halfway: Search, end: Search, earlier: [Tri
   prove every trip: Trip { all.has(trip) == (earlier.has(trip) or later.has(trip)) }
 }
 
+spec fn Route.matches(self, query: Query, after: Trip?, trip: Trip) -> Bool {
+  query.allows(trip) and @sells(trip) and follows(after, trip)
+}
+
+// What `Route.cheapest` claims of its result.
+spec fn Route.has_page(self, query: Query, after: Trip?, count: Int, page: [Trip]) -> Bool {
+  page.size <= count
+    and is_in_order(page)
+    and (every trip in page { @matches(query, after, trip) })
+    and every trip: Trip {
+      if @matches(query, after, trip) and not page.has(trip) {
+        page.size == count and every shown in page { comes_before(shown, trip) }
+      }
+    }
+}
+
+proof fn trips_are_ordered(a: Trip, b: Trip, c: Trip) {
+  about comes_before(a, b), comes_before(b, c)
+  claim if comes_before(a, b) and comes_before(b, c) { comes_before(a, c) and a != c }
+
+  numbers_order_trips(a, b)
+  numbers_order_trips(b, c)
+  numbers_order_trips(a, c)
+}
+
+proof fn joined_is_page(
+  route: Route,
+  query: Query,
+  after: Trip?,
+  count: Size,
+  more: Size,
+  first: [Trip],
+  second: [Trip],
+) {
+  require route.has_page(query, after, count, first),
+    route.has_page(query, first.last() else after, more, second)
+  claim route.has_page(query, after, count + more, first + second)
+
+  all = first + second
+  prove every at in 0..all.size {
+    all[at] == if at < first.size { first[at] } else { second[at - first.size] }
+  }
+
+  prove every trip: Trip { all.has(trip) == (first.has(trip) or second.has(trip)) }
+  prove every later in second {
+    follows(after, later) and every shown in first { comes_before(shown, later) }
+  }
+}
+
+proof fn page_is_unique(
+  route: Route,
+  query: Query,
+  after: Trip?,
+  count: Int,
+  a: [Trip],
+  b: [Trip],
+) {
+  require route.has_page(query, after, count, a), route.has_page(query, after, count, b)
+  claim a == b
+
+  prove every at in 0..min(a.size, b.size) + 1 { a[..at] == b[..at] } by {
+    if at > 0 { next_is_same(route, query, after, count, a, b, at - 1) }
+  }
+
+  next_is_same(route, query, after, count, a, b, min(a.size, b.size))
+}
+
+// Two pages that agree so far have the same trip next, or both end.
+proof fn next_is_same(
+  route: Route,
+  query: Query,
+  after: Trip?,
+  count: Int,
+  a: [Trip],
+  b: [Trip],
+  at: Int,
+) {
+  require route.has_page(query, after, count, a), route.has_page(query, after, count, b)
+  require 0 <= at <= min(a.size, b.size), a[..at] == b[..at]
+  claim a.get(at) == b.get(at)
+
+  prove every earlier in 0..at { a[earlier] == b[earlier] }
+
+  if at < a.size {
+    prove at < b.size and (a[at] == b[at] or comes_before(b[at], a[at]))
+  }
+
+  if at < b.size {
+    prove at < a.size and (a[at] == b[at] or comes_before(a[at], b[at]))
+  }
+}
+
 spec fn Fare.has_numbers(self, day: Int, nights: Int, price: Int) -> Bool {
   @departs.day_number() == day
     and @returns.day_number() == day + nights

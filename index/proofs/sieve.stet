@@ -8,7 +8,7 @@ spec fn Area.is_on(self, sheet: Sheet) -> Bool {
 pub spec fn Sieve.is_for(self, sheet: Sheet) -> Bool {
   @has_valid_lists(sheet)
     and (not @is_last_batch or has_none_from(sheet, @area, @batch_end()))
-    and (@batches >= max_sifted_batches or @backlog.is_empty())
+    and (@sifted_batches == max_sifted_batches or @backlog.is_empty())
     and (@is_last_batch or @first_key <= @floor)
 }
 
