@@ -17,6 +17,16 @@ pub fn band_of(rows: Span, columns: Span, price: fn(Int, Int) -> Int?) -> Band {
   Band.new(feed, ranks, prices.size, 0, 0, rows, columns) else panic("each cell has one fare")
 }
 
+// Every seventh departure from `first_row` on has the sale price, and the rest of those cost more.
+// Earlier departures cost less.
+pub fn band_with_sale(rows: Span, columns: Span, price_count: Int, first_row: Int) -> Band {
+  sale = if first_row == 0 { 9900 } else { 90_000 }
+  band_of(rows, columns, (row, column) => {
+    usual = (row * columns + column) * 7919 % price_count
+    if row < first_row { usual } else if row % 7 == 1 { sale } else { sale + 10_100 + usual }
+  })
+}
+
 pub type Prices = flat | scattered | rising | falling
 
 pub fn year_of(prices: Prices) -> Band { band_with_prices(365, 60, prices) }

@@ -1,7 +1,7 @@
 import ./band { Band }
 import ./grid { key_of }
 import ./region { Interval }
-import ./samples { Prices, band_of, band_with_prices, year_of }
+import ./samples { Prices, band_of, band_with_prices, band_with_sale, year_of }
 
 // Returns the first `count` keys, and how many codes were read to find them.
 fn best(band: Band, region: Region, count: Int) -> (List<ShortKey>, Int) {
@@ -60,12 +60,8 @@ test "the best ten in a sale read under a fiftieth of the prices, however many t
   (rows, columns, price_count) = each((330, 30, 3001), (330, 30, 6007), (512, 128, 60_013))
 
   // The sale is either the route's lowest price, or only the lowest of the later departures.
-  (sale, first_row) = each((9900, 0), (90_000, 160))
-  band = band_of(rows, columns, (row, column) => {
-    usual = (row * columns + column) * 7919 % price_count
-    if row < first_row { usual } else if row % 7 == 1 { sale } else { sale + 10_100 + usual }
-  })
-
+  first_row = each(0, 160)
+  band = band_with_sale(rows, columns, price_count, first_row)
   region = try Region.of(rows, columns, Interval { low: first_row, high: 999 }, all, all)
   (keys, codes_read) = best(band, region, 10)
   expect keys.size == 10 and codes_read < rows * columns / 50
