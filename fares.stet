@@ -110,7 +110,6 @@ pub fn Route.new(fares: [Fare], permitted: Stay = Stay {}) -> Route fails RouteE
   }
 
   spec grid = Grid { first_day: days.least, shortest_stay: stays.least, rows, columns }
-  prove has_feed(band, grid, feed, prices)
   proof dates_are_real(fares, permitted, feed, band, grid, prices)
   route = Route {
     first_day: days.least,
@@ -207,11 +206,7 @@ pub fn Route.search(self, query: Query, after: Trip? = none) -> Search {
     search.has_left(trip)
       == (@sells(trip) and region.has(@cell_for(trip)) and @key_for(trip) >= floor)
   } by {
-    unfold search.has_left(trip)
-    if @sells(trip) {
-      sold_trip_has_cell(self, trip)
-      if @layout is :small(sheet) { short_keys_order_trips(self, sheet, trip, trip) }
-    }
+    if @sells(trip) and @layout is :small(sheet) { short_keys_order_trips(self, sheet, trip, trip) }
   }
 
   search
@@ -245,11 +240,7 @@ pub Search is Iterator {
     match edit @cursor {
       :empty => none
       :sieve(sheet, sieve) => {
-        key = sieve.next(sheet) else {
-          proof sieve_step(old self, self, [], [])
-          return none
-        }
-
+        key = try sieve.next(sheet)
         trip = @route.trip_in(sheet, key)
         proof sieve_step(old self, self, [key], [trip])
         trip
@@ -274,13 +265,12 @@ pub simd fn Search.more(edit self, count: Size) -> List<Trip> {
   var trips = List<Trip>()
   trips.reserve(min(count, 32))  // The count may be far more than there are trips.
   while trips.size < count {
+    // The page so far is the start of what was left.
     invariant trips.size <= count and @has_given(old self, trips)
     decreases count - trips.size
 
-    spec (halfway, earlier) = (self, trips)
     size = trips.size
     @add_few(count - size, edit trips)
-    proof pages_add_up(old self, halfway, self, earlier, trips)
     if trips.size == size { break }
   }
 
@@ -395,7 +385,6 @@ inline fn Route.add_trips(self, sheet: Sheet, keys: [ShortKey], edit trips: List
       and Stretch.from(Int(@first_day) + @shortest_stay) is some(returns) {
     for at, key in keys {
       invariant trips.size == size + at and trips[..size] == old trips
-      invariant every done in 0..at { @has_short_key(sheet, trips[size + done], keys[done]) }
 
       proof keys_keep_order(sheet, key, key)
       trip = Trip {
@@ -408,12 +397,7 @@ inline fn Route.add_trips(self, sheet: Sheet, keys: [ShortKey], edit trips: List
       trips.push(trip)
     }
   } else {
-    for at, key in keys {
-      invariant trips.size == size + at and trips[..size] == old trips
-      invariant every done in 0..at { @has_short_key(sheet, trips[size + done], keys[done]) }
-
-      trips.push(@trip_in(sheet, key))
-    }
+    for key in keys { trips.push(@trip_in(sheet, key)) }
   }
 }
 
@@ -421,7 +405,6 @@ fn Route.trip_in(self, sheet: Sheet, key: ShortKey) -> Trip {
   proved require @has_sheet(sheet), is_on_sale(sheet, key)
   claim @has_short_key(sheet, result, key)
 
-  proof keys_keep_order(sheet, key, key)
   @trip_at(cell_of(key), sheet.code_of(key))
 }
 
@@ -437,14 +420,11 @@ inline fn Route.trip_at(self, cell: Cell, code: u32) -> Trip {
   claim @sells(result) and @cell_for(result) == cell
 
   day = @first_day + cell.row
-  trip = Trip {
+  Trip {
     departs: date_of(day),
     returns: date_of(day + @shortest_stay + cell.column),
     price: @prices.get(code),
   }
-
-  proof cell_has_trip(self, cell, trip)
-  trip
 }
 
 fn Window.days_since(self, day: Int) -> Interval {
@@ -458,31 +438,13 @@ simd fn permitted_fares(fares: [Fare], permitted: Stay) -> Feed {
 
   var days = List.filled(fares.size, i32(0)), nights = List.filled(fares.size, i32(0))
   var prices = List.filled(fares.size, 0), kept = 0
-  for at, fare in fares {
-    invariant 0 <= kept <= at
-      and days.size == fares.size
-      and nights.size == fares.size
-      and prices.size == fares.size
-    invariant every row in 0..kept {
-      any done in 0..at {
-        permitted.allows(fares[done])
-          and fares[done].has_numbers(days[row], nights[row], prices[row])
-      }
-    }
-
-    invariant every done in 0..at {
-      if permitted.allows(fares[done]) {
-        any row in 0..kept { fares[done].has_numbers(days[row], nights[row], prices[row]) }
-      }
-    }
-
+  for fare in fares {
     day = number_of(fare.departs)
     stay = number_of(fare.returns) - day
     if not (permitted.shortest <= stay <= permitted.longest) { continue }
     days[kept] = i32(day)
     nights[kept] = i32(stay)
     prices[kept] = fare.price else no_price
-    prove fare.has_numbers(days[kept], nights[kept], prices[kept])
     kept += 1
   }
 

@@ -96,13 +96,7 @@ pub simd fn Band.new(
       }
   }
 
-  prove size < u32.max_value()
   proof positions_differ(rows, columns)
-  prove every a in 0..ranks.size {
-    every b in 0..ranks.size {
-      if positions[a] < size and positions[a] == positions[b] { feed.has_same_dates(a, b) }
-    }
-  }
 
   var codes = Narrow.filled(size, u32(sold_out))
   codes.scatter(positions, ranks)
@@ -118,16 +112,10 @@ pub simd fn Band.new(
     }
   }
 
-  prove every at in 0..ranks.size {
-    positions[at] >= size or codes.item(positions[at]) == ranks[at]
-  }
-
   band = Band { rows, columns, sold_out, codes }
   prove every cell: Cell {
     band.code(cell)
       == if band.stores(cell) { band.codes.item(position_of(cell, columns)) } else { sold_out }
-  } by {
-    unfold band.code(cell)
   }
 
   band
@@ -149,7 +137,6 @@ inline fn position(row: u16, column: u16, columns: Span) -> u32 {
   proved require row < 1 << 14, column < 1 << 14
   claim result == position_of(Cell { row, column }, columns)
 
-  proof unfold position_of(Cell { row, column }, columns)
   (u32(row) / strip_size * u32(columns) + u32(column)) * strip_size + u32(row) % strip_size
 }
 
@@ -157,8 +144,6 @@ pub inline fn Band.code_at(self, cell: Cell) -> Code {
   proved require @stores(cell)
   claim result == @code(cell)
 
-  proof position_is_inside(cell, @rows, @columns)
-  proof unfold @code(cell)
   @codes.get(position(u16(cell.row), u16(cell.column), @columns))
 }
 
@@ -168,14 +153,6 @@ pub inline fn Band.strip_at(self, cell: Cell) -> [u32; 16] {
   claim every lane in 0..16 { result[lane] == @code(in_strip(cell, lane)) }
 
   top = cell.row - cell.row % strip_size
-  proof position_is_inside(in_strip(cell, 0), @rows, @columns)
-  prove every lane in 0..16 {
-    @code(in_strip(cell, lane)) == @codes.item(position_of(in_strip(cell, 0), @columns) + lane)
-  } by {
-    unfold @code(in_strip(cell, lane))
-    unfold position_of(in_strip(cell, lane), @columns)
-    unfold position_of(in_strip(cell, 0), @columns)
-  }
 
   @codes.sixteen_at(position(u16(top), u16(cell.column), @columns))
 }
@@ -234,8 +211,6 @@ pub inline fn Band.least_in_strip(self, cell: Cell, rows: Interval, floor: Key) 
     }
 
     short_key = (codes[lane] <<% 4) | u32(lane)
-    prove codes[lane] <= @sold_out
-    prove short_key == codes[lane] * 16 + lane
     is_wanted = (first_lane <= i32(lane)) & (i32(lane) <= last_lane) & (short_key >= short_floor)
     least = min(least, if is_wanted { short_key } else { u32.max_value() })
   }
@@ -249,7 +224,6 @@ pub inline fn Band.least_in_strip(self, cell: Cell, rows: Interval, floor: Key) 
   }
 
   if least == u32.max_value() { return none }
-  prove least >> 4 == @code(in_strip(cell, least % 16))
   key_of(least >> 4, Cell { row: top + Int(least & 15), column: cell.column })
 }
 

@@ -86,8 +86,6 @@ proof fn cycles_repeat(date: CycleDate, cycles: Cycles) {
 pub inline fn date_of(number: DayNumber) -> Date {
   claim result == Date.from_day_number(number) and result.day_number() == number
 
-  proof time.date_round_trip_from_day(number)
   stretch = Stretch.from(number) else return Date.from_day_number(number)
-  proof time.epoch_day_round_trip(stretch.date(0))
   stretch.date(0)
 }

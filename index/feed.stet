@@ -47,10 +47,6 @@ inline fn Feed.extent_of(self, values: [i32]) -> Extent {
 
   var least = i32.max_value(), greatest = i32.min_value()
   for at, value in values {
-    invariant every done in 0..at {
-      @prices[done] == no_price or least <= values[done] <= greatest
-    }
-
     invariant least == i32.max_value() and greatest == i32.min_value()
       or least <= greatest and @has_on_sale(values, least) and @has_on_sale(values, greatest)
 

@@ -7,7 +7,6 @@ pub proof fn loading(bytes: [u8], at: Int, shift: Int, width: Int) {
   claim (bytes.load_le64(at) >> shift) & ((u64(1) << width) - 1)
     == number_at(bytes, 8 * at + shift, width)
 
-  low_bits.load_matches(bytes, at)
   low_bits.field_is_number(bytes.load_le64(at), bytes, 8 * at, shift, width)
 }
 
@@ -17,10 +16,6 @@ pub proof fn loading_32(bytes: [u8], at: Int, shift: Int, width: Int) {
   require 0 <= at <= bytes.size - 4, 0 <= shift < 16, 0 <= width <= 16
 
   claim (word >> shift) & ((u32(1) << width) - 1) == number_at(bytes, 8 * at + shift, width)
-
-  prove every bit in 0..32 { Int(has_bit(word, bit)) == bit_at(bytes, 8 * at + bit) } by {
-    cases bit
-  }
 
   low_bits.field_is_number(word, bytes, 8 * at, shift, width)
 }
@@ -52,13 +47,7 @@ pub proof fn appending(
   prove every end in used + width..64 { word >> end == 0 } by { cases used }
   low_bits.stored_word_matches(word, after, at)
   low_bits.field_is_number(word, after, 8 * at, used, width)
-  prove (word >> used) & low_bits.low_mask(width) == number by { cases used }
-  prove every bit in 0..used { has_bit(word, bit) == has_bit(waiting, bit) }
-  prove every bit in 0..8 * at + used { bit_at(after, bit) == bit_at(before, bit) } by {
-    if bit >= 8 * at {
-      prove has_bit(word, bit - 8 * at) == has_bit(waiting, bit - 8 * at)
-    }
-  }
+  prove (word >> used) & low_bits.low_mask(width) == number
 }
 
 // The whole bytes of a word that was stored are shifted out of it.
@@ -68,9 +57,6 @@ pub proof fn flushing(bytes: [u8], at: Int, word: u64, used: Int) {
   require 0 <= used < 64, word >> used == 0, has_le64(bytes, at, word)
 
   claim rest >> (used % 8) == 0 and word_matches(rest, bytes, 8 * (at + used / 8), 0, used % 8)
-
-  low_bits.stored_word_matches(word, bytes, at)
-  low_bits.right_shift_matches(word, bytes, 8 * at, 64, used / 8 * 8)
 }
 
 // Changing the bytes from `end` on leaves the numbers before them alone.
@@ -82,6 +68,4 @@ pub proof fn earlier_numbers_stay(before: [u8], after: [u8], end: Int, first_bit
     end <= before.size
   require every byte in 0..end { after[byte] == before[byte] }
   claim number_at(after, first_bit, width) == number_at(before, first_bit, width)
-
-  low_bits.same_bits_give_same_number(before, first_bit, after, first_bit, width)
 }

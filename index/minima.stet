@@ -84,15 +84,9 @@ pub simd fn Minima.of(band: Band) -> Minima {
   claim result.is_for(band)
 
   var minima = Minima { tables: [], starts: [0; top_level + 1], across: [0; top_level + 1] }
-  for level in 0..top_level + 1 {
-    invariant every lower in 0..level { minima.has_level(band, lower) }
+  for level in 0..top_level + 1 { minima.add_level(band, level) }
 
-    minima.add_level(band, level)
-  }
-
-  spec built = minima
   minima.tables.shrink_to_fit()
-  proof levels_stay(built, minima, band, top_level + 1)
   minima
 }
 
@@ -106,13 +100,9 @@ inline fn Minima.add_level(edit self, band: Band, level: Level) {
   @across[level] = blocks_across
   proof levels_stay(old self, self, band, level)
   for down in 0..band.rows.ceil_div(side) {
-    invariant @starts[level] == start and @across[level] == blocks_across
     invariant @tables.size == start + down * blocks_across and @is_building(band, level)
 
     for across in 0..blocks_across {
-      invariant @starts[level] == start and @across[level] == blocks_across
-      invariant @tables.size == start + down * blocks_across + across and @is_building(band, level)
-
       spec before = self
       proof block_is_on_band(band, level, down, across)
       places = @rank_parts(band, level, Cell { row: down * side, column: across * side })
@@ -131,10 +121,6 @@ inline fn Minima.rank_parts(self, band: Band, level: Level, corner: Cell) -> [Pl
 
   var keys: [Key; 16] = [0; 16]
   for part in 0..16 {
-    invariant every done in 0..part {
-      is_part_minimum(band, level, part_corner(level, corner, done), keys[done])
-    }
-
     keys[part] = @least_in_part(band, level, part_corner(level, corner, part))
   }
 
@@ -168,11 +154,7 @@ inline fn count_below(keys: [Key; 16], key: Key) -> Int {
   claim result == keys.count(other => other < key)
 
   var count = 0
-  for at, other in keys {
-    invariant count == keys[..at].count(each => each < key)
-
-    count += Int(other < key)
-  }
+  for other in keys { count += Int(other < key) }
 
   count
 }
@@ -183,7 +165,6 @@ inline fn Minima.least_in_part(self, band: Band, level: Level, corner: Cell) -> 
 
   // A part that's off the grid keeps its corner as its place, where no region reaches.
   if corner.row >= band.rows or corner.column >= band.columns {
-    proof part_is_off_band(band, level, corner)
     return key_of(band.sold_out, corner)
   }
 
@@ -226,9 +207,6 @@ pub inline fn Minima.next_part(
 
   places = @table_for(level, cell, proof_only(band))
   overlapping = masks.bitmask_x16(rank => overlaps(region, level, cell, places[rank]))
-  prove every rank: Rank {
-    has_bit(overlapping, rank) == overlaps(region, level, cell, places[rank])
-  }
 
   prove every other: Cell {
     every rank: Rank {
@@ -237,12 +215,10 @@ pub inline fn Minima.next_part(
       }
     }
   } by {
-    entry_is_at(self, level, cell, rank)
     overlap_is_right(region, level, cell, places[rank], other)
   }
 
   remaining = u32(overlapping) >> skipped
-  proof first_bit_from(overlapping, skipped)
   if remaining == 0 { return none }
   rank = skipped + remaining.trailing_zeros()
   proof entry_is_at(self, level, cell, rank)

@@ -92,45 +92,12 @@ pub inline fn Narrow.scatter(edit self, positions: [u32], numbers: [u32]) {
 
   match edit self {
     :one(items) => for at, position in positions {
-      invariant items.size == (old self).size()
-      invariant every done in 0..at {
-        if positions[done] < items.size {
-          is_set(positions, numbers, positions[done], items[positions[done]])
-        }
-      }
-
-      invariant every other in 0..items.size {
-        items[other] == (old self).item(other) or is_set(positions, numbers, other, items[other])
-      }
-
       if position < items.size { items[position] = u8(numbers[at]) }
     }
     :two(items) => for at, position in positions {
-      invariant items.size == (old self).size()
-      invariant every done in 0..at {
-        if positions[done] < items.size {
-          is_set(positions, numbers, positions[done], items[positions[done]])
-        }
-      }
-
-      invariant every other in 0..items.size {
-        items[other] == (old self).item(other) or is_set(positions, numbers, other, items[other])
-      }
-
       if position < items.size { items[position] = u16(numbers[at]) }
     }
     :four(items) => for at, position in positions {
-      invariant items.size == (old self).size()
-      invariant every done in 0..at {
-        if positions[done] < items.size {
-          is_set(positions, numbers, positions[done], items[positions[done]])
-        }
-      }
-
-      invariant every other in 0..items.size {
-        items[other] == (old self).item(other) or is_set(positions, numbers, other, items[other])
-      }
-
       if position < items.size { items[position] = numbers[at] }
     }
   }

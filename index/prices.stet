@@ -49,18 +49,11 @@ pub simd fn PriceList.of(prices: [Natural]) -> PriceList {
   (runs, size) = plan_runs(prices, step)
   var bytes = List.filled(size + 8, u8(0))
   for at, run in runs {
-    invariant bytes.size == size + 8
     invariant every earlier in 0..at {
       is_packed(run_of(prices, earlier), step, runs[earlier], bytes)
     }
 
-    spec before = bytes
     pack(prices.chunk_up_to(at, run_size), step, run, edit bytes)
-    prove every earlier in 0..at {
-      is_packed(run_of(prices, earlier), step, runs[earlier], bytes)
-    } by {
-      stays_packed(run_of(prices, earlier), step, runs[earlier], before, bytes, run.start)
-    }
   }
 
   prove every code in 0..prices.size {
@@ -89,11 +82,8 @@ inline fn plan_runs(prices: [Natural], step: Natural) -> (List<Run>, Size) {
   runs.reserve_exact(count)
   for at in 0..count {
     invariant runs.size == at and size <= 8 * min(at * run_size, prices.size)
-    invariant is_plan(prices, step, runs, size)
 
     run = prices.chunk_up_to(at, run_size)
-    prove run == run_of(prices, at)
-    proof runs_are_stepped(prices, step, at)
     width = skipped(run, run.size - 1, step).bit_width()
 
     // A number has to lie within 8 bytes, so the widest ones each start on a byte.
@@ -113,18 +103,12 @@ fn common_step(prices: [Natural]) -> Natural {
 
   var step: Natural = 0
   for at in 1..prices.size {
-    invariant (step == 0) == (at == 1)
     invariant every high in 1..min(at, prices.size) {
       divides(step, prices[high] - prices[high - 1])
     }
 
     gap = prices[at] - prices[at - 1]
-    spec before = step
     if gap != step { step = gap.gcd(step) }
-    prove divides(step, gap) and divides(step, before)
-    prove every high in 1..at { divides(step, prices[high] - prices[high - 1]) } by {
-      divisors_chain(step, before, prices[high] - prices[high - 1])
-    }
 
     if step == 1 { break }
   }
@@ -158,9 +142,6 @@ inline fn pack(prices: [Natural], step: Natural, run: Run, edit bytes: [u8]) {
       number_at(bytes, bit_of(run, earlier), run.width) == skips(prices, earlier, step)
     }
 
-    invariant every byte in 0..run.start { bytes[byte] == (old bytes)[byte] }
-
-    proof numbers_are_apart(run, place, prices.size)
     spec before = bytes
     spec waiting = word
     number = u64(skipped(prices, place, step))
@@ -171,13 +152,6 @@ inline fn pack(prices: [Natural], step: Natural, run: Run, edit bytes: [u8]) {
       number_at(bytes, bit_of(run, earlier), run.width) == skips(prices, earlier, step)
     } by {
       numbers_are_apart(run, earlier, place)
-      low_bits.same_bits_give_same_number(
-        before,
-        bit_of(run, earlier),
-        bytes,
-        bit_of(run, earlier),
-        run.width,
-      )
     }
 
     used += run.stride
@@ -195,7 +169,6 @@ pub inline fn PriceList.get(self, code: u32) -> Natural {
   run = @runs[code / run_size]
   place = Int(code % run_size)
   prove is_stored(@prices[code], place, run, @step, @bytes)
-  proof unfold is_stored(@prices[code], place, run, @step, @bytes)
   bit = place * run.stride
   proof fields.loading(@bytes, run.start + bit / 8, bit % 8, run.width)
   word = @bytes.load_le64(run.start + bit / 8) >> (bit % 8)

@@ -72,7 +72,6 @@ pub inline fn Queue.pop_least(edit self) -> Int? {
       var least = try items.first(), least_at = 0
       for at, item in items {
         invariant 0 <= least_at < items.size and items[least_at] == least
-        invariant every done in 0..at { least <= items[done] }
 
         least_at = if item < least { at } else { least_at }
         least = min(least, item)

@@ -20,7 +20,6 @@ pub simd fn rank(prices: [Int]) -> (List<Natural>, List<u32>) {
 
   var least = Int.max_value(), greatest = no_price
   for at, price in prices {
-    invariant greatest < 0 or 0 <= least <= greatest
     invariant every earlier in 0..at { prices[earlier] < 0 or least <= prices[earlier] <= greatest }
 
     least = min(least, if price < 0 { Int.max_value() } else { price })
@@ -131,7 +130,6 @@ inline fn count_marks(marks: [u64]) -> (List<u32>, Size) {
   var before = List.filled(marks.size, u32(0)), count: Size = 0
   for at, word in marks {
     invariant count == marks_below(marks, 64 * at) and before.size == marks.size
-    invariant every done in 0..at { before[done] == marks_below(marks, 64 * done) }
 
     before[at] = u32(count)
     proof whole_word_counts(marks, at)
@@ -156,7 +154,6 @@ fn rank_by_sorting(prices: [Int]) -> (List<Natural>, List<u32>) {
 
   var ranks = List.filled(prices.size, count), position = 0
   for done, (price, at) in on_sale {
-    invariant ranks.size == prices.size
     invariant if done == 0 {
       position == 0
     } else {
@@ -172,7 +169,6 @@ fn rank_by_sorting(prices: [Int]) -> (List<Natural>, List<u32>) {
         and distinct[ranks[on_sale[earlier].1]] == on_sale[earlier].0
     }
 
-    proof next_is_adjacent(on_sale, distinct, done, position)
     position += Int(price != distinct[position])
     ranks[at] = u32(position)
   }
@@ -194,11 +190,6 @@ inline fn sorted_offers(prices: [Int]) -> List<(Natural, Int)> {
   var on_sale = List<(Natural, Int)>()
   on_sale.reserve(prices.size)
   for at, price in prices {
-    invariant every offer in on_sale { 0 <= offer.1 < prices.size and prices[offer.1] == offer.0 }
-    invariant every done in 0..at {
-      prices[done] < 0 or any offer in on_sale { offer.1 == done }
-    }
-
     if price >= 0 { on_sale.push((price, at)) }
   }
 

@@ -122,7 +122,6 @@ pub simd fn Sheet.of(band: Band) -> Sheet? {
   if band.rows > max_rows or band.columns > max_columns { return none }
   sold_out = try u16.of(band.sold_out)
   width = Width(u8(u64(sold_out | 1).bit_width()))
-  prove sold_out < 1 << width
   tiers = band.rows.ceil_div(strip_size)
   strips = tiers * band.columns
 
@@ -131,15 +130,12 @@ pub simd fn Sheet.of(band: Band) -> Sheet? {
   var low_bits = List.filled(if width > max_short_width { strips + 15 } else { 0 }, u8(0))
   for tier in 0..tiers {
     invariant at == tier * band.columns and has_sizes(band, width, codes, minima, low_bits)
-    invariant has_strips_before(band, at, width, codes, minima, low_bits)
 
     for column in 0..band.columns {
       invariant at == tier * band.columns + column
         and has_sizes(band, width, codes, minima, low_bits)
-      invariant has_strips_before(band, at, width, codes, minima, low_bits)
 
       spec (old_codes, old_minima, old_low_bits) = (codes, minima, low_bits)
-      proof strip_is_inside(band, tier, column, width)
       wide = band.strip_at(Cell { row: tier * strip_size, column })
       rows = lane_rows[column % 16]
       var strip = [u16(0); 16], rotated = [u16(0); 16]
@@ -167,15 +163,6 @@ pub simd fn Sheet.of(band: Band) -> Sheet? {
       )
       at += 1
     }
-  }
-
-  prove every tier in 0..tiers {
-    every column in 0..band.columns {
-      has_codes(band, tier, column, width, codes)
-        and has_minimum(band, tier, column, width, minima, low_bits)
-    }
-  } by {
-    strip_is_inside(band, tier, column, width)
   }
 
   Sheet {
@@ -228,7 +215,7 @@ inline fn pack(strip: [u16; 16], width: Width, start: Size, edit bytes: [u8]) {
     fours[at] = u64(pairs[2 * at]) | (u64(pairs[2 * at + 1]) <<% (2 * Int(width)))
   }
 
-  prove every at in 0..4 { fours[at] == four_of(strip, at, width) } by { cases at }
+  prove every at in 0..4 { fours[at] == four_of(strip, at, width) }
   proof fours_have_codes(strip, width)
   pack_eight(fours[0], fours[1], width, start, edit bytes)
   spec halfway = bytes
@@ -271,7 +258,6 @@ pub inline fn Sheet.strip_keys(self, tier: Tier, column: Column) -> Lanes {
     result[lane] == @key_at(row_in_lane(tier, column, lane), column)
   }
 
-  proof strip_is_inside(@band, tier, column, @width)
   start = @strip_number(tier, column) * 2 * @width
   bytes = @codes[start..start + read_size]
 
@@ -279,11 +265,6 @@ pub inline fn Sheet.strip_keys(self, tier: Tier, column: Column) -> Lanes {
   var words = [u32(0); 16]
   for at in 0..8 { words[at] = bytes.load_le32(4 * at) }
   for at in 0..8 { words[8 + at] = bytes.load_le32(4 * at + 2) }
-  prove every at in 0..16 {
-    words[at] == @codes.load_le32(start + 4 * (at % 8) + 2 * (at / 8))
-  } by {
-    cases at
-  }
 
   (width, rows, place) = (@width, lane_keys[column % 16], place_of(tier * strip_size, column))
   keys = lanes_of(lane => code_in_lane(words, width, lane) | rows[lane] | place)
@@ -313,7 +294,6 @@ pub inline fn Sheet.least_keys(self, tier: Tier, left: Column) -> Lanes {
     @is_least(result[lane], tier, left + lane)
   }
 
-  proof strip_is_inside(@band, tier, left, @width)
   start = @strip_number(tier, left)
   entries = @minima[start..start + 16]
   var keys = [u32(0); 16]
@@ -347,7 +327,6 @@ pub inline fn Sheet.may_have_key_within(self, tier: Tier, left: Column, bound: S
     result or not @has_key_within(tier, column, bound)
   }
 
-  proof strip_is_inside(@band, tier, left, @width)
   start = @strip_number(tier, left)
   entries = @minima[start..start + 16]
   within = masks.bitmask_x16(lane => entries[lane] <= (u16(bound >> 16) | 15))
@@ -355,7 +334,6 @@ pub inline fn Sheet.may_have_key_within(self, tier: Tier, left: Column, bound: S
     within != 0 or not @has_key_within(tier, column, bound)
   } by {
     entry_has_least_key(self, tier, column)
-    prove within != 0 or entries[column - left] > (u16(bound >> 16) | 15)
     prove (u16(bound >> 16) | 15) == bound / 0x10_0000 * 16 + 15
   }
 
@@ -368,7 +346,6 @@ inline fn place_of(row: Row, column: Column) -> u32 { u32((row << column_bits) +
 pub inline fn Sheet.first_sold_out(self) -> ShortKey {
   claim result == @sold_out_key()
 
-  proof scaling(@sold_out, @width)
   u32(@sold_out) << (32 - Int(@width))
 }
 
@@ -383,7 +360,6 @@ pub inline fn Sheet.shorten(self, key: Key) -> ShortKey {
   }
 
   cell = cell_in(key)
-  proof scaling(code_in(key), @width)
   proof scaling_keeps_order(code_in(key), @sold_out, @width)
   short = u32((code_in(key) << (32 - Int(@width))) + (cell.row << column_bits) + cell.column)
   prove every row: Row {
@@ -407,7 +383,6 @@ pub spec fn Sheet.can_shorten(self, key: Key) -> Bool {
 pub inline fn Sheet.code_of(self, key: ShortKey) -> u32 {
   claim if key == @key_at(row_of(key), column_of(key)) { result == @band.code(cell_of(key)) }
 
-  proof unscaling(@band.code(cell_of(key)), @width, key)
   key >> (32 - Int(@width))
 }
 
@@ -424,7 +399,6 @@ pub proof fn keys_keep_order(sheet: Sheet, a: ShortKey, b: ShortKey) {
   claim (a < sheet.sold_out_key()) == (sheet.band.code(cell_of(a)) < sheet.band.sold_out)
 
   scaling_keeps_order(sheet.band.code(cell_of(a)), sheet.band.code(cell_of(b)), sheet.width)
-  scaling_keeps_order(sheet.band.code(cell_of(a)), sheet.sold_out, sheet.width)
 }
 
 // Starts to fetch the minima of a tier's strips, and their codes too if there are few enough.

@@ -101,10 +101,8 @@ pub inline fn Sieve.next_few(edit self, sheet: Sheet, wanted: Size) -> (Count, C
   claim @has_given(old self, sheet, @batch[result.0..result.1])
 
   @refill(sheet, wanted)
-  spec before = self
   start = @given
   @given = min(start + wanted, @found)
-  proof giving(before, self, sheet)
   (start, @given)
 }
 
@@ -244,15 +242,6 @@ simd fn Sieve.sift(edit self, sheet: Sheet, wanted: Size) {
     @strips_read +%= strips
   }
 
-  prove has_sifted(
-    shortlist,
-    sheet,
-    area,
-    floor,
-    min(bound, sheet.sold_out_key()),
-    Progress.finish(),
-  )
-
   // Every cell up to this height is on the shortlist. That's at least one, if any is left.
   complete = min(bound - floor, shortlist.complete_through())
   sold_out = sheet.first_sold_out() - floor
@@ -285,8 +274,6 @@ inline fn sift_whole(sheet: Sheet, area: Area, floor: ShortKey, edit shortlist: 
   claim has_sifted(shortlist, sheet, area, floor, blank, Progress.finish())
 
   for tier in area.first_tier()..area.last_tier() + 1 {
-    invariant has_sifted(shortlist, sheet, area, floor, blank, Progress.by_tiers(tier, 0))
-
     for column in area.left..area.right + 1 {
       invariant has_sifted(shortlist, sheet, area, floor, blank, Progress.by_tiers(tier, column))
 
@@ -317,7 +304,6 @@ inline fn sift_within(
       bound,
       Progress.in_group(area.left + 16 * group, 0),
     )
-    invariant strips <= group * max_places
 
     left = area.left + 16 * group
     count = list_strips(sheet, area, bound, left, edit places)
@@ -333,10 +319,8 @@ inline fn sift_within(
 
       place = places[at]
       sift_strip(sheet, area, floor, place / max_columns, place % max_columns, edit shortlist)
-      proof none_between(sheet, area, bound, left, places, count, at)
     }
 
-    proof none_between(sheet, area, bound, left, places, count, count)
     strips += count
   }
 
@@ -374,7 +358,6 @@ inline fn sift_strip(
   }
 
   numbers = heights(sheet, area, floor, tier, column)
-  prove shortlist.lacks(numbers) by { strip_is_new(shortlist, sheet, area, floor, place, numbers) }
   shortlist.add(numbers)
 }
 
@@ -401,7 +384,6 @@ simd fn Sieve.draw_on_backlog(edit self, sheet: Sheet) {
   @found = 0
   while @found < 16 and @backlog.pop() is some(key) {
     invariant @given == 0 and @found <= whole.size and @backlog == whole[..whole.size - @found]
-    invariant every at in 0..@found { @batch[at] == whole[whole.size - 1 - at] }
 
     @batch[@found] = key
     @found += 1
@@ -432,7 +414,6 @@ inline fn gather(
       bound,
       Progress.in_group(area.left + 16 * group, 0),
     )
-    invariant strips <= group * max_places
 
     left = area.left + 16 * group
     count = list_strips(sheet, area, bound, left, edit places)
@@ -456,23 +437,13 @@ inline fn gather(
         place % max_columns,
         edit backlog,
       )
-      proof none_between(sheet, area, bound, left, places, count, at)
     }
 
-    proof none_between(sheet, area, bound, left, places, count, count)
     strips += count
   }
 
-  prove every key: ShortKey {
-    backlog.count_of(key) == Int(is_in(sheet, area, key) and floor <= key <= bound)
-  }
-
-  spec unsorted = backlog
   backlog.sort()
   spec rising = backlog
-  prove every key: ShortKey { rising.count_of(key) == unsorted.count_of(key) } by {
-    permutation_count_of(rising, unsorted, key)
-  }
 
   backlog.reverse()
   proof reversed_is_backlog(sheet, area, floor, bound, rising, backlog)
@@ -530,8 +501,6 @@ inline fn gather_strip(
     within = masks.clear_first_set_bit(within)
     spec next = lane + 1
   }
-
-  proof zero_has_no_bits()
 }
 
 // Returns how far each of a strip's keys is above the floor, or a blank if it's outside the area. A
@@ -586,8 +555,6 @@ inline fn bound_for(sheet: Sheet, area: Area, floor: ShortKey, wanted: Size) -> 
         is_left = (first[lane] <= row) & (row <= last[lane]) & (keys[lane] >= floor)
         if is_left { keys[lane] } else { blank }
       })
-
-      prove every lane in 0..16 { is_bound(sheet, area, floor, wanted_keys[lane]) }
 
       // Rotating gives every lane a share, even if the area has only a few columns.
       both = lesser(least, wanted_keys)
@@ -698,11 +665,8 @@ inline fn add_places(mask: u16, start: Place, count: Size, edit places: Places) 
   proved require count <= max_places - 16, start < end_of_places
   claim has_added(old places, count, places, result, mask, start, 16)
 
-  spec before = places
   middle = add_eight_places(u8(mask & 0xff), start, count, edit places)
-  spec halfway = places
   end = add_eight_places(u8(mask >> 8), start + 8, middle, edit places)
-  proof halves_add_up(before, count, halfway, middle, places, end, mask, start)
   end
 }
 
@@ -711,11 +675,8 @@ inline fn add_eight_places(byte: u8, start: Place, count: Size, edit places: Pla
   proved require count <= max_places - 8, start < end_of_places + 8
   claim has_added(old places, count, places, result, byte, start, 8)
 
-  prove lists_set_bits(set_bits[byte], byte)
   edit room = places[count..count + 8]
   for at in 0..8 { room[at] = start + Place(set_bits[byte][at]) }
-  prove every at in 0..8 { places[count + at] == start + set_bits[byte][at] }
-  prove every at in 0..count { places[at] == (old places)[at] }
   proof byte_is_added(old places, count, places, byte, start)
   count + byte.count_ones()
 }

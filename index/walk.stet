@@ -100,6 +100,8 @@ pub simd fn Walk.next(edit self, band: Band, minima: Minima) -> Key? {
   }
 
   loop {
+    // Some lead stands for each cell that's left. Opening a lead only adds greater ones, so each
+    // pass takes a greater lead than the last, or uses up a copy of the same one.
     invariant @is_for(band, minima) and @floor == old @floor and identical(@region, old @region)
     decreases ((1 << 62) - @last_taken(), @leads.count(@last_taken()))
 
@@ -128,9 +130,6 @@ inline fn Walk.follow_lead(edit self, band: Band, minima: Minima) -> Key? {
 
   if @taken is some(lead) { @open(band, minima, lead) }
   spec opened = self
-  prove every cell: Cell {
-    if @has_left(band, cell) { @covers(band, minima, cell) }
-  }
 
   least = @leads.pop_least()
   prove if least is some(lead) { opened.leads.count(lead) > 0 }
@@ -227,5 +226,4 @@ inline fn Walk.add(edit self, band: Band, minima: Minima, key: Key, depth: Depth
   lead = (key << 6) | (depth << 4) | rank
   proof lead_is_made(band, minima, key, depth, rank, lead)
   @leads.push(lead)
-  prove @leads.count(lead) > 0
 }

@@ -12,8 +12,6 @@ proof fn position_is_inside(cell: Cell, rows: Span, columns: Span) {
   require cell.row < rows.ceil_div(strip_size) * strip_size, cell.column < columns
   claim position_of(cell, columns) - cell.row % strip_size + strip_size
     <= rows.ceil_div(strip_size) * strip_size * columns
-
-  unfold position_of(cell, columns)
 }
 
 proof fn positions_differ(rows: Span, columns: Span) {
@@ -21,8 +19,6 @@ proof fn positions_differ(rows: Span, columns: Span) {
     if cell.row < rows.ceil_div(strip_size) * strip_size and cell.column < columns {
       position_of(cell, columns) < rows.ceil_div(strip_size) * strip_size * columns
     }
-  } by {
-    position_is_inside(cell, rows, columns)
   }
 
   claim every a: Cell {
@@ -33,9 +29,5 @@ proof fn positions_differ(rows: Span, columns: Span) {
         a == b
       }
     }
-  } by {
-    unfold position_of(a, columns)
-    unfold position_of(b, columns)
-    cases a.row / strip_size < b.row / strip_size, a.row / strip_size > b.row / strip_size
   }
 }

@@ -57,25 +57,11 @@ proof fn sold_trip_has_cell(route: Route, trip: Trip) {
   require route.sells(trip)
   claim route.layout.band().has(route.cell_for(trip))
     and route.is_trip_at(route.cell_for(trip), trip)
-
-  unfold route.sells(trip)
-  unfold route.cell_for(trip)
 }
 
 proof fn cell_has_trip(route: Route, cell: Cell, trip: Trip) {
   require route.is_trip_at(cell, trip)
   claim route.sells(trip) and route.cell_for(trip) == cell
-
-  unfold route.sells(trip)
-  unfold route.cell_for(trip)
-}
-
-proof fn numbers_order_dates(a: Date, b: Date) {
-  claim (a < b) == (a.day_number() < b.day_number())
-    and (a == b) == (a.day_number() == b.day_number())
-
-  time.epoch_day_is_monotonic(a, b)
-  time.epoch_day_is_monotonic(b, a)
 }
 
 proof fn numbers_order_trips(a: Trip, b: Trip) {
@@ -83,10 +69,6 @@ proof fn numbers_order_trips(a: Trip, b: Trip) {
   spec second = (b.price, b.departs.day_number(), b.returns.day_number())
 
   claim comes_before(a, b) == (first < second) and (a == b) == (first == second)
-
-  numbers_order_dates(a.departs, b.departs)
-  numbers_order_dates(a.returns, b.returns)
-  unfold comes_before(a, b)
 }
 
 proof fn keys_order_trips(route: Route, a: Trip, b: Trip) {
@@ -96,7 +78,6 @@ proof fn keys_order_trips(route: Route, a: Trip, b: Trip) {
 
   sold_trip_has_cell(route, a)
   sold_trip_has_cell(route, b)
-  numbers_order_trips(a, b)
 }
 
 spec fn Route.has_sheet(self, sheet: Sheet) -> Bool {
@@ -131,9 +112,7 @@ proof fn short_keys_order_trips(route: Route, sheet: Sheet, a: Trip, b: Trip) {
 
   sold_trip_has_cell(route, a)
   sold_trip_has_cell(route, b)
-  keys_order_trips(route, a, b)
   keys_keep_order(sheet, first, second)
-  keys_keep_order(sheet, second, first)
 }
 
 spec fn Cursor.is_for(self, route: Route) -> Bool {
@@ -163,9 +142,6 @@ proof fn sieve_step(before: Search, after: Search, keys: [ShortKey], trips: [Tri
       key = route.short_key_for(sheet, trip)
       before.has_left(trip) == (route.sells(trip) and earlier.has_left(sheet, key))
         and after.has_left(trip) == (route.sells(trip) and later.has_left(sheet, key))
-    } by {
-      unfold before.has_left(trip)
-      unfold after.has_left(trip)
     }
 
     prove every trip: Trip {
@@ -200,29 +176,12 @@ proof fn walk_step(before: Search, after: Search, given: Trip) {
 
   claim after.has_given(before, [given])
 
-  prove before.has_left(given) by { unfold before.has_left(given) }
   prove every trip: Trip {
     after.has_left(trip) == (before.has_left(trip) and trip != given)
       and (not after.has_left(trip) or comes_before(given, trip))
   } by {
-    unfold before.has_left(trip)
-    unfold after.has_left(trip)
     if route.sells(trip) { keys_order_trips(route, given, trip) }
   }
-}
-
-proof fn pages_add_up(start: Search, halfway: Search, end: Search, earlier: [Trip], all: [Trip]) {
-  require earlier.size <= all.size, all[..earlier.size] == earlier
-  require halfway.has_given(start, earlier), end.has_given(halfway, all[earlier.size..])
-  claim end.has_given(start, all)
-
-  later = all[earlier.size..]
-  prove all == earlier + later
-  prove every at in 0..all.size {
-    all[at] == if at < earlier.size { earlier[at] } else { later[at - earlier.size] }
-  }
-
-  prove every trip: Trip { all.has(trip) == (earlier.has(trip) or later.has(trip)) }
 }
 
 spec fn Route.matches(self, query: Query, after: Trip?, trip: Trip) -> Bool {
@@ -244,10 +203,6 @@ spec fn Route.has_page(self, query: Query, after: Trip?, count: Int, page: [Trip
 proof fn trips_are_ordered(a: Trip, b: Trip, c: Trip) {
   about comes_before(a, b), comes_before(b, c)
   claim if comes_before(a, b) and comes_before(b, c) { comes_before(a, c) and a != c }
-
-  numbers_order_trips(a, b)
-  numbers_order_trips(b, c)
-  numbers_order_trips(a, c)
 }
 
 proof fn joined_is_page(
@@ -263,12 +218,6 @@ proof fn joined_is_page(
     route.has_page(query, first.last() else after, more, second)
   claim route.has_page(query, after, count + more, first + second)
 
-  all = first + second
-  prove every at in 0..all.size {
-    all[at] == if at < first.size { first[at] } else { second[at - first.size] }
-  }
-
-  prove every trip: Trip { all.has(trip) == (first.has(trip) or second.has(trip)) }
   prove every later in second {
     follows(after, later) and every shown in first { comes_before(shown, later) }
   }
@@ -310,10 +259,6 @@ proof fn next_is_same(
 
   if at < a.size {
     prove at < b.size and (a[at] == b[at] or comes_before(b[at], a[at]))
-  }
-
-  if at < b.size {
-    prove at < a.size and (a[at] == b[at] or comes_before(a[at], b[at]))
   }
 }
 
@@ -373,20 +318,7 @@ proof fn conflict_is_real(fares: [Fare], permitted: Stay, feed: Feed, at: Int) {
         RouteError.conflicting_fares(out, back).is_true_of(fares, permitted)
       }
     }
-  } by {
-    prove every fare in fares {
-      if has_row_dates(feed, at, fare) { fare.departs == out and fare.returns == back }
-    } by {
-      numbers_order_dates(fare.departs, out)
-      numbers_order_dates(fare.returns, back)
-    }
   }
-}
-
-spec fn has_row_dates(feed: Feed, row: Int, fare: Fare) -> Bool {
-  0 <= row < feed.prices.size
-    and fare.departs.day_number() == feed.days[row]
-    and fare.nights() == feed.nights[row]
 }
 
 // Whether a band has a code for each of a feed's prices, and has nothing else on sale.
@@ -428,31 +360,5 @@ proof fn route_has_fares(fares: [Fare], permitted: Stay, feed: Feed, route: Rout
 
   claim every trip: Trip {
     route.sells(trip) == fares.any(fare => permitted.allows(fare) and fare.is_for(trip))
-  }
-
-  prove every fare in fares {
-    if permitted.allows(fare) { route.agrees_with(fare) }
-  }
-
-  prove every trip: Trip {
-    route.sells(trip) == fares.any(fare => permitted.allows(fare) and fare.is_for(trip))
-  } by {
-    unfold route.sells(trip)
-    if route.sells(trip) {
-      sold_trip_has_cell(route, trip)
-      prove any row in 0..feed.prices.size {
-        route.grid().cell_of(feed, row) == route.cell_for(trip)
-      }
-
-      prove every fare in fares {
-        if fare.departs.day_number() == trip.departs.day_number()
-            and fare.returns.day_number() == trip.returns.day_number() {
-          fare.departs == trip.departs and fare.returns == trip.returns
-        }
-      } by {
-        numbers_order_dates(fare.departs, trip.departs)
-        numbers_order_dates(fare.returns, trip.returns)
-      }
-    }
   }
 }

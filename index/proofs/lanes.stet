@@ -68,7 +68,6 @@ proof fn run_counts(list: Shortlist, four: Int, limit: Limit) {
 
   in_a = lane_count(layers, first, limit) + lane_count(layers, first + 1, limit)
   in_b = lane_count(layers, first + 2, limit) + lane_count(layers, first + 3, limit)
-  prove count == in_a + in_b by { unfold count_below(layers, first + 4, limit) 4 }
   pair_counts(list, 2 * four, limit)
   pair_counts(list, 2 * four + 1, limit)
   four_counts(sort_pairs(layers), four, limit, in_a, in_b)
@@ -91,7 +90,6 @@ proof fn network_counts(list: Shortlist, limit: Limit) {
   d = count_below(list.layers, 16, limit)
   merge_counts(run_at(runs, 0), run_at(runs, 4), limit, a, b - a)
   merge_counts(run_at(runs, 8), run_at(runs, 12), limit, c - b, d - c)
-  merge_counts(low, high, limit, b, d - b)
 }
 
 // Raising the limit past a number adds its copies to the count.
@@ -147,7 +145,6 @@ proof fn count_settles(list: Shortlist, least: Lanes, number: u32) {
   claim every lane in 0..16 { (least[lane] < number) == (lane < below) }
 
   count_steps(list, 16, number)
-  unfold list.has(number)
 }
 
 // Whether one lane of `after` has the four least of `before`'s numbers and a new one.

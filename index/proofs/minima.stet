@@ -85,24 +85,10 @@ proof fn levels_stay(before: Minima, after: Minima, band: Band, count: Depth) {
       and after.across[level] == before.across[level]
   }
 
-  claim every level in 0..count { after.has_level(band, level) } by {
-    prove every corner: Cell {
-      after.index_of(level, corner) == before.index_of(level, corner)
-    } by {
-      unfold after.index_of(level, corner)
-      unfold before.index_of(level, corner)
-    }
-
-    unfold before.has_level(band, level)
-    unfold after.has_level(band, level)
-  }
+  claim every level in 0..count { after.has_level(band, level) }
 
   claim if count <= top_level and after.starts[count] == after.tables.size {
     after.is_building(band, count)
-  } by {
-    prove every corner: Cell { after.index_of(count, corner) >= after.tables.size } by {
-      unfold after.index_of(count, corner)
-    }
   }
 }
 
@@ -111,8 +97,8 @@ proof fn block_is_on_band(band: Band, level: Level, down: Int, across: Int) {
 
   require 0 <= down < band.rows.ceil_div(side), 0 <= across < band.columns.ceil_div(side)
 
-  claim 0 <= down * side < band.rows and 0 <= across * side < band.columns by { cases level }
-  claim is_block(band, level, Cell { row: down * side, column: across * side }) by { cases level }
+  claim 0 <= down * side < band.rows and 0 <= across * side < band.columns
+  claim is_block(band, level, Cell { row: down * side, column: across * side })
 }
 
 proof fn adding_table(
@@ -143,32 +129,6 @@ proof fn adding_table(
     if is_block(band, level, corner) and after.index_of(level, corner) < after.tables.size {
       after.has_table(band, level, corner)
     }
-  } by {
-    unfold after.index_of(level, corner)
-    unfold before.index_of(level, corner)
-    block_has_numbers(band, level, corner)
-    if after.index_of(level, corner) == before.tables.size {
-      prove corner.row / side == down by {
-        cases corner.row / side < down, corner.row / side > down
-      }
-
-      prove corner == Cell { row: down * side, column: across * side }
-    }
-  }
-}
-
-proof fn block_has_numbers(band: Band, level: Level, corner: Cell) {
-  spec side = side_of(level)
-
-  require is_block(band, level, corner)
-
-  claim corner.row / side < band.rows.ceil_div(side)
-      and corner.column / side < band.columns.ceil_div(side) by {
-    cases level
-  }
-
-  claim corner.row == corner.row / side * side and corner.column == corner.column / side * side by {
-    cases level
   }
 }
 
@@ -180,15 +140,6 @@ proof fn level_is_built(minima: Minima, band: Band, level: Level) {
     == minima.starts[level] + band.rows.ceil_div(side) * minima.across[level]
 
   claim minima.has_level(band, level)
-
-  prove every corner: Cell {
-    if is_block(band, level, corner) { minima.index_of(level, corner) < minima.tables.size }
-  } by {
-    unfold minima.index_of(level, corner)
-    block_has_numbers(band, level, corner)
-  }
-
-  unfold minima.has_level(band, level)
 }
 
 spec fn has_part_minima(band: Band, level: Level, corner: Cell, keys: [Key; 16]) -> Bool {
@@ -206,22 +157,9 @@ spec fn all_differ(keys: [Key; 16]) -> Bool {
 proof fn keys_differ(band: Band, level: Level, corner: Cell, keys: [Key; 16]) {
   require has_part_minima(band, level, corner, keys)
   claim all_differ(keys)
-
-  prove every a in 0..16 {
-    every b in 0..16 {
-      a == b or part_corner(level, corner, a) != part_corner(level, corner, b)
-    }
-  } by {
-    cases level
-  }
 }
 
 spec fn rank_among(keys: [Key], key: Key) -> Int { keys.count(other => other < key) }
-
-proof fn counts_rise(keys: [Key], low: Key, high: Key) {
-  require low < high
-  claim rank_among(keys, low) + Int(keys.has(low)) <= rank_among(keys, high)
-}
 
 proof fn ranks_keep_order(keys: [Key; 16]) {
   require all_differ(keys)
@@ -230,8 +168,6 @@ proof fn ranks_keep_order(keys: [Key; 16]) {
     every b in 0..16 {
       if keys[a] < keys[b] { rank_among(keys, keys[a]) < rank_among(keys, keys[b]) }
     }
-  } by {
-    if keys[a] < keys[b] { counts_rise(keys, keys[a], keys[b]) }
   }
 }
 
@@ -292,18 +228,8 @@ spec fn part_of(level: Level, cell: Cell) -> Rank {
 proof fn place_reads_back(level: Level, corner: Cell, part: Rank, cell: Cell) {
   require corner == corner_of(level + 1, corner),
     corner_of(level, cell) == part_corner(level, corner, part)
-  claim corner_of(level + 1, cell) == corner by { cases level }
-  claim cell_at(place_of(cell), corner) == cell by { cases level }
-}
-
-proof fn part_is_off_band(band: Band, level: Level, corner: Cell) {
-  require corner == corner_of(level, corner), not band.has(corner)
-  claim is_part_minimum(band, level, corner, key_of(band.sold_out, corner))
-
-  prove not band.stores(corner) by { cases level }
-
-  unfold band.code(corner)
-  unfold is_least(band, level, corner)
+  claim corner_of(level + 1, cell) == corner
+  claim cell_at(place_of(cell), corner) == cell
 }
 
 proof fn table_is_at(minima: Minima, band: Band, level: Level, cell: Cell) {
@@ -315,27 +241,12 @@ proof fn table_is_at(minima: Minima, band: Band, level: Level, cell: Cell) {
   claim minima.has_table(band, level, corner)
   claim minima.index_of(level, corner)
     == minima.starts[level] + (cell.row >> bits) * minima.across[level] + (cell.column >> bits)
-
-  prove is_block(band, level, corner) by { cases level }
-  prove cell.row >> bits == corner.row / side_of(level)
-      and cell.column >> bits == corner.column / side_of(level) by {
-    cases level
-  }
-
-  unfold minima.has_level(band, level)
-  unfold minima.index_of(level, corner)
 }
 
 proof fn entry_is_at(minima: Minima, level: Level, cell: Cell, rank: Rank) {
   spec corner = corner_of(level + 1, cell)
 
   claim minima.entry(level, cell, rank) == cell_at(minima.places_for(level, corner)[rank], cell)
-
-  prove corner.row & ~0xff == cell.row & ~0xff and corner.column & ~0xff == cell.column & ~0xff by {
-    cases level
-  }
-
-  unfold entry_in(minima.places_for(level, corner), corner, rank)
 }
 
 // What a table says of one of its entries, and of any other cell.
@@ -362,10 +273,6 @@ pub proof fn entry_is_least(
   }
 
   table_is_at(minima, band, level, cell)
-  corner = corner_of(level + 1, cell)
-  unfold is_table(band, level, corner, minima.places_for(level, corner))
-  prove is_least(band, level, entry)
-  unfold is_least(band, level, entry)
 }
 
 pub proof fn is_ranked(minima: Minima, band: Band, level: Level, cell: Cell) {
@@ -373,8 +280,6 @@ pub proof fn is_ranked(minima: Minima, band: Band, level: Level, cell: Cell) {
   claim minima.is_ranked_from(level, cell, 0)
 
   table_is_at(minima, band, level, cell)
-  corner = corner_of(level + 1, cell)
-  unfold is_table(band, level, corner, minima.places_for(level, corner))
 }
 
 // No cell in the parts from a rank on is less than that rank's entry.
@@ -414,14 +319,9 @@ pub proof fn first_is_least(minima: Minima, band: Band, level: Level, cell: Cell
   // Even if the block is sold out, its corner comes before any cell that's off the band.
   corner = corner_of(level + 1, cell)
   prove band.has(corner)
-      and are_together(level + 1, corner, cell)
-      and corner.row <= first.row
-      and corner.column <= first.column by {
-    cases level
-  }
-
-  prove band.key(first) <= band.key(corner)
-  unfold is_least(band, level + 1, first)
+    and are_together(level + 1, corner, cell)
+    and corner.row <= first.row
+    and corner.column <= first.column
 }
 
 proof fn overlap_is_right(region: Region, level: Level, neighbor: Cell, place: Place, other: Cell) {
@@ -430,29 +330,11 @@ proof fn overlap_is_right(region: Region, level: Level, neighbor: Cell, place: P
 
   claim if region.has(other) and are_together(level, entry, other) {
     overlaps(region, level, neighbor, place)
-  } by {
-    cases level
   }
 
   claim if overlaps(region, level, neighbor, place) {
     corner.row <= region.bottom and corner.column <= region.right
-  } by {
-    cases level
   }
 
-  claim are_together(level, corner, entry) by { cases level }
-}
-
-proof fn first_bit_from(mask: u16, skipped: Int) {
-  spec remaining = u32(mask) >> skipped
-  spec first = skipped + remaining.trailing_zeros()
-
-  require 0 <= skipped <= 16
-
-  claim remaining == 0 or first < 16 and has_bit(mask, first) by { cases skipped }
-  claim every bit in skipped..16 {
-    if has_bit(mask, bit) { remaining != 0 and first <= bit }
-  } by {
-    cases skipped
-  }
+  claim are_together(level, corner, entry)
 }

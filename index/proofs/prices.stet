@@ -2,13 +2,6 @@ part of prices
 
 spec fn divides(step: Int, gap: Int) -> Bool { step > 0 and gap % step == 0 }
 
-proof fn divisors_chain(a: Int, b: Int, c: Int) {
-  require b >= 0, c >= 0, divides(a, b), divides(b, c)
-  claim divides(a, c)
-
-  prove c == a * ((b / a) * (c / b))
-}
-
 // Whether the prices rise, and each gap is a multiple of the step.
 spec fn is_stepped(prices: [Natural], step: Int) -> Bool {
   step > 0 and every high in 1..prices.size {
@@ -19,11 +12,6 @@ spec fn is_stepped(prices: [Natural], step: Int) -> Bool {
 spec fn run_of(prices: [Natural], at: Int) -> [Natural] {
   if not (0 <= at * run_size <= prices.size) { return [] }
   prices[at * run_size..min((at + 1) * run_size, prices.size)]
-}
-
-proof fn runs_are_stepped(prices: [Natural], step: Int, at: Int) {
-  require is_stepped(prices, step)
-  claim is_stepped(run_of(prices, at), step)
 }
 
 // How many multiples of the step a run has skipped, up to one of its prices.
@@ -39,13 +27,10 @@ proof fn skips_add_up(run: [Natural], place: Int, step: Int) {
   claim 0 <= skips(run, place, step) <= run[place]
   claim every earlier in 0..place { skips(run, earlier, step) <= skips(run, place, step) }
 
-  unfold skips(run, place, step)
   if place > 0 {
     skips_add_up(run, place - 1, step)
     steps = (run[place] - run[place - 1]) / step
-    prove steps >= 1 and run[place] - run[place - 1] == step * steps
     prove run[place] - run[0] == step * (place - 1 + skips(run, place - 1, step) + steps)
-    prove skips(run, place, step) == skips(run, place - 1, step) + steps - 1
   }
 }
 
@@ -94,20 +79,6 @@ spec fn is_packed(prices: [Natural], step: Int, run: Run, bytes: [u8]) -> Bool {
   }
 }
 
-proof fn stays_packed(prices: [Natural], step: Int, run: Run, before: [u8], after: [u8], end: Int) {
-  require is_packed(prices, step, run, before), end_of(run, prices.size) <= end <= before.size
-  require after.size == before.size, every byte in 0..end { after[byte] == before[byte] }
-  claim is_packed(prices, step, run, after)
-
-  prove every place in 0..prices.size {
-    number_at(after, bit_of(run, place), run.width)
-      == number_at(before, bit_of(run, place), run.width)
-  } by {
-    numbers_are_apart(run, place, prices.size)
-    fields.earlier_numbers_stay(before, after, end, bit_of(run, place), run.width)
-  }
-}
-
 // Whether a price can be read back with one load.
 spec fn is_stored(price: Int, place: Int, run: Run, step: Int, bytes: [u8]) -> Bool {
   opaque
@@ -123,7 +94,5 @@ proof fn packed_is_stored(prices: [Natural], place: Int, run: Run, step: Int, by
   require end_of(run, prices.size) + 8 <= bytes.size
   claim is_stored(prices[place], place, run, step, bytes)
 
-  numbers_are_apart(run, place, prices.size)
   skips_add_up(prices, place, step)
-  unfold is_stored(prices[place], place, run, step, bytes)
 }

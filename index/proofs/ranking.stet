@@ -25,11 +25,6 @@ proof fn marking(before: [u64], after: [u64], bit: u32, is_set: Bool) {
   claim every other: u32 {
     is_marked(after, other) == if other == bit { is_set } else { is_marked(before, other) }
   }
-
-  prove every at in 0..64 {
-    has_bit(after[bit / 64], at)
-      == if at == bit % 64 { is_set } else { has_bit(before[bit / 64], at) }
-  }
 }
 
 spec fn marks_below(marks: [u64], bit: Int) -> Int {
@@ -57,9 +52,7 @@ spec fn ones_below(word: u64, bit: Int) -> Int {
 
 proof fn one_more_bit(word: u64, bit: Int) {
   require 0 < bit < 64
-  claim ones_below(word, bit) == ones_below(word, bit - 1) + Int(has_bit(word, bit - 1)) by {
-    cases bit
-  }
+  claim ones_below(word, bit) == ones_below(word, bit - 1) + Int(has_bit(word, bit - 1))
 }
 
 proof fn word_counts(marks: [u64], at: Int, bit: Int) {
@@ -127,32 +120,4 @@ proof fn bits_are_in_order(wanted: [u32], span: u32, marks: [u64], bits: [u32]) 
   } by {
     counts_rise(marks, wanted[at], span)
   }
-}
-
-// No distinct price lies between two offers that are next to each other.
-proof fn next_is_adjacent(offers: [(Natural, Int)], distinct: [Natural], next: Int, position: Int) {
-  require 0 <= next < offers.size, is_rising(distinct), distinct.has(offers[next].0)
-  require every high in 0..offers.size {
-    every low in 0..high { offers[low].0 <= offers[high].0 }
-  }
-
-  require every each in 0..distinct.size {
-    any at in 0..offers.size { offers[at].0 == distinct[each] }
-  }
-
-  require if next == 0 {
-    position == 0
-  } else {
-    0 <= position < distinct.size and distinct[position] == offers[next - 1].0
-  }
-
-  claim position < distinct.size
-  claim distinct[position] == offers[next].0
-    or position + 1 < distinct.size and distinct[position + 1] == offers[next].0
-
-  prove every each in 0..distinct.size {
-    distinct[each] >= offers[next].0 or next > 0 and distinct[each] <= offers[next - 1].0
-  }
-
-  if position + 1 < distinct.size { prove distinct[position] < distinct[position + 1] }
 }

@@ -16,31 +16,15 @@ spec fn short_key(code: Int, width: Width, row: Row, column: Column) -> ShortKey
 
 proof fn scaling(code: Int, width: Width) {
   require 0 <= code < 1 << width
-  claim code << (16 - Int(width)) == scaled(code, width) by { cases width }
-  claim code << (32 - Int(width)) == scaled(code, width) * 0x1_0000 by { cases width }
-  claim width > max_short_width or scaled(code, width) % 16 == 0 by { cases width }
-
-  unfold scaled(code, width)
+  claim code << (16 - Int(width)) == scaled(code, width)
+  claim code << (32 - Int(width)) == scaled(code, width) * 0x1_0000
+  claim width > max_short_width or scaled(code, width) % 16 == 0
 }
 
 proof fn scaling_keeps_order(a: Int, b: Int, width: Width) {
   require 0 <= a < 1 << width, 0 <= b < 1 << width
   claim (scaled(a, width) < scaled(b, width)) == (a < b)
-      and (scaled(a, width) > scaled(b, width)) == (a > b) by {
-    cases width
-  }
-
-  scaling(a, width)
-  scaling(b, width)
-}
-
-proof fn unscaling(code: Int, width: Width, key: ShortKey) {
-  require 0 <= code < 1 << width
-  claim if key / 0x1_0000 == scaled(code, width) { key >> (32 - Int(width)) == code } by {
-    cases width
-  }
-
-  scaling(code, width)
+    and (scaled(a, width) > scaled(b, width)) == (a > b)
 }
 
 pub proof fn lane_rows_are(tier: Tier, column: Column, lane: Lane16) {
@@ -58,15 +42,6 @@ spec fn has_sizes(band: Band, width: Width, codes: [u8], minima: [u16], low_bits
   codes.size == strips * 2 * width + read_size
     and minima.size == strips + 15
     and (width <= max_short_width or low_bits.size == minima.size)
-}
-
-proof fn strip_is_inside(band: Band, tier: Tier, column: Column, width: Width) {
-  spec number = tier * band.columns + column
-  spec strips = tiers_in(band) * band.columns
-
-  require tier < tiers_in(band), column < band.columns
-
-  claim 0 <= number < strips and 0 <= number * 2 * width <= strips * 2 * width - 2 * width
 }
 
 spec fn has_codes(band: Band, tier: Tier, column: Column, width: Width, codes: [u8]) -> Bool {
@@ -161,12 +136,6 @@ proof fn strip_is_written(
 
   claim has_codes(band, tier, column, width, codes)
   claim has_minimum(band, tier, column, width, minima, low_bits)
-
-  unfold has_codes(band, tier, column, width, codes)
-  unfold has_minimum(band, tier, column, width, minima, low_bits)
-  prove is_minimum(band, tier, column, width, entry, low) by {
-    unfold is_minimum(band, tier, column, width, entry, low)
-  }
 }
 
 proof fn earlier_strips_stay(
@@ -205,14 +174,6 @@ proof fn earlier_strips_stay(
   } by {
     if across < band.columns and down * band.columns + across < number {
       codes_stay(band, down, across, width, old_codes, codes, number)
-      unfold has_minimum(band, down, across, width, minima, low_bits)
-      unfold has_minimum(band, down, across, width, old_minima, old_low_bits)
-    } else {
-      prove across >= band.columns
-          or down * band.columns + across > number
-          or down == tier and across == column by {
-        cases down < tier, down > tier
-      }
     }
   }
 }
@@ -226,24 +187,11 @@ proof fn codes_stay(
   after: [u8],
   later: Int,
 ) {
-  spec start = (tier * band.columns + column) * 2 * width
-
   require tier * band.columns + column < later, has_codes(band, tier, column, width, before)
   require later * 2 * width <= after.size, after.size == before.size
   require every at in 0..later * 2 * width { after[at] == before[at] }
 
   claim has_codes(band, tier, column, width, after)
-
-  prove 0 <= start and start + 2 * width <= later * 2 * width
-  prove every lane in 0..16 {
-    number_at(after, 8 * start + lane * width, width)
-      == number_at(before, 8 * start + lane * width, width)
-  } by {
-    fields.earlier_numbers_stay(before, after, later * 2 * width, 8 * start + lane * width, width)
-  }
-
-  unfold has_codes(band, tier, column, width, before)
-  unfold has_codes(band, tier, column, width, after)
 }
 
 // Four of a strip's codes in one word.
@@ -269,22 +217,14 @@ proof fn joined_codes_read_back(a: u16, b: u16, c: u16, d: u16, width: Width) {
 
   require a < 1 << width, b < 1 << width, c < 1 << width, d < 1 << width
 
-  claim word < 1 << (4 * width) by { cases width }
-  claim field_of(word, 0, width) == a and field_of(word, 1, width) == b by { cases width }
-  claim field_of(word, 2, width) == c and field_of(word, 3, width) == d by { cases width }
+  claim word < 1 << (4 * width)
+  claim field_of(word, 0, width) == a and field_of(word, 1, width) == b
+  claim field_of(word, 2, width) == c and field_of(word, 3, width) == d
 }
 
 proof fn fours_have_codes(strip: [u16; 16], width: Width) {
   require every code in strip { code < 1 << width }
-  claim every at in 0..4 { four_of(strip, at, width) < 1 << (4 * width) } by {
-    joined_codes_read_back(
-      strip[4 * at],
-      strip[4 * at + 1],
-      strip[4 * at + 2],
-      strip[4 * at + 3],
-      width,
-    )
-  }
+  claim every at in 0..4 { four_of(strip, at, width) < 1 << (4 * width) }
 }
 
 spec fn has_eight(bytes: [u8], start: Int, low: u64, high: u64, width: Width) -> Bool {
@@ -303,11 +243,6 @@ proof fn words_have_eight(bytes: [u8], start: Int, low: u64, high: u64, width: W
 
   bits.stored_word_matches(first, bytes, start)
   bits.stored_word_matches(second, bytes, start + 8)
-  prove every bit in 0..size {
-    Int(has_bit(low, bit)) == bits.bit_at(bytes, 8 * start + bit)
-  } by {
-    bits_of_eight(low, high, size, bit)
-  }
 
   prove every bit in 0..size {
     Int(has_bit(high, bit)) == bits.bit_at(bytes, 8 * start + size + bit)
@@ -343,7 +278,6 @@ proof fn halves_have_codes(strip: [u16; 16], width: Width, start: Int, halfway: 
   } by {
     if lane < 8 {
       four_has_code(strip, width, start, halfway, lane)
-      fields.earlier_numbers_stay(halfway, bytes, start + width, 8 * start + lane * width, width)
     } else {
       four_has_code(strip, width, start, bytes, lane)
     }
@@ -366,11 +300,7 @@ proof fn four_has_code(strip: [u16; 16], width: Width, start: Int, bytes: [u8], 
     strip[4 * four + 3],
     width,
   )
-  prove field_of(four_of(strip, four, width), lane % 4, width) == strip[lane] by { cases lane % 4 }
-  prove 0 <= lane % 4 * width <= 3 * width
-      and first_bit + lane % 4 * width == 8 * start + lane * width by {
-    cases lane
-  }
+  prove field_of(four_of(strip, four, width), lane % 4, width) == strip[lane]
 
   bits.field_is_number(four_of(strip, four, width), bytes, first_bit, lane % 4 * width, width)
 }
@@ -384,17 +314,13 @@ proof fn code_is_at(sheet: Sheet, tier: Tier, column: Column, lane: Lane16) {
   claim number_at(sheet.codes, 8 * start + lane * sheet.width, sheet.width)
     == sheet.band.code(Cell { row: row_in_lane(tier, column, lane), column })
 
-  strip_is_inside(sheet.band, tier, column, sheet.width)
   prove has_codes(sheet.band, tier, column, sheet.width, sheet.codes)
-  unfold has_codes(sheet.band, tier, column, sheet.width, sheet.codes)
 }
 
 proof fn lifting(word: u32, shift: u32, width: Width) {
   require shift < 16
   claim (word <<% Int(32 - u32(width) - shift)) & (blank <<% (32 - Int(width)))
-      == Int((word >> Int(shift)) & ((u32(1) << width) - 1)) << (32 - Int(width)) by {
-    cases width
-  }
+    == Int((word >> Int(shift)) & ((u32(1) << width) - 1)) << (32 - Int(width))
 }
 
 proof fn joining(high: u32, row: u32, tier: Tier, column: Column) {
@@ -425,7 +351,6 @@ proof fn lane_has_key(sheet: Sheet, tier: Tier, column: Column, words: [u32; 16]
   fields.loading_32(sheet.codes, start + 2 * (bit / 16), bit % 16, sheet.width)
   lifting(words[at], bit & 15, sheet.width)
   scaling(code, sheet.width)
-  prove code_in_lane(words, sheet.width, lane) == scaled(code, sheet.width) * 0x1_0000
   lane_rows_are(tier, column, lane)
   joining(code_in_lane(words, sheet.width, lane), lane_keys[column % 16][lane], tier, column)
 }

@@ -75,17 +75,6 @@ spec fn Sieve.has_next_batch(self, before: Sieve, sheet: Sheet) -> Bool {
     and every key: ShortKey { @has_left(sheet, key) == before.has_left(sheet, key) }
 }
 
-proof fn giving(before: Sieve, after: Sieve, sheet: Sheet) {
-  require before.is_for(sheet), identical(after, Sieve { ..before, given: after.given })
-  require after.given > before.given
-    or before.is_last_batch and before.given == before.found and after.given == before.given
-  claim after.is_for(sheet)
-  claim after.has_given(before, sheet, before.batch[before.given..after.given])
-
-  keys = before.batch[before.given..after.given]
-  prove every at in before.given..after.given { keys[at - before.given] == before.batch[at] }
-}
-
 proof fn drawing(
   sheet: Sheet,
   area: Area,
@@ -107,9 +96,6 @@ proof fn drawing(
   claim every key: ShortKey {
     if is_wanted(sheet, area, key) { (key >= low) == (key >= next) }
   }
-
-  prove every at in rest.size..whole.size { whole[at] == batch[whole.size - 1 - at] }
-  prove every at in 0..rest.size { whole[at] == rest[at] }
 }
 
 spec fn strip_of(key: ShortKey) -> Int { row_of(key) / strip_size * max_columns + column_of(key) }
@@ -180,17 +166,6 @@ spec fn has_gathered(
   }
 }
 
-proof fn counted_twice(keys: [ShortKey], low: Int, high: Int) {
-  require 0 <= low < high < keys.size, keys[low] == keys[high]
-  claim keys.count_of(keys[low]) >= 2
-
-  prove keys == keys[..high] + keys[high..]
-
-  count_of_concat(keys[..high], keys[high..], keys[low])
-  prove keys[..high][low] == keys[low] and keys[high..][0] == keys[low]
-  prove keys[..high].count_of(keys[low]) >= 1 and keys[high..].count_of(keys[low]) >= 1
-}
-
 proof fn reversed_is_backlog(
   sheet: Sheet,
   area: Area,
@@ -212,17 +187,7 @@ proof fn reversed_is_backlog(
   claim is_backlog(sheet, area, falling, floor, bound + 1)
 
   prove every at in 0..rising.size {
-    rising.count_of(rising[at]) > 0 and rising[at] == falling[rising.size - 1 - at]
-  }
-
-  prove every at in 0..rising.size {
     every earlier in 0..at { rising[earlier] < rising[at] }
-  } by {
-    if rising[earlier] == rising[at] { counted_twice(rising, earlier, at) }
-  }
-
-  prove every key: ShortKey {
-    if is_in(sheet, area, key) and floor <= key <= bound { rising.has(key) }
   }
 }
 
@@ -266,41 +231,6 @@ proof fn lanes_have_heights(
   }
 
   claim are_heights(numbers, sheet, area, floor, tier * max_columns + column)
-
-  prove every lane in 0..16 {
-    numbers[lane] == blank
-      or numbers[lane] +% floor == sheet.key_at(row_in_lane(tier, column, lane), column)
-  }
-
-  prove every lane in 0..16 {
-    lane_of(Cell { row: row_in_lane(tier, column, lane), column }) == lane
-  }
-
-  prove every key: ShortKey {
-    if strip_of(key) == tier * max_columns + column {
-      column_of(key) == column and row_in_lane(tier, column, lane_for(key)) == row_of(key)
-    }
-  }
-}
-
-proof fn strip_is_new(
-  shortlist: Shortlist,
-  sheet: Sheet,
-  area: Area,
-  floor: ShortKey,
-  place: Int,
-  numbers: Lanes,
-) {
-  require are_heights(numbers, sheet, area, floor, place)
-  require every key: ShortKey {
-    if holds(shortlist, floor, key) { strip_of(key) != place }
-  }
-
-  claim shortlist.lacks(numbers)
-
-  prove every lane in 0..16 {
-    numbers[lane] == blank or not holds(shortlist, floor, numbers[lane] +% floor)
-  }
 }
 
 // A bound is one of the keys that are left, so that a batch can't be empty while there are any.
@@ -313,7 +243,7 @@ proof fn low_bits_count(mask: u16) {
     if has_bit(mask, lane) { has_bit(mask, lane - 1) }
   }
 
-  claim every lane in 0..16 { has_bit(mask, lane) == (lane < mask.count_ones()) } by { cases lane }
+  claim every lane in 0..16 { has_bit(mask, lane) == (lane < mask.count_ones()) }
 }
 
 proof fn batch_is_next(
@@ -353,26 +283,12 @@ proof fn batch_is_next(
   claim found > 0 or complete >= sold_out
   claim if found < 16 and complete >= sold_out { has_none_from(sheet, area, end) }
 
-  prove every lane in 0..found {
-    batch[lane] == least[lane] + floor and holds(shortlist, floor, batch[lane])
-  }
-
-  prove every lane in 0..found { is_wanted(sheet, area, batch[lane]) }
   prove every key: ShortKey {
     if is_wanted(sheet, area, key) and floor <= key <= floor + complete {
       found == 16 and key > batch[15] or any at in 0..found { batch[at] == key }
     }
   } by {
-    prove covers(shortlist, floor, key)
     prove shortlist.has(key -% floor)
-  }
-
-  if complete < sold_out {
-    prove shortlist.has(complete) by {
-      if complete == bound - floor { prove covers(shortlist, floor, bound) }
-    }
-
-    prove least[0] <= complete
   }
 }
 
@@ -412,23 +328,6 @@ spec fn lists_strips(
     }
 }
 
-proof fn none_between(
-  sheet: Sheet,
-  area: Area,
-  bound: ShortKey,
-  left: Int,
-  places: Places,
-  count: Int,
-  at: Int,
-) {
-  require lists_strips(places, count, sheet, area, bound, left, end_of_places), 0 <= at <= count
-  claim every key: ShortKey {
-    if is_sought(sheet, area, bound, left, key) {
-      strip_of(key) < place_after(places, at) or at < count and strip_of(key) >= places[at]
-    }
-  }
-}
-
 // Whether `after[known..count]` is `start` plus each of a mask's set bits, and the rest is as
 // before.
 spec fn has_added(
@@ -460,27 +359,6 @@ proof fn byte_is_added(before: Places, known: Int, after: Places, byte: u8, star
   require every at in 0..8 { after[known + at] == start + set_bits[byte][at] }
   require every at in 0..known { after[at] == before[at] }
   claim has_added(before, known, after, known + byte.count_ones(), byte, start, 8)
-
-  prove every bit in 0..8 { has_bit(byte, bit) == ((byte >> bit) & 1 == 1) }
-  prove every at in known..known + 8 { after[at] == start + set_bits[byte][at - known] }
-}
-
-proof fn halves_add_up(
-  before: Places,
-  known: Int,
-  halfway: Places,
-  middle: Int,
-  after: Places,
-  count: Int,
-  mask: u16,
-  start: Int,
-) {
-  require has_added(before, known, halfway, middle, u8(mask & 0xff), start, 8)
-  require has_added(halfway, middle, after, count, u8(mask >> 8), start + 8, 8)
-  claim has_added(before, known, after, count, mask, start, 16)
-
-  prove every bit in 0..8 { has_bit(u8(mask & 0xff), bit) == has_bit(mask, bit) }
-  prove every bit in 8..16 { has_bit(u8(mask >> 8), bit - 8) == has_bit(mask, bit) }
 }
 
 proof fn listing(

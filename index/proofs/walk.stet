@@ -111,11 +111,7 @@ proof fn lead_has_parts(band: Band, minima: Minima, lead: Lead) {
   claim every other: Cell {
     stands_for(band, minima, lead, other)
       == reaches(band, minima, cell, depth_in(lead), rank_in(lead), other)
-  } by {
-    unfold stands_for(band, minima, lead, other)
   }
-
-  unfold is_lead(band, minima, lead)
 }
 
 proof fn lead_is_made(band: Band, minima: Minima, key: Key, depth: Depth, rank: Rank, lead: Int) {
@@ -133,8 +129,6 @@ proof fn lead_is_made(band: Band, minima: Minima, key: Key, depth: Depth, rank: 
   }
 
   prove lead == key * 64 + depth * 16 + rank
-  unfold is_lead(band, minima, lead)
-  lead_has_parts(band, minima, lead)
 }
 
 proof fn reach_is_above(band: Band, minima: Minima, cell: Cell, depth: Depth, rank: Rank) {
@@ -158,7 +152,6 @@ proof fn descending(band: Band, minima: Minima, cell: Cell, level: Level, rank: 
         or reaches(band, minima, cell, level, 0, other)
     }
   } by {
-    entry_is_least(minima, band, level, cell, rank, other)
     if level > 0 { is_ranked(minima, band, level - 1, other) }
   }
 
@@ -192,13 +185,8 @@ proof fn taking(before: Walk, after: Walk, band: Band, minima: Minima) {
         key_in(lead) <= band.key(cell)
       }
     } by {
-      lead_has_parts(band, minima, lead)
       reach_is_above(band, minima, cell_in(key_in(lead)), depth_in(lead), rank_in(lead))
     }
-  }
-
-  if after.taken is some(lead) {
-    prove after.leads.count(lead) >= 0 and before.leads.count(lead) > 0
   }
 }
 
@@ -242,8 +230,6 @@ proof fn numbers_are_inside(region: Region, level: Level) {
       region.top >> bits <= block_number(level, cell.row) <= region.bottom >> bits
         and region.left >> bits <= block_number(level, cell.column) <= region.right >> bits
     }
-  } by {
-    cases level
   }
 }
 
@@ -252,14 +238,9 @@ proof fn block_is_numbered(region: Region, level: Level, down: Int, across: Int)
 
   require 0 <= down <= region.bottom >> bits, 0 <= across <= region.right >> bits
 
-  claim 0 <= down << bits <= region.bottom and 0 <= across << bits <= region.right by {
-    cases level
-  }
+  claim 0 <= down << bits <= region.bottom and 0 <= across << bits <= region.right
 
-  claim block_number(level, down << bits) == down
-      and block_number(level, across << bits) == across by {
-    cases level
-  }
+  claim block_number(level, down << bits) == down and block_number(level, across << bits) == across
 }
 
 proof fn starting(
@@ -291,6 +272,5 @@ proof fn starting(
     }
   } by {
     is_ranked(minima, band, level, cell)
-    prove are_together(level + 1, cell, corner) by { cases level }
   }
 }
