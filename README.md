@@ -42,9 +42,10 @@ Windows and stays include both ends, and any limit that's left out of a Query is
 ## How it works
 - **The band** has a row for each departure and a column for each stay. A cell holds its price's position in the route's sorted price list. Memory goes by the band's area, including its sold-out cells.
 - **The price list** (index/prices.stet) is packed. Evenly spaced prices take almost no room, and thousands of odd ones about 13 bits each.
-- **A band of up to 512 departures by 128 stays is a sheet** (index/sheet.stet). Its codes take only as many bits as they need, and a table records where the minimum lies in each strip of 16 departures, and how low it is, in 1 bit per cell.
-- **A search of a sheet** (index/sieve.stet) gets a bound from those minima, reads the strips that are within it, and picks their best 16 with vector instructions. If its departures times its stays are under 512, it reads them all, which is quicker.
+- **A band of up to 512 departures by 128 stays is a sheet** (index/sheet.stet). Its codes take only as many bits as they need, and a table records where the minimum lies in each strip of 16 departures, and how low it is, in 1 bit per cell, or 1.5 from 4,096 prices up.
+- **A search of a sheet** (index/sieve.stet) gets a bound from those minima, reads the strips that are within it, and picks their best 16 with vector instructions. If its departures times its stays are under 512, and its strips are at most a quarter of the route's, it reads all of those, which is quicker.
 - **A larger band** (index/band.stet) has codes of 1, 2 or 4 bytes, and tables of minima at three levels (index/minima.stet). Its search (index/walk.stet) takes those minima from the cheapest up, and reads a strip only once its minimum has come up.
+- **The proofs' lemmas** are in index/proofs/ and index/fields.stet. None of that is compiled.
 
 ## Speed
 bench/ has three programs. Run one as in `stet build bench/load.stet -o tmp/load && tmp/load`. These times are from one core of a cloud AMD EPYC with AVX-512. With only AVX2, searching takes about a fifth longer.
@@ -67,8 +68,19 @@ Building a route takes about 60 µs for a year of 31 stays (11,315 fares), and 0
 **unusual.stet** times tiny, huge, shuffled and tied routes, and searches that go on to the end.
 
 ## What's proved, and what's tested
-**Proved:** a page never has more trips than were asked for. The dates that a search sets out to look through all fit both windows and the length of stay. That it returns no others is only tested.
+**Proved,** for every feed and query, on sheets and on larger bands. The claims are in fares.stet.
+- A route sells each permitted fare at the price that it was given, and nothing else. So a sold-out trip never appears.
+- Every trip fits both windows and the length of stay.
+- Trips come in exact order: by price, then departure, then return.
+- A page has the best trips. One that fits, and comes after `after`, is only left off a page that's full of better ones. So a short page is the last.
+- Asking for more never skips or repeats a trip. A page and the one after it are just what one longer page would be, and a Search gives each trip once, in order, until none is left.
+- `Route.new` refuses a feed in which two permitted fares for the same dates disagree. When it refuses one, the fault that it names is really there.
+- Building and searching always end. Searching and `price` never panic.
 
-**Only tested,** against a plain filter and sort: each trip fits both windows and the length of stay, has its fare's price and isn't sold out, trips come in exact order, and paging skips and repeats none. Tests also put a limit on the prices that a few typical searches read. That a search always ends, and doesn't panic, is only tested too.
+**Where the proofs stop.**
+- Paging is proved for one route. If it's rebuilt between pages, each page is right for its own route, but a trip whose price moved can be missed or shown again.
+- `Route.new` panics on a feed with over 256 million different prices, which is more than any band has cells. Those are the two calls of `panic` that `stet add` reports. No other index, sum or conversion in the package can fail. Running out of memory isn't covered.
+- `stet add` also reports a loop that may not end, in `Walk.next`, since its quick check doesn't use claims. `stet prove` shows that it ends.
+- The proofs take std's dates, sorts and heap as given, and the compiler too. test/vectors.stet compares the built program's vector code with a plain sort.
 
-**Checked at run time:** `Route.new` fails if two fares for the same dates disagree. A feed whose dates strictly rise can't have two, and for any other it reads back every fare that it keeps.
+**Only tested:** that a search leaves most prices unread. Tests limit what the first page reads for a year, a season, a month, short stays, three days either way and a sale with many ties, in both layouts, and for a small route. No test limits a later page, which reads more. Memory sizes and the wording of errors are only tested too. The tests also compare searches with a plain filter and sort.

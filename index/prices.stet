@@ -23,7 +23,7 @@ data Run { first: Natural, start: u32, width: u8, stride: u8 }
 
 pub type PriceList {
   pub readonly size: u32,
-  pub readonly prices: ProofOnly<List<Natural>>,
+  pub readonly prices: ProofOnly<List<Natural>>,  // The prices that it was made from.
   step: Natural,
   runs: List<Run>,
   bytes: List<u8>,

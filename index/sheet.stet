@@ -29,9 +29,9 @@ pub type ShortKey = u32
 type Width = u8 where 1 <= it <= 16
 type Columns = u8 where it <= max_columns
 
-// Both lists go tier by tier, and column by column within a tier.
+// Its lists go tier by tier, and column by column within a tier.
 pub type Sheet {
-  pub readonly band: ProofOnly<Band>,
+  pub readonly band: ProofOnly<Band>,  // The band that it was made from.
   columns: Columns,
   width: Width,
   sold_out: u16,
