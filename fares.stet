@@ -4,7 +4,7 @@ pub module
 
 part index/proofs/fares
 
-must only panic explicitly
+must not panic
 
 import time { Date }
 import ./index/band { Band, Grid }
@@ -77,6 +77,7 @@ data LargeBand { band: Band, minima: Minima }
 // Keeps the fares whose stay is permitted, which may come in any order. Dates that have no fare are
 // sold out. It fails if two fares that it would keep have the same dates and different prices.
 pub fn Route.new(fares: [Fare], permitted: Stay = Stay {}) -> Route fails RouteError {
+  claim never panics
   claim terminates
 
   // It sells each permitted fare at its price, and nothing else.
