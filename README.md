@@ -75,12 +75,12 @@ Building a route takes about 60 µs for a year of 31 stays (11,315 fares), and 0
 - A page has the best trips. One that fits, and comes after `after`, is only left off a page that's full of better ones. So a short page is the last.
 - Asking for more never skips or repeats a trip. A page and the one after it are just what one longer page would be, and a Search gives each trip once, in order, until none is left.
 - `Route.new` refuses a feed in which two permitted fares for the same dates disagree. When it refuses one, the fault that it names is really there.
-- Building and searching always end. Searching and `price` never panic.
+- Building and searching always end, and nothing in the package panics.
 
 **Where the proofs stop.**
 - Paging is proved for one route. If it's rebuilt between pages, each page is right for its own route, but a trip whose price moved can be missed or shown again.
-- `Route.new` panics on a feed with over 256 million different prices, which is more than any band has cells. Those are the two calls of `panic` that `stet add` reports. No other index, sum or conversion in the package can fail. Running out of memory isn't covered.
-- `stet add` also reports a loop that may not end, in `Walk.next`, since its quick check doesn't use claims. `stet prove` shows that it ends.
+- Running out of memory isn't covered.
+- `stet add` reports a loop that may not end, in `Walk.next`, since its quick check doesn't use claims. `stet prove` shows that it ends.
 - The proofs take std's dates, sorts and heap as given, and the compiler too. test/vectors.stet compares the built program's vector code with a plain sort.
 
 **Only tested:** that a search leaves most prices unread. Tests limit what the first page reads for a year, a season, a month, short stays, three days either way and a sale with many ties, in both layouts, and for a small route. No test limits a later page, which reads more. Memory sizes and the wording of errors are only tested too. The tests also compare searches with a plain filter and sort.

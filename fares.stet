@@ -10,10 +10,10 @@ import time { Date }
 import ./index/band { Band, Grid }
 import ./index/calendar { Stretch, date_of, number_of }
 import ./index/feed { Extent, Feed }
-import ./index/grid { Cell, Code, Key, Span, cell_in, code_in, key_of, max_span }
+import ./index/grid { Cell, Key, Span, cell_in, code_in, key_of, max_span }
 import ./index/minima { Minima }
-import ./index/prices { Natural, PriceList }
-import ./index/ranking { no_price, rank }
+import ./index/prices { Natural, PriceList, is_rising }
+import ./index/ranking { are_among, has_more_than, no_price, rank }
 import ./index/region { Interval, Region }
 import ./index/sheet {
   Sheet, ShortKey, cell_of, column_of, keys_keep_order, max_columns, max_rows, row_of,
@@ -101,9 +101,7 @@ pub fn Route.new(fares: [Fare], permitted: Stay = Stay {}) -> Route fails RouteE
   proof extents_are_real(fares, permitted, feed, days, stays)
   rows = Span.of(days.size) else fail :too_many_departures(days.size)
   columns = Span.of(stays.size) else fail :too_many_stays(stays.size)
-  (prices, ranks) = rank(feed.prices)
-  sold_out = Code.of(prices.size) else panic("a feed has at most 256 million prices")
-  band = Band.new(feed, ranks, sold_out, days.least, stays.least, rows, columns) else {
+  (prices, band) = encode(feed, days, stays) else {
     at = feed.first_conflict() else never
     proof conflict_is_real(fares, permitted, feed, at)
     day = Int(feed.days[at])
@@ -123,6 +121,34 @@ pub fn Route.new(fares: [Fare], permitted: Stay = Stay {}) -> Route fails RouteE
 
   proof route_has_fares(fares, permitted, feed, route)
   route
+}
+
+// Returns a feed's distinct prices and a band of their codes, or none if two fares disagree.
+inline fn encode(feed: Feed, days: Extent, stays: Extent) -> (List<Natural>, Band)? {
+  proved require days.size <= max_span, feed.has_extent(feed.days, days)
+  proved require stays.size <= max_span, feed.has_extent(feed.nights, stays)
+  proved require every price in feed.prices { price >= no_price }
+  spec grid = Grid {
+    first_day: days.least,
+    shortest_stay: stays.least,
+    rows: days.size,
+    columns: stays.size,
+  }
+
+  claim if result is some((prices, band)) {
+    is_rising(prices) and has_feed(band, grid, feed, prices)
+  }
+
+  claim if result is none { feed.has_conflict() }
+
+  // If there are more prices than cells, two of them are for the same dates.
+  (prices, ranks) = rank(feed.prices, limit: days.size * stays.size) else {
+    proof if not feed.has_conflict() { prices_fit_cells(feed, grid) }
+    return none
+  }
+
+  band = try Band.new(feed, ranks, prices.size, days.least, stays.least, days.size, stays.size)
+  (prices, band)
 }
 
 fn layout_of(take band: Band) -> Layout {

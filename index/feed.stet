@@ -17,6 +17,12 @@ pub spec fn Feed.has_same_dates(self, a: Int, b: Int) -> Bool {
     and @nights[a] == @nights[b]
 }
 
+pub spec fn Feed.has_conflict(self) -> Bool {
+  any a in 0..@prices.size {
+    any b in 0..@prices.size { @has_same_dates(a, b) and @prices[a] != @prices[b] }
+  }
+}
+
 // Whether an extent is just wide enough for the values of the fares on sale.
 pub spec fn Feed.has_extent(self, values: [i32], extent: Extent) -> Bool {
   values.size == @prices.size
@@ -89,13 +95,7 @@ pub fn Feed.first_conflict(self) -> Int? {
     any other in 0..@prices.size { @has_same_dates(at, other) and @prices[at] < @prices[other] }
   }
 
-  claim if result is none {
-    every a in 0..@prices.size {
-      every b in 0..@prices.size {
-        if @has_same_dates(a, b) { @prices[a] == @prices[b] }
-      }
-    }
-  }
+  claim if result is none { not @has_conflict() }
 
   var highest = Map<(i32, i32), Int>()
   for at, price in @prices {

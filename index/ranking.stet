@@ -4,6 +4,7 @@ part proofs/ranking
 
 must only panic explicitly
 
+import ./grid { Code }
 import ./prices { Natural, is_rising }
 
 // Stands for the price of a fare that's sold out.
@@ -14,9 +15,13 @@ pub const no_price = -1
 const max_bits_per_price = 256
 
 // Returns the distinct prices in order, and each price's position in that list. `no_price` gets the
-// position after the last.
-pub simd fn rank(prices: [Int]) -> (List<Natural>, List<u32>) {
-  claim is_ranking(prices, result.0, result.1)
+// position after the last. It returns none if there are more than `limit` distinct prices.
+pub simd fn rank(prices: [Int], limit: Code) -> (List<Natural>, List<u32>)? {
+  claim if result is some((distinct, ranks)) {
+    distinct.size <= limit and is_ranking(prices, distinct, ranks)
+  } else {
+    has_more_than(prices, limit)
+  }
 
   var least = Int.max_value(), greatest = no_price
   for at, price in prices {
@@ -28,15 +33,16 @@ pub simd fn rank(prices: [Int]) -> (List<Natural>, List<u32>) {
 
   if greatest < 0 { return ([], List.filled(prices.size, u32(0))) }
   if greatest - least >= min(max_bits_per_price * prices.size, 1 << 31) {
-    return rank_by_sorting(prices)
+    return rank_by_sorting(prices, limit)
   }
 
-  rank_by_bitmap(prices, least, u32(greatest - least + 1))
+  (distinct, ranks) = rank_by_bitmap(prices, least, u32(greatest - least + 1))
+  if distinct.size > limit { none } else { (distinct, ranks) }
 }
 
 // Whether `distinct` has just the prices that are on sale, in order, and `ranks` says where.
 pub spec fn is_ranking(prices: [Int], distinct: [Natural], ranks: [u32]) -> Bool {
-  is_rising(distinct)
+  are_among(distinct, prices)
     and ranks.size == prices.size
     and (every at in 0..prices.size {
       if prices[at] < 0 {
@@ -45,7 +51,15 @@ pub spec fn is_ranking(prices: [Int], distinct: [Natural], ranks: [u32]) -> Bool
         ranks[at] < distinct.size and distinct[ranks[at]] == prices[at]
       }
     })
-    and every position in 0..distinct.size { prices.has(distinct[position]) }
+}
+
+// Whether more than `limit` different prices are on sale.
+pub spec fn has_more_than(prices: [Int], limit: Int) -> Bool {
+  any distinct: List<Natural> { distinct.size > limit and are_among(distinct, prices) }
+}
+
+pub spec fn are_among(distinct: [Natural], prices: [Int]) -> Bool {
+  is_rising(distinct) and every position in 0..distinct.size { prices.has(distinct[position]) }
 }
 
 inline fn rank_by_bitmap(prices: [Int], least: Natural, span: u32) -> (List<Natural>, List<u32>) {
@@ -139,19 +153,26 @@ inline fn count_marks(marks: [u64]) -> (List<u32>, Size) {
   (before, count)
 }
 
-fn rank_by_sorting(prices: [Int]) -> (List<Natural>, List<u32>) {
-  claim is_ranking(prices, result.0, result.1)
+fn rank_by_sorting(prices: [Int], limit: Code) -> (List<Natural>, List<u32>)? {
+  claim if result is some((distinct, ranks)) {
+    distinct.size <= limit and is_ranking(prices, distinct, ranks)
+  } else {
+    has_more_than(prices, limit)
+  }
 
   on_sale = sorted_offers(prices)
   var distinct = on_sale.map(((price, _)) => price)
   distinct.dedup()
-  count = u32.of(distinct.size) else panic("a feed has under 2^32 prices")
   prove is_rising(distinct)
   prove every at in 0..on_sale.size { distinct.has(on_sale[at].0) }
-  prove every position in 0..count {
+  prove every position in 0..distinct.size {
     any at in 0..on_sale.size { on_sale[at].0 == distinct[position] }
   }
 
+  prove are_among(distinct, prices)
+  if distinct.size > limit { return none }
+
+  count = u32(distinct.size)
   var ranks = List.filled(prices.size, count), position = 0
   for done, (price, at) in on_sale {
     invariant if done == 0 {

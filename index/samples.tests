@@ -13,7 +13,7 @@ pub fn band_of(rows: Span, columns: Span, price: fn(Int, Int) -> Int?) -> Band {
     prices: List.filled_by(rows * columns, at => price(at / columns, at % columns) else no_price),
   }
 
-  (prices, ranks) = rank(feed.prices)
+  (prices, ranks) = rank(feed.prices, limit: rows * columns) else panic("each cell has one price")
   Band.new(feed, ranks, prices.size, 0, 0, rows, columns) else panic("each cell has one fare")
 }
 

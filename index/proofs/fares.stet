@@ -321,6 +321,35 @@ proof fn conflict_is_real(fares: [Fare], permitted: Stay, feed: Feed, at: Int) {
   }
 }
 
+// Each price needs a cell of its own, unless two fares disagree.
+proof fn prices_fit_cells(feed: Feed, grid: Grid) {
+  require not feed.has_conflict()
+  require every row in 0..feed.prices.size {
+    feed.prices[row] < 0 or grid.cell_of(feed, row) is not none
+  }
+
+  claim not has_more_than(feed.prices, grid.rows * grid.columns)
+
+  prove every distinct: List<Natural> {
+    if are_among(distinct, feed.prices) { distinct.size <= grid.rows * grid.columns }
+  } by {
+    if are_among(distinct, feed.prices) {
+      pigeonhole_in_range(
+        distinct,
+        price => cell_number(feed, grid, price),
+        0,
+        grid.rows * grid.columns,
+      )
+    }
+  }
+}
+
+// Numbers the cells row by row, and returns that of the first fare with a price.
+spec fn cell_number(feed: Feed, grid: Grid, price: Int) -> Int {
+  cell = grid.cell_of(feed, feed.prices.find(price) else 0) else return 0
+  cell.row * grid.columns + cell.column
+}
+
 // Whether a band has a code for each of a feed's prices, and has nothing else on sale.
 spec fn has_feed(band: Band, grid: Grid, feed: Feed, prices: [Natural]) -> Bool {
   band.rows == grid.rows
