@@ -113,6 +113,8 @@ pub simd fn Band.new(
   }
 
   band = Band { rows, columns, sold_out, codes }
+
+  // This carries what's known of `codes` over to the band's cells.
   prove every cell: Cell {
     band.code(cell)
       == if band.stores(cell) { band.codes.item(position_of(cell, columns)) } else { sold_out }

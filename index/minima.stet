@@ -98,7 +98,6 @@ inline fn Minima.add_level(edit self, band: Band, level: Level) {
   (start, blocks_across) = (@tables.size, band.columns.ceil_div(side))
   @starts[level] = start
   @across[level] = blocks_across
-  proof levels_stay(old self, self, band, level)
   for down in 0..band.rows.ceil_div(side) {
     invariant @tables.size == start + down * blocks_across and @is_building(band, level)
 

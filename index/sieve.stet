@@ -547,8 +547,6 @@ inline fn bound_for(sheet: Sheet, area: Area, floor: ShortKey, wanted: Size) -> 
     left = area.left + 16 * group
     (first, last) = area.rows_from(left)
     for tier in area.first_tier()..area.last_tier() + 1 {
-      invariant every lane in 0..16 { is_bound(sheet, area, floor, least[lane]) }
-
       keys = sheet.least_keys(tier, left)
       wanted_keys = lanes_of(lane => {
         row = i32(row_of(keys[lane]))

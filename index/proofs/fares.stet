@@ -218,6 +218,7 @@ proof fn joined_is_page(
     route.has_page(query, first.last() else after, more, second)
   claim route.has_page(query, after, count + more, first + second)
 
+  // The second page comes after the first one's last trip, and so after all of its trips.
   prove every later in second {
     follows(after, later) and every shown in first { comes_before(shown, later) }
   }

@@ -125,11 +125,6 @@ proof fn adding_table(
   claim after.is_building(band, level)
 
   levels_stay(before, after, band, level)
-  prove every corner: Cell {
-    if is_block(band, level, corner) and after.index_of(level, corner) < after.tables.size {
-      after.has_table(band, level, corner)
-    }
-  }
 }
 
 proof fn level_is_built(minima: Minima, band: Band, level: Level) {
