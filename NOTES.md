@@ -4,7 +4,9 @@
 - **Two trips with the same price and departure.** The spec doesn't order them. The earlier return comes first.
 - **Two fares for the same dates that disagree.** They could be two airlines, where the cheaper should win, or a correction, where the later should. A wrong guess could offer a sold-out trip, so the route is refused. Repeats that agree are accepted.
 - **Prices that change.** The spec has no updates, so a route never changes, and the caller builds a new one.
-- **Which prices "most prices are never read" counts.** I take it to mean the route's, and not only those that fit the query. Prices are read 16 departures at a time, so the best ten of a month, or of three days either way, lie in nearly all the strips that the query touches. For the same reason, no search can leave most of a route unread if it has only a few strips for each trip that's asked for.
+- **Which prices "most prices are never read" counts.** I take it to mean the route's, and not only those that fit the query. Prices are read 16 departures at a time, so the best ten of a month, or of three days either way, lie in nearly all the strips that the query touches. For the same reason, rule 5 isn't kept on a route that has only a few strips for each trip that's asked for, or only a month or two of departures. A strip's minimum is no help if it lies just outside a window, so the best five of 31 days by 30 stays can read from half to all of them. The worst seen is a third of a season's route, and a tenth of a year's. Shorter strips would read less, and take more memory.
+- **How deep paging by `after` has to stay fast.** The spec speaks of the best few and then more, so only the first pages are. On a band of over 512 departures or 128 stays, the time to page to the end by `after` grows with the square of the trips. A kept Search doesn't have that cost. Scanning the band for a deep page would lessen it, but needs another search and its proof.
+- **Fares with far-off dates.** They're kept if they span at most 16,000 days, and the band grows to reach them, so two mistyped fares can cost hundreds of megabytes unless the caller limits the stays. Refusing a band that's nearly all empty would stop that, but would also refuse a real route with few fares.
 
 ## Rules that must always hold
 1. Every trip that I'm shown leaves in my departure window, comes back in my return window, and lasts as long as I asked.

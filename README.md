@@ -32,12 +32,14 @@ fn main() {
 | Call | What it does |
 |-|-|
 | `Route.new(fares, permitted)` | Indexes the fares whose stay is permitted, and leaves out the others. Dates with no fare are sold out. It fails if two fares for the same dates disagree, or if the departures or the stays on sale span more than 16,000 days. |
-| `route.cheapest(query, count, after)` | Returns the best trips, by price, then departure, then return. A short page is the last. `after` is the last trip already shown, so a server needn't remember anything between requests. If it's left out or none, you get the first page. |
-| `route.search(query, after)` | Returns a Search, which gives the same trips through `more(count)`, `next()` or a `for` loop. A page costs about the same either way for the first hundred trips or so. Beyond that, keeping a Search is faster. |
+| `route.cheapest(query, count, after)` | Returns the best trips, by price, then departure, then return. A short page is the last. `after` is the last trip already shown, so a server needn't remember anything between requests. If it's left out or none, you get the first page. An empty page's `last()` is none, so stop there, or you'll start again. |
+| `route.search(query, after)` | Returns a Search, which gives the same trips through `more(count)`, `next()` or a `for` loop. To go through many pages, keep a Search, since a page by `after` costs more the deeper it is (see Speed). |
 | `route.price(departs, returns)` | Returns one trip's price, or none. |
 | `route.byte_size()` | Returns the memory that the route's lists hold. |
 
 Windows and stays include both ends, and any limit that's left out of a Query is open. Prices are whole numbers of the currency's smallest unit. A route never changes, so build a new one when its prices do. demo/main.stet is a longer example.
+
+Pass `permitted` if a feed may have mistyped dates. A route takes memory for every departure and stay between its extremes, so two stray fares 40 years out can turn 30 KB into 480 MB. With stays of up to 30 nights, they make it 1 MB.
 
 ## How it works
 - **The band** has a row for each departure and a column for each stay. A cell holds its price's position in the route's sorted price list. Memory goes by the band's area, including its sold-out cells.
@@ -67,6 +69,13 @@ Building a route takes about 60 µs for a year of 31 stays (11,315 fares), and 0
 
 **unusual.stet** times tiny, huge, shuffled and tied routes, and searches that go on to the end.
 
+**Later pages.** A page by `after` reads again the strips of the trips before it. Here's what a page of ten costs, with random prices and no limits on the query.
+
+| Route | First page | After 100 trips | From halfway | Every page, by `after` | All, from one Search |
+|-|-:|-:|-:|-:|-:|
+| 330 days by 30 stays (a sheet) | 0.3 µs | 0.6 µs | 1.6 µs | 1.6 ms | 0.2 ms |
+| 365 days by 365 stays (a larger band) | 0.6 µs | 5 µs | 570 µs | 7 s | 11 ms |
+
 ## What's proved, and what's tested
 **Proved,** for every feed and query, on sheets and on larger bands. The claims are in fares.stet.
 - A route sells each permitted fare at the price that it was given, and nothing else. So a sold-out trip never appears.
@@ -80,7 +89,8 @@ Building a route takes about 60 µs for a year of 31 stays (11,315 fares), and 0
 **Where the proofs stop.**
 - Paging is proved for one route. If it's rebuilt between pages, each page is right for its own route, but a trip whose price moved can be missed or shown again.
 - Running out of memory isn't covered.
+- A release of a program that says `must not panic` refuses calls of this package, since that check doesn't use the package's claims. Write `claim never panics` on the function that calls it, which does.
 - `stet add` reports a loop that may not end, in `Walk.next`, since its quick check doesn't use claims. `stet prove` shows that it ends.
 - The proofs take std's dates, sorts and heap as given, and the compiler too. test/vectors.stet compares the built program's vector code with a plain sort.
 
-**Only tested:** that a search leaves most prices unread. Tests limit what the first page reads for a year, a season, a month, short stays, three days either way and a sale with many ties, in both layouts, and for a small route. No test limits a later page, which reads more. Memory sizes and the wording of errors are only tested too. The tests also compare searches with a plain filter and sort.
+**Only tested:** that a search leaves most prices unread. Tests limit what the first page reads for a year, a season, a month, short stays, three days either way and a sale with many ties, in both layouts, and for a small route. A route with only a month or two of departures may still be mostly read (NOTES.md). No test limits a later page, which reads more. Memory sizes and the wording of errors are only tested too. The tests also compare searches with a plain filter and sort.
