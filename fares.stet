@@ -6,8 +6,9 @@ part index/proofs/fares
 
 must not panic
 
+import masks
 import time { Date }
-import ./index/band { Band, Grid }
+import ./index/band { Band, Grid, strip_size }
 import ./index/calendar { Stretch, date_of, number_of }
 import ./index/feed { Extent, Feed }
 import ./index/grid { Cell, Key, Span, cell_in, code_in, key_of, max_span }
@@ -64,6 +65,7 @@ pub type Route {
   columns: u16,
   layout: Layout,
   prices: PriceList,
+  permitted: Stay,
 }
   claim @shortest_stay >= 0 and @rows == @layout.band().rows and @columns == @layout.band().columns
   claim @prices.size == @layout.band().sold_out and @layout.is_valid()
@@ -96,31 +98,98 @@ pub fn Route.new(fares: [Fare], permitted: Stay = Stay {}) -> Route fails RouteE
 
   claim if fails error { error.is_true_of(fares, permitted) }
 
-  feed = permitted_fares(fares, permitted)
+  Route.of(permitted_fares(fares, permitted), permitted)
+}
+
+// Indexes a feed whose stays are all permitted.
+fn Route.of(feed: Feed, permitted: Stay) -> Route fails RouteError {
   (days, stays) = feed.extents()
-  proof extents_are_real(fares, permitted, feed, days, stays)
   rows = Span.of(days.size) else fail :too_many_departures(days.size)
   columns = Span.of(stays.size) else fail :too_many_stays(stays.size)
   (prices, band) = encode(feed, days, stays) else {
     at = feed.first_conflict() else never
-    proof conflict_is_real(fares, permitted, feed, at)
     day = Int(feed.days[at])
     fail :conflicting_fares(date_of(day), date_of(day + feed.nights[at]))
   }
 
-  spec grid = Grid { first_day: days.least, shortest_stay: stays.least, rows, columns }
-  proof dates_are_real(fares, permitted, feed, band, grid, prices)
-  route = Route {
+  Route {
     first_day: days.least,
     shortest_stay: stays.least,
     rows: u16(rows),
     columns: u16(columns),
     layout: layout_of(band),
     prices: PriceList.of(prices),
+    permitted,
+  }
+}
+
+// Takes a batch of changes, oldest first. Each fare replaces whatever the route has for its dates,
+// unless its stay wasn't permitted when the route was built. Trips that leave before
+// `first_departure` are dropped, including the batch's own.
+//
+// It fails, and changes nothing, if what would then be on sale spans too many days.
+pub fn Route.apply(edit self, batch: [Fare], first_departure: Date? = none) fails RouteError {
+  first_day = number_of(first_departure else Window {}.first)
+  changes = latest_prices(batch, @permitted)
+  var feed = @unchanged_fares(changes, first_day)
+  for (day, nights), price in changes {
+    if day >= first_day and price is some(amount) { feed.add(day, nights, amount) }
   }
 
-  proof route_has_fares(fares, permitted, feed, route)
-  route
+  self = Route.of(feed, @permitted)
+}
+
+// New prices, by departure day and length of stay.
+type Changes = Map<(i32, i32), Price?>
+
+fn latest_prices(batch: [Fare], permitted: Stay) -> Changes {
+  var changes = Changes()
+  changes.reserve(batch.size)
+  for fare in batch {
+    day = number_of(fare.departs)
+    stay = number_of(fare.returns) - day
+    if permitted.shortest <= stay <= permitted.longest {
+      changes[(i32(day), i32(stay))] = fare.price
+    }
+  }
+
+  changes
+}
+
+// Reads back the trips on sale that leave from `first_day` on, and whose dates have no change.
+simd fn Route.unchanged_fares(self, changes: Changes, first_day: Int) -> Feed {
+  // Looking up each trip in `changes` would take as long as building the route.
+  var changed_strips = Set<(Int, Int)>()
+  changed_strips.reserve(changes.size)
+  for (day, nights), _ in changes {
+    changed_strips.add(((Int(day) - @first_day) / strip_size, Int(nights) - @shortest_stay))
+  }
+
+  var feed = Feed { days: [], nights: [], prices: [] }
+  for tier in 0..Int(@rows).ceil_div(strip_size) {
+    for column in 0..@columns {
+      codes = @layout.strip_at(Cell { row: tier * strip_size, column })
+      var on_sale = u64(masks.bitmask_x16(lane => codes[lane] < @prices.size))
+      has_changes = on_sale != 0 and changed_strips.has((tier, column))
+      while on_sale != 0 {
+        lane = masks.first_set_bit(on_sale)
+        on_sale = masks.clear_first_set_bit(on_sale)
+        (day, nights) = (i32(@first_day + tier * strip_size + lane), i32(@shortest_stay + column))
+        if day < first_day or has_changes and changes.has((day, nights)) { continue }
+        feed.add(day, nights, @prices.get(codes[lane]))
+      }
+    }
+  }
+
+  feed
+}
+
+// Returns the codes of `cell`'s strip, from the top down.
+inline fn Layout.strip_at(self, cell: Cell) -> [u32; 16] {
+  match self {
+    :small(sheet) => sheet.strip_at(cell)
+    :large(large) => large.band.strip_at(cell)
+  }
 }
 
 // Returns a feed's distinct prices and a band of their codes, or none if two fares disagree.

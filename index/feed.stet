@@ -40,6 +40,12 @@ pub spec fn Feed.has_on_sale(self, values: [i32], value: Int) -> Bool {
   any at in 0..min(values.size, @prices.size) { @prices[at] != no_price and values[at] == value }
 }
 
+pub inline fn Feed.add(edit self, day: i32, nights: i32, price: Int) {
+  @days.push(day)
+  @nights.push(nights)
+  @prices.push(price)
+}
+
 // Returns the extents of the departures and of the stays, among the fares on sale.
 pub simd fn Feed.extents(self) -> (Extent, Extent) {
   claim @has_extent(@days, result.0) and @has_extent(@nights, result.1)

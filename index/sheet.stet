@@ -277,6 +277,12 @@ pub inline fn Sheet.strip_keys(self, tier: Tier, column: Column) -> Lanes {
   keys
 }
 
+// Returns the codes of `cell`'s strip, from the top down.
+pub inline fn Sheet.strip_at(self, cell: Cell) -> Lanes {
+  keys = @strip_keys(cell.row / strip_size, cell.column)
+  lanes_of(row => @code_of(keys[lane_of(Cell { row, column: cell.column })]))
+}
+
 // Returns a lane's code in the highest bits of a number.
 inline fn code_in_lane(words: [u32; 16], width: Width, lane: Lane16) -> u32 {
   bit = u32(lane) * u32(width)

@@ -26,6 +26,9 @@ test "a sheet has its band's codes and each strip's minimum, at every width" {
       expect cells.map(cell => Int(sheet.code_at(cell)))
         == cells.map(cell => Int(band.code_at(cell)))
 
+      top = Cell { row: tier * strip_size, column }
+      expect sheet.strip_at(top) == band.strip_at(top)
+
       keys = cells.map(cell => sheet.shorten(key_of(band.code_at(cell), cell)))
       expect sheet.strip_keys(tier, column).list() == keys
 
