@@ -1,4 +1,5 @@
-// Builds a band of 16,000 by 16,000 days, the largest allowed, and searches out to its corners.
+// Builds a band of 16,000 by 16,000 days, the largest allowed, searches out to its corners and
+// changes them.
 
 import fares { Fare, Query, Route, Stay, Trip, Window }
 import time { Date }
@@ -21,7 +22,7 @@ fn main() {
     trip(8191, 8192, 3),
     trip(0, 0, 4),
   ]
-  route = Route.new(trips.map(each => Fare {
+  var route = Route.new(trips.map(each => Fare {
     departs: each.departs,
     returns: each.returns,
     price: each.price,
@@ -36,4 +37,12 @@ fn main() {
   }
 
   if route.cheapest(late, 9) != [trips[0], trips[3]] { panic("the late returns are wrong") }
+
+  (best, cheaper) = (trips[0], trip(0, 0, 0))
+  route.apply([
+    Fare { departs: best.departs, returns: best.returns, price: none },
+    Fare { departs: cheaper.departs, returns: cheaper.returns, price: cheaper.price },
+  ])
+
+  if route.cheapest(Query {}, 9) != [cheaper] + trips[1..4] { panic("the changes are wrong") }
 }

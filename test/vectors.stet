@@ -18,13 +18,15 @@ fn some_trips(days: Int, stays: Int, price_count: Int) -> List<Trip> {
 }
 
 fn compare(trips: [Trip]) {
-  route = Route.new(trips.map(trip => Fare {
-    departs: trip.departs,
-    returns: trip.returns,
-    price: trip.price,
-  }))
-
+  feed = trips.map(trip => Fare { departs: trip.departs, returns: trip.returns, price: trip.price })
+  route = Route.new(feed)
   in_order = trips.sorted_by(trip => (trip.price, trip.departs, trip.returns))
+
+  // A batch reads back the fares that it doesn't change.
+  var changed = Route.new(feed[100..])
+  changed.apply(feed[..200])
+  if changed.search(Query {}).list() != in_order { panic("a changed route's trips are wrong") }
+
   for (first, last, shortest, longest) in [(0, 999, 0, 999), (59, 89, 7, 14), (100, 400, 3, 40)] {
     window = Window { first: day(first), last: day(last) }
     query = Query { departs: window, returns: window, stay: Stay { shortest, longest } }

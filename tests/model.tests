@@ -1,10 +1,10 @@
 // Compares the package with a plain filter and sort.
 
-import fares { Fare, Price, Query, Route, Stay, Trip }
+import fares { Fare, Price, Query, Route, RouteError, Stay, Trip }
 import random
 import time
-import ./plain { plain_after, plain_conflict, plain_search }
-import ./samples { calendar, days, fare, trip }
+import ./plain { plain_after, plain_changed, plain_conflict, plain_search }
+import ./samples { calendar, day, days, fare, trip }
 
 // Slopes put each block's minimum at its edge, often just outside the query.
 type Prices = flat | few | many | rising | falling | mostly_sold_out
@@ -211,4 +211,53 @@ test "a feed with repeats is refused for its first conflict, in date order or no
     expected.dedup()
     expect Route.new(all, permitted).search(Query {}).list() == expected
   }
+}
+
+// Its fares are mostly on the calendar or just off it. A few are far enough to need a large band,
+// or to go past the limit on departures.
+fn some_batch(count: Int, stays: Int, prices: Prices, edit rng: random.Rng) -> List<Fare> {
+  List.filled_by(rng.below(60), _ => {
+    far = if rng.chance(0.02) { [600, 15_990, -15_990][rng.below(3)] } else { 0 }
+    (departs, nights) = (far + rng.below(count + 6) - 3, rng.below(stays + 4) - 2)
+    cents = if rng.chance(0.3) { none } else { price(prices, rng.below(50), 0, edit rng) }
+    fare(departs, departs + nights, cents)
+  })
+}
+
+test "after any batches, a route is like one built from the latest fares" (
+  seed: u32,
+  prices: Prices,
+) {
+  var rng = random.new(seed)
+  (count, stays) = (1 + rng.below(40), 1 + rng.below(20))
+  var all = calendar(count, stays, (departs, nights) => price(prices, departs, nights, edit rng))
+  all.extend(maybe_a_distant_fare())
+  permitted = Stay { shortest: rng.below(4), longest: stays - rng.below(2) * rng.below(stays) }
+  var route = Route.new(all, permitted)
+  for _ in 0..5 {
+    batch = some_batch(count, stays, prices, edit rng)
+    first_departure = if rng.chance(0.3) { day(rng.below(count + 4) - 2) } else { none }
+    latest = plain_changed(all, batch, first_departure)
+    if refusal(latest, permitted) is some(expected) {
+      expect route.apply(batch, first_departure) fails error and error == expected
+    } else {
+      route.apply(batch, first_departure)
+      all = latest
+    }
+
+    fresh = Route.new(all, permitted)
+    expect route.byte_size() == fresh.byte_size()
+    for one in batch {
+      expect route.price(one.departs, one.returns) == fresh.price(one.departs, one.returns)
+    }
+
+    for query in [Query {}, some_query(count, stays, edit rng)] {
+      expect all_pages(route, query, edit rng) == plain_search(all, permitted, query)
+    }
+  }
+}
+
+fn refusal(all: [Fare], permitted: Stay) -> RouteError? {
+  _ = Route.new(all, permitted) catch error { return error }
+  none
 }

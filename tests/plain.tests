@@ -1,7 +1,7 @@
 // The spec's words as slow, obvious code, which calls nothing of the package's.
 
 import fares { Fare, Query, Stay, Trip }
-import time
+import time { Date }
 
 pub fn plain_search(all: [Fare], permitted: Stay, query: Query) -> List<Trip> {
   var trips = List<Trip>()
@@ -35,4 +35,11 @@ pub fn plain_conflict(all: [Fare], permitted: Stay) -> Fare? {
           and (other.price else -1) > (fare.price else -1)
       })
   })
+}
+
+// The latest fare for each pair of dates, once a batch has been added to some fares.
+pub fn plain_changed(all: [Fare], batch: [Fare], first_departure: Date?) -> List<Fare> {
+  var latest = Map<(Date, Date), Fare>()
+  for fare in all + batch { latest[(fare.departs, fare.returns)] = fare }
+  latest.values().filter(fare => fare.departs >= (first_departure else fare.departs))
 }
