@@ -9,6 +9,7 @@ must not panic
 import masks
 import time { Date }
 import ./index/band { Band, Grid, strip_size }
+import ./index/bookmark { Bookmark, Pair, pair_of }
 import ./index/calendar { Stretch, date_of, number_of }
 import ./index/feed { Extent, Feed }
 import ./index/grid { Cell, Key, Span, cell_in, code_in, key_of, max_span }
@@ -44,6 +45,15 @@ pub data Window {
 pub data Query { departs: Window = Window {}, returns: Window = Window {}, stay: Stay = Stay {} }
 
 pub data Trip { departs: Date, returns: Date, price: Price }
+
+// The bookmark is for the next page, and goes in a link as it is.
+pub data Page { trips: List<Trip>, bookmark: Text }
+
+pub data InvalidBookmark {}
+
+InvalidBookmark is Shown {
+  fn text(self) -> Text { "the text isn't a bookmark, or has been cut short" }
+}
 
 pub type RouteError = conflicting_fares(Date, Date) | too_many_departures(Int) | too_many_stays(Int)
 
@@ -240,7 +250,8 @@ pub fn Route.price(self, departs: Date, returns: Date) -> Price? {
 // in order of price, then of departure, then of return.
 //
 // To get the next page without keeping a Search, pass the last trip that was shown as `after`. The
-// route needn't have that trip, so this also works on a route that was rebuilt with new prices.
+// route needn't have that trip. But if prices may change in between, use `page`, since this can
+// miss or repeat a trip that was repriced.
 pub fn Route.cheapest(self, query: Query, count: Size, after: Trip? = none) -> List<Trip> {
   claim never panics
   claim terminates
@@ -277,6 +288,29 @@ pub proof fn pages_join(route: Route, query: Query, after: Trip?, count: Size, m
     route.cheapest(query, count + more, after),
   )
 }
+
+// Returns the `count` cheapest trips that fit the query, leaving out the dates of every trip on the
+// pages that led to `bookmark`. Pass none for the first page. The query and the route's prices may
+// differ from one page to the next.
+pub fn Route.page(self, query: Query, count: Size, bookmark: Str? = none) -> Page
+    fails InvalidBookmark {
+  var shown = Bookmark.new()
+  if bookmark is some(text) { shown = Bookmark.parse(text) else fail InvalidBookmark {} }
+
+  trips = @cheapest_unseen(query, count, shown)
+  shown.add(trips.map(trip => trip.pair()))
+  Page { trips, bookmark: shown.text() }
+}
+
+fn Route.cheapest_unseen(self, query: Query, count: Size, shown: Bookmark) -> List<Trip> {
+  // Each pair that was shown rules out one trip at most. A count of 2^56 already means all of them.
+  var trips = @cheapest(query, min(count + shown.pairs.size, 1 << 56))
+  trips.retain(trip => not shown.has(trip.pair()))
+  trips.truncate(count)
+  trips
+}
+
+inline fn Trip.pair(self) -> Pair { pair_of(@departs, @returns) }
 
 // Starts a search that gives the same trips as `cheapest`, for as long as it's asked for more.
 pub fn Route.search(self, query: Query, after: Trip? = none) -> Search {

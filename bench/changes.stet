@@ -1,6 +1,6 @@
-// Times a hundred changes to a year's route, beside building it.
+// Times a hundred changes to a year's route, beside building it, and pages of ten by bookmark.
 
-import fares { Fare, Route }
+import fares { Fare, Query, Route }
 import random
 import time { Date }
 import extra/timing
@@ -26,6 +26,8 @@ fn fare_at(shape: Shape, at: Int, edit rng: random.Rng) -> Fare {
   }
 }
 
+fn bookmark_after(route: Route, count: Size) -> Text { route.page(Query {}, count).bookmark }
+
 fn run(shape: Shape) {
   var rng = random.new(1), feed = List<Fare>()
   cells = 365 * shape.stays
@@ -35,9 +37,14 @@ fn run(shape: Shape) {
 
   batch = List.filled_by(100, _ => fare_at(shape, rng.below(cells), edit rng))
   var route = Route.new(feed)
+  anything = timing.inputs([Query {}])
+  (tenth, hundredth) = (bookmark_after(route, 90), bookmark_after(route, 990))
   (feeds, batches) = (timing.inputs([feed]), timing.inputs([batch]))
   report = timing.run(timing.Options { time_per_case: 200ms, rounds: 10 }, (edit bench) => {
     bench.time("build", feeds, all => Route.new(all).byte_size())
+    bench.time("page 1", anything, query => route.page(query, 10))
+    bench.time("page 10", anything, query => route.page(query, 10, tenth))
+    bench.time("page 100", anything, query => route.page(query, 10, hundredth))
     bench.time("100 changes", batches, changes => {
       route.apply(changes)
       route.byte_size()
@@ -45,6 +52,7 @@ fn run(shape: Shape) {
   })
 
   Console.print("A year of {shape.name}")
+  Console.print("100 trips make a bookmark of {bookmark_after(route, 100).size} characters")
   Console.print(report.text())
 }
 

@@ -3,7 +3,7 @@
 import fares { Fare, Price, Query, Route, RouteError, Stay, Trip }
 import random
 import time
-import ./plain { plain_after, plain_changed, plain_conflict, plain_search }
+import ./plain { plain_after, plain_changed, plain_conflict, plain_search, plain_unseen }
 import ./samples { calendar, day, days, fare, trip }
 
 // Slopes put each block's minimum at its edge, often just outside the query.
@@ -260,4 +260,31 @@ test "after any batches, a route is like one built from the latest fares" (
 fn refusal(all: [Fare], permitted: Stay) -> RouteError? {
   _ = Route.new(all, permitted) catch error { return error }
   none
+}
+
+// A traveler may go back, so each page goes on from the last one or from any before it.
+test "a page has the best trips that weren't shown, however prices change" (
+  seed: u32,
+  prices: Prices,
+) {
+  var rng = random.new(seed)
+  (count, stays) = (1 + rng.below(20), 1 + rng.below(12))
+  var all = calendar(count, stays, (departs, nights) => price(prices, departs, nights, edit rng))
+  all.extend(maybe_a_distant_fare())
+  var route = Route.new(all), places: List<(Text?, List<Trip>)> = [(none, [])]
+  for _ in 0..12 {
+    (bookmark, shown) =
+      places[if rng.chance(0.8) { places.size - 1 } else { rng.below(places.size) }]
+    query = if rng.chance(0.5) { Query {} } else { some_query(count, stays, edit rng) }
+    size = rng.below(25)
+    page = route.page(query, size, bookmark)
+    expect page.trips == plain_unseen(plain_search(all, Stay {}, query), shown).first_items(size)
+    places.push((page.bookmark, shown + page.trips))
+
+    batch = some_batch(count, stays, prices, edit rng)
+    latest = plain_changed(all, batch, none)
+    if refusal(latest, Stay {}) is not none { continue }
+    all = latest
+    if rng.chance(0.8) { route.apply(batch) } else { route = Route.new(all) }
+  }
 }

@@ -25,6 +25,12 @@ pub fn plain_after(trips: [Trip], last: Trip) -> List<Trip> {
   )
 }
 
+pub fn plain_unseen(trips: [Trip], shown: [Trip]) -> List<Trip> {
+  trips.filter(
+    trip => not shown.any(other => other.departs == trip.departs and other.returns == trip.returns)
+  )
+}
+
 // The first permitted fare whose dates are on sale for more, or at all if it's sold out.
 pub fn plain_conflict(all: [Fare], permitted: Stay) -> Fare? {
   all.first_where(fare => {
