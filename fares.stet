@@ -2,17 +2,17 @@
 
 pub module
 
-part index/proofs/fares
+part index/proofs/batch, index/proofs/fares
 
 must not panic
 
 import masks
 import time { Date }
-import ./index/band { Band, Grid, strip_size }
+import ./index/band { Band, Grid, in_strip, strip_size }
 import ./index/bookmark { Bookmark, Pair, pair_of }
 import ./index/calendar { Stretch, date_of, number_of }
-import ./index/feed { Extent, Feed }
-import ./index/grid { Cell, Key, Span, cell_in, code_in, key_of, max_span }
+import ./index/feed { Entry, Extent, Feed }
+import ./index/grid { Cell, Coordinate, Key, Span, cell_in, code_in, key_of, max_span }
 import ./index/minima { Minima }
 import ./index/prices { Natural, PriceList, is_rising }
 import ./index/ranking { are_among, has_more_than, no_price, rank }
@@ -75,7 +75,7 @@ pub type Route {
   columns: u16,
   layout: Layout,
   prices: PriceList,
-  permitted: Stay,
+  pub readonly permitted: Stay,
 }
   claim @shortest_stay >= 0 and @rows == @layout.band().rows and @columns == @layout.band().columns
   claim @prices.size == @layout.band().sold_out and @layout.is_valid()
@@ -106,13 +106,22 @@ pub fn Route.new(fares: [Fare], permitted: Stay = Stay {}) -> Route fails RouteE
     }
   }
 
+  claim if succeeds { result.permitted == permitted }
   claim if fails error { error.is_true_of(fares, permitted) }
 
-  Route.of(permitted_fares(fares, permitted), permitted)
+  feed = permitted_fares(fares, permitted)
+  proof faults_are_real(fares, permitted, feed)
+  route = Route.of(feed, permitted)
+  proof route_has_fares(fares, permitted, feed, route)
+  route
 }
 
 // Indexes a feed whose stays are all permitted.
 fn Route.of(feed: Feed, permitted: Stay) -> Route fails RouteError {
+  proved require is_real(feed)
+  claim if succeeds { result.is_of(feed) and result.permitted == permitted }
+  claim if fails error { error.is_fault_in(feed) }
+
   (days, stays) = feed.extents()
   rows = Span.of(days.size) else fail :too_many_departures(days.size)
   columns = Span.of(stays.size) else fail :too_many_stays(stays.size)
@@ -122,6 +131,8 @@ fn Route.of(feed: Feed, permitted: Stay) -> Route fails RouteError {
     fail :conflicting_fares(date_of(day), date_of(day + feed.nights[at]))
   }
 
+  spec grid = Grid { first_day: days.least, shortest_stay: stays.least, rows, columns }
+  proof dates_are_real(feed, band, grid, prices)
   Route {
     first_day: days.least,
     shortest_stay: stays.least,
@@ -139,23 +150,71 @@ fn Route.of(feed: Feed, permitted: Stay) -> Route fails RouteError {
 //
 // It fails, and changes nothing, if what would then be on sale spans too many days.
 pub fn Route.apply(edit self, batch: [Fare], first_departure: Date? = none) fails RouteError {
+  claim never panics
+  claim terminates
+  claim @permitted == old @permitted
+  claim if succeeds {
+    every trip: Trip {
+      @sells(trip) == (old self).would_sell(batch, first_departure, trip)
+    }
+  }
+
+  // Nobody can book dates that the batch ends by selling out, or pay an older price for them.
+  claim if succeeds {
+    every at in 0..batch.size {
+      every trip: Trip {
+        if @sells(trip) and @permitted.allows(batch[at]) and batch[at].has_dates_of(trip) {
+          any later in at..batch.size { batch[later].is_for(trip) }
+        }
+      }
+    }
+  }
+
+  claim if fails { identical(self, old self) }
+  claim if fails error { error.is_true_after(self, batch, first_departure) }
+
   first_day = number_of(first_departure else Window {}.first)
   changes = latest_prices(batch, @permitted)
   var feed = @unchanged_fares(changes, first_day)
-  for (day, nights), price in changes {
-    if day >= first_day and price is some(amount) { feed.add(day, nights, amount) }
+  add_changes(changes, first_day, edit feed)
+  proof changed_feed_is_right(self, batch, first_departure, changes, first_day, feed)
+  route = Route.of(feed, @permitted)
+  proof route_sells_feed(route, feed)
+  self = route
+}
+
+// Two routes that sell the same trips give the same answers. So by the claims of `Route.new` and
+// `Route.apply`, a changed route answers just as one built from the latest fares does.
+pub proof fn same_trips_same_answers(a: Route, b: Route, query: Query, count: Size, after: Trip?) {
+  require every trip: Trip { a.sells(trip) == b.sells(trip) }
+  claim a.cheapest(query, count, after) == b.cheapest(query, count, after)
+  claim every out: Date {
+    every back: Date { a.price(out, back) == b.price(out, back) }
+  } by {
+    prices_agree(a, b, out, back, a.price(out, back), b.price(out, back))
   }
 
-  self = Route.of(feed, @permitted)
+  page_is_unique(
+    a,
+    query,
+    after,
+    count,
+    a.cheapest(query, count, after),
+    b.cheapest(query, count, after),
+  )
 }
 
 // New prices, by departure day and length of stay.
 type Changes = Map<(i32, i32), Price?>
 
 fn latest_prices(batch: [Fare], permitted: Stay) -> Changes {
+  claim are_latest(result, batch, permitted)
+
   var changes = Changes()
   changes.reserve(batch.size)
-  for fare in batch {
+  for at, fare in batch {
+    invariant are_latest(changes, batch[..at], permitted)
+
     day = number_of(fare.departs)
     stay = number_of(fare.returns) - day
     if permitted.shortest <= stay <= permitted.longest {
@@ -166,36 +225,115 @@ fn latest_prices(batch: [Fare], permitted: Stay) -> Changes {
   changes
 }
 
-// Reads back the trips on sale that leave from `first_day` on, and whose dates have no change.
-simd fn Route.unchanged_fares(self, changes: Changes, first_day: Int) -> Feed {
-  // Looking up each trip in `changes` would take as long as building the route.
-  var changed_strips = Set<(Int, Int)>()
-  changed_strips.reserve(changes.size)
-  for (day, nights), _ in changes {
-    changed_strips.add(((Int(day) - @first_day) / strip_size, Int(nights) - @shortest_stay))
+// Adds the trips that the changes put on sale, from `first_day` on.
+fn add_changes(changes: Changes, first_day: Int, edit feed: Feed) {
+  claim every entry: Entry {
+    feed.has(entry) == ((old feed).has(entry) or is_added(changes, first_day, entry))
   }
 
+  for (day, nights), change in changes {
+    invariant every entry: Entry {
+      feed.has(entry)
+        == ((old feed).has(entry)
+          or is_added(changes, first_day, entry) and not _rest.has((entry.day, entry.nights)))
+    }
+
+    if day >= first_day and change is some(price) { feed.add(Entry { day, nights, price }) }
+  }
+}
+
+// Reads back the trips on sale that leave from `first_day` on, and whose dates have no change.
+simd fn Route.unchanged_fares(self, changes: Changes, first_day: Int) -> Feed {
+  claim every entry: Entry { result.has(entry) == @keeps(changes, first_day, entry) }
+
+  // Looking up each trip in `changes` would take as long as building the route.
+  changed_strips = @strips_of(changes)
   var feed = Feed { days: [], nights: [], prices: [] }
   for tier in 0..Int(@rows).ceil_div(strip_size) {
+    invariant every entry: Entry {
+      feed.has(entry) == (@keeps(changes, first_day, entry) and @strip_for(entry).0 < tier)
+    }
+
     for column in 0..@columns {
-      codes = @layout.strip_at(Cell { row: tier * strip_size, column })
-      var on_sale = u64(masks.bitmask_x16(lane => codes[lane] < @prices.size))
-      has_changes = on_sale != 0 and changed_strips.has((tier, column))
-      while on_sale != 0 {
-        lane = masks.first_set_bit(on_sale)
-        on_sale = masks.clear_first_set_bit(on_sale)
-        (day, nights) = (i32(@first_day + tier * strip_size + lane), i32(@shortest_stay + column))
-        if day < first_day or has_changes and changes.has((day, nights)) { continue }
-        feed.add(day, nights, @prices.get(codes[lane]))
+      invariant every entry: Entry {
+        feed.has(entry)
+          == (@keeps(changes, first_day, entry) and @strip_for(entry) < (tier, Int(column)))
       }
+
+      @add_strip(tier, column, changes, changed_strips, first_day, edit feed)
     }
   }
 
   feed
 }
 
+// Returns the tier and the column of each change, which may be off the band.
+fn Route.strips_of(self, changes: Changes) -> Set<(Int, Int)> {
+  claim @has_strips(result, changes)
+
+  var strips = Set<(Int, Int)>()
+  strips.reserve(changes.size)
+  for (day, nights), _ in changes { strips.add(@strip_of(day, nights)) }
+  strips
+}
+
+fn Route.strip_of(self, day: i32, nights: i32) -> (Int, Int) {
+  ((Int(day) - @first_day).floor_div(strip_size), Int(nights) - @shortest_stay)
+}
+
+inline fn Route.add_strip(
+  self,
+  tier: Coordinate,
+  column: Coordinate,
+  changes: Changes,
+  changed_strips: Set<(Int, Int)>,
+  first_day: Int,
+  edit feed: Feed,
+) {
+  proved require tier * strip_size < @rows, column < @columns, @has_strips(changed_strips, changes)
+  claim every entry: Entry {
+    feed.has(entry)
+      == ((old feed).has(entry)
+        or @keeps(changes, first_day, entry) and @strip_for(entry) == (tier, column))
+  }
+
+  top = tier * strip_size
+  codes = @layout.strip_at(Cell { row: top, column })
+  var on_sale = u64(masks.bitmask_x16(lane => codes[lane] < @prices.size))
+  has_changes = on_sale != 0 and changed_strips.has((tier, column))
+  spec var next = 0
+  while on_sale != 0 {
+    invariant 0 <= next <= 16 and every lane in 0..64 {
+      has_bit(on_sale, lane) == (next <= lane < 16 and codes[lane] < @prices.size)
+    }
+
+    invariant has_changes == changed_strips.has((tier, column)) or on_sale == 0
+    invariant every entry: Entry {
+      feed.has(entry)
+        == ((old feed).has(entry)
+          or @keeps(changes, first_day, entry)
+            and @strip_for(entry) == (tier, column)
+            and entry.day < @first_day + top + next)
+    }
+
+    decreases 16 - next
+
+    lane = masks.first_set_bit(on_sale)
+    (day, nights) = (i32(@first_day + top + lane), i32(@shortest_stay + column))
+    if day >= first_day and not (has_changes and changes.has((day, nights))) {
+      feed.add(Entry { day, nights, price: @prices.get(codes[lane]) })
+    }
+
+    on_sale = masks.clear_first_set_bit(on_sale)
+    spec next = lane + 1
+  }
+}
+
 // Returns the codes of `cell`'s strip, from the top down.
 inline fn Layout.strip_at(self, cell: Cell) -> [u32; 16] {
+  proved require @band().stores(cell)
+  claim every lane in 0..16 { result[lane] == @band().code(in_strip(cell, lane)) }
+
   match self {
     :small(sheet) => sheet.strip_at(cell)
     :large(large) => large.band.strip_at(cell)
@@ -598,6 +736,50 @@ pub spec fn Fare.nights(self) -> Int { time.days_between(@departs, @returns) }
 pub spec fn Fare.is_for(self, trip: Trip) -> Bool {
   @departs == trip.departs and @returns == trip.returns and @price == trip.price
 }
+
+pub spec fn Fare.has_dates_of(self, trip: Trip) -> Bool {
+  @departs == trip.departs and @returns == trip.returns
+}
+
+// Whether a trip is on sale after a batch.
+pub spec fn Route.would_sell(self, batch: [Fare], first_departure: Date?, trip: Trip) -> Bool {
+  if first_departure is some(first) and trip.departs < first { return false }
+  fare = last_change(batch, @permitted, trip) else return @sells(trip)
+  fare.price == trip.price
+}
+
+// A batch's last fare for a trip's dates, if that stay is permitted.
+pub spec fn last_change(batch: [Fare], permitted: Stay, trip: Trip) -> Fare? {
+  claim every at in 0..batch.size {
+    if permitted.allows(batch[at]) and batch[at].has_dates_of(trip) {
+      result is some(fare)
+        and fare.has_dates_of(trip)
+        and any later in at..batch.size { batch[later] == fare }
+    }
+  }
+
+  last = batch.last() else return none
+  if permitted.allows(last) and last.has_dates_of(trip) { return last }
+  last_change(batch[..batch.size - 1], permitted, trip)
+}
+
+// Whether two of the trips that a batch would leave on sale are as far apart as an error says.
+pub spec fn RouteError.is_true_after(
+  self,
+  route: Route,
+  batch: [Fare],
+  first_departure: Date?,
+) -> Bool {
+  self is not :conflicting_fares(_, _) and any a: Trip {
+    any b: Trip {
+      route.would_sell(batch, first_departure, a)
+        and route.would_sell(batch, first_departure, b)
+        and @is_shown_by(a.fare(), b.fare())
+    }
+  }
+}
+
+spec fn Trip.fare(self) -> Fare { Fare { departs: @departs, returns: @returns, price: @price } }
 
 // Whether the permitted fares really have the fault that an error names.
 pub spec fn RouteError.is_true_of(self, fares: [Fare], permitted: Stay) -> Bool {

@@ -40,10 +40,26 @@ pub spec fn Feed.has_on_sale(self, values: [i32], value: Int) -> Bool {
   any at in 0..min(values.size, @prices.size) { @prices[at] != no_price and values[at] == value }
 }
 
-pub inline fn Feed.add(edit self, day: i32, nights: i32, price: Int) {
-  @days.push(day)
-  @nights.push(nights)
-  @prices.push(price)
+// One of a feed's fares.
+pub data Entry { day: i32, nights: i32, price: Int }
+
+pub spec fn Feed.entry(self, at: Int) -> Entry {
+  require 0 <= at < @prices.size
+
+  Entry { day: @days[at], nights: @nights[at], price: @prices[at] }
+}
+
+pub spec fn Feed.has(self, entry: Entry) -> Bool {
+  opaque
+  any at in 0..@prices.size { @entry(at) == entry }
+}
+
+pub inline fn Feed.add(edit self, entry: Entry) {
+  claim every other: Entry { @has(other) == ((old self).has(other) or other == entry) }
+
+  @days.push(entry.day)
+  @nights.push(entry.nights)
+  @prices.push(entry.price)
 }
 
 // Returns the extents of the departures and of the stays, among the fares on sale.

@@ -7,7 +7,7 @@ must only panic explicitly
 
 import masks { Lane16 }
 import cursor/low_bits as bits { number_at }
-import ./band { Band, strip_size }
+import ./band { Band, in_strip, strip_size }
 import ./fields
 import ./grid { Cell, Code, Key, cell_in, code_in }
 import ./lanes { Lanes, blank, lanes_of }
@@ -279,6 +279,9 @@ pub inline fn Sheet.strip_keys(self, tier: Tier, column: Column) -> Lanes {
 
 // Returns the codes of `cell`'s strip, from the top down.
 pub inline fn Sheet.strip_at(self, cell: Cell) -> Lanes {
+  proved require @band.stores(cell)
+  claim every lane in 0..16 { result[lane] == @band.code(in_strip(cell, lane)) }
+
   keys = @strip_keys(cell.row / strip_size, cell.column)
   lanes_of(row => @code_of(keys[lane_of(Cell { row, column: cell.column })]))
 }

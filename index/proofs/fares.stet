@@ -286,39 +286,42 @@ spec fn is_feed_of(feed: Feed, fares: [Fare], permitted: Stay) -> Bool {
     }
 }
 
-proof fn extents_are_real(fares: [Fare], permitted: Stay, feed: Feed, days: Extent, stays: Extent) {
-  require is_feed_of(feed, fares, permitted),
-    feed.has_extent(feed.days, days),
-    feed.has_extent(feed.nights, stays)
-  claim if days.size > max_span {
-    RouteError.too_many_departures(days.size).is_true_of(fares, permitted)
-  }
+// Whether a departure and a stay could be a trip's.
+spec fn are_real(day: Int, nights: Int) -> Bool {
+  nights >= 0 and is_day(day) and is_day(day + nights)
+}
 
-  claim if stays.size > max_span {
-    RouteError.too_many_stays(stays.size).is_true_of(fares, permitted)
-  }
-
-  claim stays.least >= 0
-  claim every row in 0..feed.prices.size {
-    feed.prices[row] >= no_price
-      and is_day(feed.days[row])
-      and is_day(feed.days[row] + feed.nights[row])
+spec fn is_real(feed: Feed) -> Bool {
+  every row in 0..feed.prices.size {
+    feed.prices[row] >= no_price and are_real(feed.days[row], feed.nights[row])
   }
 }
 
-proof fn conflict_is_real(fares: [Fare], permitted: Stay, feed: Feed, at: Int) {
-  require is_feed_of(feed, fares, permitted), 0 <= at < feed.prices.size
-  require any other in 0..feed.prices.size {
-    feed.has_same_dates(at, other) and feed.prices[at] < feed.prices[other]
+// It's `is_true_of`, for a feed.
+spec fn RouteError.is_fault_in(self, feed: Feed) -> Bool {
+  any a in 0..feed.prices.size {
+    any b in 0..feed.prices.size { @is_fault_of(feed.entry(a), feed.entry(b)) }
   }
+}
 
-  claim every out: Date {
-    every back: Date {
-      if out.day_number() == feed.days[at]
-          and back.day_number() == feed.days[at] + feed.nights[at] {
-        RouteError.conflicting_fares(out, back).is_true_of(fares, permitted)
-      }
-    }
+spec fn RouteError.is_fault_of(self, a: Entry, b: Entry) -> Bool {
+  are_on_sale = a.price != no_price and b.price != no_price
+  match self {
+    :conflicting_fares(out, back) => a.day == out.day_number()
+      and a.day + a.nights == back.day_number()
+      and (b.day, b.nights) == (a.day, a.nights)
+      and a.price != b.price
+    :too_many_departures(days) => are_on_sale and days > max_span and days == b.day - a.day + 1
+    :too_many_stays(lengths) =>
+      are_on_sale and lengths > max_span and lengths == b.nights - a.nights + 1
+  }
+}
+
+proof fn faults_are_real(fares: [Fare], permitted: Stay, feed: Feed) {
+  require is_feed_of(feed, fares, permitted)
+  claim is_real(feed)
+  claim every error: RouteError {
+    if error.is_fault_in(feed) { error.is_true_of(fares, permitted) }
   }
 }
 
@@ -369,21 +372,17 @@ spec fn has_feed(band: Band, grid: Grid, feed: Feed, prices: [Natural]) -> Bool 
     }
 }
 
-proof fn dates_are_real(
-  fares: [Fare],
-  permitted: Stay,
-  feed: Feed,
-  band: Band,
-  grid: Grid,
-  prices: [Natural],
-) {
-  require is_feed_of(feed, fares, permitted), has_feed(band, grid, feed, prices)
+spec fn Route.is_of(self, feed: Feed) -> Bool {
+  has_feed(@layout.band(), @grid(), feed, @prices.prices)
+}
+
+proof fn dates_are_real(feed: Feed, band: Band, grid: Grid, prices: [Natural]) {
+  require is_real(feed), has_feed(band, grid, feed, prices)
   claim has_real_dates(band, grid.first_day, grid.shortest_stay)
 }
 
 proof fn route_has_fares(fares: [Fare], permitted: Stay, feed: Feed, route: Route) {
-  require is_feed_of(feed, fares, permitted),
-    has_feed(route.layout.band(), route.grid(), feed, route.prices.prices)
+  require is_feed_of(feed, fares, permitted), route.is_of(feed)
   claim every fare in fares {
     if permitted.allows(fare) { route.agrees_with(fare) }
   }
