@@ -2,14 +2,15 @@
 
 pub module
 
-part index/proofs/batch, index/proofs/fares
+part index/proofs/batch, index/proofs/fares, index/proofs/page
 
 must not panic
 
+import codec
 import masks
 import time { Date }
 import ./index/band { Band, Grid, in_strip, strip_size }
-import ./index/bookmark { Bookmark, Pair, pair_of }
+import ./index/bookmark { Bookmark, Pair, pair_of, pairs_differ, spellings_differ }
 import ./index/calendar { Stretch, date_of, number_of }
 import ./index/feed { Entry, Extent, Feed }
 import ./index/grid { Cell, Coordinate, Key, Span, cell_in, code_in, key_of, max_span }
@@ -432,18 +433,82 @@ pub proof fn pages_join(route: Route, query: Query, after: Trip?, count: Size, m
 // differ from one page to the next.
 pub fn Route.page(self, query: Query, count: Size, bookmark: Str? = none) -> Page
     fails InvalidBookmark {
+  claim never panics
+  claim terminates
+  claim fails == (bookmark is some(text) and not is_bookmark(text))
+  claim if succeeds { result.trips.size <= count and is_in_order(result.trips) }
+
+  // No dates are shown twice.
+  claim if succeeds {
+    every trip in result.trips {
+      query.allows(trip) and @sells(trip) and not was_shown(bookmark, trip)
+    }
+  }
+
+  claim if succeeds {
+    every at, trip in result.trips {
+      every earlier in 0..at { not have_same_dates(result.trips[earlier], trip) }
+    }
+  }
+
+  // An unseen trip is only left off a page that's full of better ones.
+  claim if succeeds {
+    every trip: Trip {
+      if query.allows(trip)
+          and @sells(trip)
+          and not was_shown(bookmark, trip)
+          and not result.trips.has(trip) {
+        result.trips.size == count and every better in result.trips { comes_before(better, trip) }
+      }
+    }
+  }
+
+  // The new bookmark has the old one's dates and this page's, and no others.
+  claim if succeeds {
+    is_bookmark(result.bookmark) and every trip: Trip {
+      has_shown(result.bookmark, trip)
+        == (was_shown(bookmark, trip) or any other in result.trips { have_same_dates(other, trip) })
+    }
+  }
+
+  claim if succeeds { codec.is_alphanumeric_or(result.bookmark, "-_") }
+
   var shown = Bookmark.new()
   if bookmark is some(text) { shown = Bookmark.parse(text) else fail InvalidBookmark {} }
 
+  prove every trip: Trip { was_shown(bookmark, trip) == shown.pairs.has(trip.pair()) } by {
+    if bookmark is some(text) { text_has_pairs(text, shown) }
+  }
+
   trips = @cheapest_unseen(query, count, shown)
   shown.add(trips.map(trip => trip.pair()))
+  proof text_has_pairs(shown.spelling(), shown)
   Page { trips, bookmark: shown.text() }
 }
 
 fn Route.cheapest_unseen(self, query: Query, count: Size, shown: Bookmark) -> List<Trip> {
+  claim result.size <= count and is_in_order(result)
+  claim every trip in result { @is_unseen(query, shown, trip) }
+  claim every trip: Trip {
+    if @is_unseen(query, shown, trip) and not result.has(trip) {
+      result.size == count and every better in result { comes_before(better, trip) }
+    }
+  }
+
   // Each pair that was shown rules out one trip at most. A count of 2^56 already means all of them.
   var trips = @cheapest(query, min(count + shown.pairs.size, 1 << 56))
+  spec best = trips
+  proof few_were_shown(self, trips, shown)
   trips.retain(trip => not shown.has(trip.pair()))
+  prove trips == best.filter(trip => not shown.pairs.has(trip.pair()))
+  prove trips.size >= best.size - shown.pairs.size and best.size < 1 << 56
+  prove is_in_order(trips)
+  prove every trip: Trip {
+    if @is_unseen(query, shown, trip) and not trips.has(trip) {
+      trips.size >= count and every better in trips { comes_before(better, trip) }
+    }
+  }
+
   trips.truncate(count)
   trips
 }
@@ -830,6 +895,27 @@ pub spec fn is_in_order(trips: [Trip]) -> Bool {
   every at in 0..trips.size {
     every earlier in 0..at { comes_before(trips[earlier], trips[at]) }
   }
+}
+
+// Whether a text is what some page could give as its bookmark.
+pub spec fn is_bookmark(text: [u8]) -> Bool {
+  any bookmark: Bookmark { text == bookmark.spelling() }
+}
+
+// Whether a bookmark has a trip's dates. The claims of `Route.page` say when that is.
+pub spec fn has_shown(text: [u8], trip: Trip) -> Bool {
+  opaque
+  any bookmark: Bookmark {
+    text == bookmark.spelling() and bookmark.pairs.has(trip.pair())
+  }
+}
+
+pub spec fn was_shown(bookmark: Str?, trip: Trip) -> Bool {
+  bookmark is some(text) and has_shown(text, trip)
+}
+
+pub spec fn have_same_dates(a: Trip, b: Trip) -> Bool {
+  a.departs == b.departs and a.returns == b.returns
 }
 
 // Whether a search has yet to give a trip. The claim of `Route.search` says which those are at
