@@ -111,7 +111,6 @@ pub fn Route.new(fares: [Fare], permitted: Stay = Stay {}) -> Route fails RouteE
   claim if fails error { error.is_true_of(fares, permitted) }
 
   feed = permitted_fares(fares, permitted)
-  proof faults_are_real(fares, permitted, feed)
   route = Route.of(feed, permitted)
   proof route_has_fares(fares, permitted, feed, route)
   route
@@ -251,10 +250,6 @@ simd fn Route.unchanged_fares(self, changes: Changes, first_day: Int) -> Feed {
   changed_strips = @strips_of(changes)
   var feed = Feed { days: [], nights: [], prices: [] }
   for tier in 0..Int(@rows).ceil_div(strip_size) {
-    invariant every entry: Entry {
-      feed.has(entry) == (@keeps(changes, first_day, entry) and @strip_for(entry).0 < tier)
-    }
-
     for column in 0..@columns {
       invariant every entry: Entry {
         feed.has(entry)

@@ -97,7 +97,6 @@ fn read_pairs(bytes: [u8]) -> Bookmark? {
   var at = 0, pairs = List<Pair>(), least = 0
   count = try Size.of(try leb128.read(bytes, edit at))
   for done in 0..count {
-    invariant 0 <= at <= bytes.size and pairs.size == done
     invariant are_rising(pairs) and least == least_after(pairs)
     invariant every bookmark: Bookmark {
       if bytes == bookmark.bytes() {

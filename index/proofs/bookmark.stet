@@ -42,9 +42,6 @@ pub proof fn spellings_differ(a: Bookmark, b: Bookmark) {
 proof fn numbers_differ(a: Size, after_a: [u8], b: Size, after_b: [u8]) {
   require leb128.encoding(a) + after_a == leb128.encoding(b) + after_b
   claim a == b and after_a == after_b
-
-  leb128.reads_back(leb128.encoding(a) + after_a, u64(a))
-  leb128.reads_back(leb128.encoding(b) + after_b, u64(b))
 }
 
 proof fn gaps_differ(a: [Pair], after_a: [u8], b: [Pair], after_b: [u8], least: Size) {

@@ -317,14 +317,6 @@ spec fn RouteError.is_fault_of(self, a: Entry, b: Entry) -> Bool {
   }
 }
 
-proof fn faults_are_real(fares: [Fare], permitted: Stay, feed: Feed) {
-  require is_feed_of(feed, fares, permitted)
-  claim is_real(feed)
-  claim every error: RouteError {
-    if error.is_fault_in(feed) { error.is_true_of(fares, permitted) }
-  }
-}
-
 // Each price needs a cell of its own, unless two fares disagree.
 proof fn prices_fit_cells(feed: Feed, grid: Grid) {
   require not feed.has_conflict()

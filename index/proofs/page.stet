@@ -32,5 +32,4 @@ proof fn few_were_shown(route: Route, trips: [Trip], shown: Bookmark) {
   }
 
   pigeonhole(repeats, trip => trip.pair(), shown.pairs)
-  prove trips.count(trip => not shown.pairs.has(trip.pair())) + repeats.size == trips.size
 }
