@@ -36,3 +36,5 @@ None.
 - A bookmark has only ASCII letters, digits, `-` and `_`. It works any number of times, in another process, and on a changed or rebuilt route.
 - For a hundred trips from a year's route, a bookmark has at most 600 characters, and each of the first ten pages of ten takes only microseconds.
 - Text that isn't a bookmark is refused with an error, as is empty text or a bookmark that's been cut short. No text causes a panic.
+- A bookmark holds only dates, so one from another route is accepted, and leaves those dates out.
+- A bookmark that has been given out stays readable in later releases.

@@ -1,6 +1,6 @@
 # fares
 
-Finds the cheapest round trips within a departure window, a return window and a length of stay. It's a Stet package. A year of one route's fares, with stays of up to 30 nights, takes about 10 to 30 KB, depending on how many prices it has, and finding the best ten takes under a microsecond.
+Finds the cheapest round trips within a departure window, a return window and a length of stay. Prices can change while travelers are paging. It's a Stet package. A year of one route's fares, with stays of up to 30 nights, takes about 10 to 30 KB, depending on how many prices it has, and finding the best ten takes under a microsecond.
 
 Add it with `stet add PATH_TO_THIS_FOLDER travel/fares`, and then:
 
@@ -19,27 +19,49 @@ fn main() {
     Fare { departs: april(9), returns: april(16), price: 31_900 },
   ]
 
-  route = Route.new(feed, permitted: Stay { shortest: 2, longest: 30 })
+  var route = Route.new(feed, permitted: Stay { shortest: 2, longest: 30 })
   month = Window { first: april(1), last: april(30) }
   query = Query { departs: month, returns: month, stay: Stay { shortest: 7, longest: 14 } }
 
-  best = route.cheapest(query, 2)  // April 6 to 20, and then April 1 to 8
-  more = route.cheapest(query, 2, after: best.last())  // April 9 to 16
-  for trip in best + more { Console.print("{trip.departs} to {trip.returns}: {trip.price}") }
+  first = route.page(query, 2)  // April 6 to 20, and then April 1 to 8
+  Console.print("/trips?bookmark={first.bookmark}")
+
+  // A trip that was shown goes up in price, and one that was sold out is back as the cheapest.
+  route.apply([
+    Fare { departs: april(6), returns: april(20), price: 33_000 },
+    Fare { departs: april(3), returns: april(12), price: 9900 },
+  ])
+
+  second = route.page(query, 2, first.bookmark)  // April 3 to 12, and then April 9 to 16
+  for trip in first.trips + second.trips {
+    Console.print("{trip.departs} to {trip.returns}: {trip.price}")
+  }
 }
 ```
 
 | Call | What it does |
 |-|-|
 | `Route.new(fares, permitted)` | Indexes the fares whose stay is permitted, and leaves out the others. Dates with no fare are sold out. It fails if two fares for the same dates disagree, or if the departures or the stays on sale span more than 16,000 days. |
+| `route.apply(batch, first_departure)` | Takes a list of fares, oldest first. Each replaces what the route has for its dates, so it can reprice a trip, sell it out or add it. The later of two wins, and stays that weren't permitted are left out. If `first_departure` is given, trips that leave before it are dropped, including the batch's own. It fails, and changes nothing, if what would be on sale spans more than 16,000 days. |
+| `route.page(query, count, bookmark)` | Returns a Page, with `trips` and a new `bookmark`. The trips are the best that fit now, apart from all the dates on the pages that led to the bookmark. Leave it out, or pass none, for the first page. A short page means that nothing else fits now, and an empty page's bookmark keeps the place. It fails with InvalidBookmark for any other text, even empty text. |
 | `route.cheapest(query, count, after)` | Returns the best trips, by price, then departure, then return. A short page is the last. `after` is the last trip already shown, so a server needn't remember anything between requests. If it's left out or none, you get the first page. An empty page's `last()` is none, so stop there, or you'll start again. |
 | `route.search(query, after)` | Returns a Search, which gives the same trips through `more(count)`, `next()` or a `for` loop. To go through many pages, keep a Search, since a page by `after` costs more the deeper it is (see Speed). |
 | `route.price(departs, returns)` | Returns one trip's price, or none. |
+| `route.permitted` | Is the stays that the route was built to permit. |
 | `route.byte_size()` | Returns the memory that the route's lists hold. |
 
-Windows and stays include both ends, and any limit that's left out of a Query is open. Prices are whole numbers of the currency's smallest unit. A route never changes, so build a new one when its prices do. demo/main.stet is a longer example.
+Windows and stays include both ends, and any limit that's left out of a Query is open. Prices are whole numbers of the currency's smallest unit. demo/main.stet is a longer example, which pages by `after`.
 
 Pass `permitted` if a feed may have mistyped dates. A route takes memory for every departure and stay between its extremes, so two stray fares 40 years out can turn 30 KB into 480 MB. With stays of up to 30 nights, they make it 1 MB.
+
+## Which way to page
+| Use | When | What it costs |
+|-|-|-|
+| `page`, with a bookmark | Prices or the query may change between pages, as on a live site. No dates are shown twice, and no better trip is passed over. | The bookmark grows by about 5 characters for each trip shown, and a page takes about 0.05 µs more for each. |
+| `cheapest`, with `after` | You only want the first page, or prices stay the same. If they change, a repriced trip can be missed or shown again. | The link only needs one trip. Early pages are the fastest, but deep ones on a large band are slow. |
+| A kept Search | One process goes through many pages of a route that doesn't change meanwhile, as for an export. | It's the fastest way to reach the end. |
+
+A bookmark has only ASCII letters, digits, `-` and `_`, and at most 600 of them for a hundred trips from a year's route. It holds the dates themselves, so it works any number of times, in any process, and on a changed or rebuilt route. It isn't secret or signed, and doesn't say which route it's from, so start with none when the traveler picks another route.
 
 ## How it works
 - **The band** has a row for each departure and a column for each stay. A cell holds its price's position in the route's sorted price list. Memory goes by the band's area, including its sold-out cells.
@@ -47,10 +69,12 @@ Pass `permitted` if a feed may have mistyped dates. A route takes memory for eve
 - **A band of up to 512 departures by 128 stays is a sheet** (index/sheet.stet). Its codes take only as many bits as they need, and a table records where the minimum lies in each strip of 16 departures, and how low it is, in 1 bit per cell, or 1.5 from 4,096 prices up.
 - **A search of a sheet** (index/sieve.stet) gets a bound from those minima, reads the strips that are within it, and picks their best 16 with vector instructions. If its departures times its stays are under 512, and its strips are at most a quarter of the route's, it reads all of those, which is quicker.
 - **A larger band** (index/band.stet) has codes of 1, 2 or 4 bytes, and tables of minima at three levels (index/minima.stet). Its search (index/walk.stet) takes those minima from the cheapest up, and reads a strip only once its minimum has come up.
+- **A batch** reads the route's fares back from its band, and indexes them again with the changes. So a changed route is just what building gives, and a batch costs about the same for one change as for a hundred. Send changes together.
+- **A bookmark** (index/bookmark.stet) lists the pairs of dates that were shown, with a checksum. A page searches for that many more trips than it needs, and leaves those out.
 - **The proofs' lemmas** are in index/proofs/ and index/fields.stet. None of that is compiled.
 
 ## Speed
-bench/ has three programs. Run one as in `stet build bench/load.stet -o tmp/load && tmp/load`. These times are from one core of a cloud AMD EPYC with AVX-512. With only AVX2, searching takes about a fifth longer.
+bench/ has four programs. Run one as in `stet build bench/load.stet -o tmp/load && tmp/load`. These times are from one core of a cloud AMD EPYC with AVX-512. With only AVX2, searching takes about a fifth longer.
 
 **load.stet** is a booking site's traffic. It builds 5,000 routes of 9,900 fares in 0.34 s, at 18 KB each. Then it runs 2 million searches on random routes, which show 4.3 million pages of ten, in 1.8 s. About half of that is spent waiting for memory. It peaks at 93 MB.
 
@@ -69,6 +93,15 @@ Building a route takes about 60 µs for a year of 31 stays (11,315 fares), and 0
 
 **unusual.stet** times tiny, huge, shuffled and tied routes, and searches that go on to the end.
 
+**changes.stet** times batches, and pages of ten by bookmark, on a year's route.
+
+| Route | Building | 100 changes | Page 1 | Page 10 | Page 100 |
+|-|-:|-:|-:|-:|-:|
+| 31 stays, 500 prices | 56 µs | 84 µs | 0.5 µs | 6 µs | 64 µs |
+| 31 stays, one trip in ten on sale | 11 µs | 22 µs | 0.8 µs | 6 µs | 39 µs |
+| 2 stays | 5 µs | 10 µs | 0.5 µs | 5 µs | 24 µs |
+| 365 stays | 0.75 ms | 1.0 ms | 0.8 µs | 9 µs | 79 µs |
+
 **Later pages.** A page by `after` reads again the strips of the trips before it. Here's what a page of ten costs, with random prices and no limits on the query.
 
 | Route | First page | After 100 trips | From halfway | Every page, by `after` | All, from one Search |
@@ -77,20 +110,24 @@ Building a route takes about 60 µs for a year of 31 stays (11,315 fares), and 0
 | 365 days by 365 stays (a larger band) | 0.6 µs | 5 µs | 570 µs | 7 s | 11 ms |
 
 ## What's proved, and what's tested
-**Proved,** for every feed and query, on sheets and on larger bands. The claims are in fares.stet.
+**Proved,** for every feed, batch, query and text, on sheets and on larger bands. The claims are in fares.stet.
 - A route sells each permitted fare at the price that it was given, and nothing else. So a sold-out trip never appears.
 - Every trip fits both windows and the length of stay.
 - Trips come in exact order: by price, then departure, then return.
 - A page has the best trips. One that fits, and comes after `after`, is only left off a page that's full of better ones. So a short page is the last.
-- Asking for more never skips or repeats a trip. A page and the one after it are just what one longer page would be, and a Search gives each trip once, in order, until none is left.
+- On a route that doesn't change, asking for more never skips or repeats a trip. A page and the one after it are just what one longer page would be, and a Search gives each trip once, in order, until none is left.
 - `Route.new` refuses a feed in which two permitted fares for the same dates disagree. When it refuses one, the fault that it names is really there.
-- Building and searching always end, and nothing in the package panics.
+- After a batch, a route sells just the latest permitted fares, from the first departure on. Routes that sell the same trips give the same answers to `cheapest` and `price`, so a changed route answers as a fresh one does.
+- A refused batch changes nothing. A batch is only refused if the trips that it would leave on sale really span over 16,000 days.
+- A page by bookmark has the best trips that fit now and weren't shown, in order, and never the same dates twice. Its new bookmark reads back, on any route, as just the old one's dates and the page's own. So however prices change, no dates come again and no better unseen trip is passed over.
+- A bookmark has only letters, digits, `-` and `_`. Every bookmark is accepted. That other text is refused is checked on every call, by writing out again what was read.
+- Building, changing and searching always end, and nothing in the package panics.
 
 **Where the proofs stop.**
-- Paging is proved for one route. If it's rebuilt between pages, each page is right for its own route, but a trip whose price moved can be missed or shown again.
+- Paging by `after` is proved for one route. If it's changed or rebuilt between pages, each page is right for its own route, but a trip whose price moved can be missed or shown again.
 - Running out of memory isn't covered.
 - A release of a program that says `must not panic` refuses calls of this package, since that check doesn't use the package's claims. Write `claim never panics` on the function that calls it, which does.
 - `stet add` reports a loop that may not end, in `Walk.next`, since its quick check doesn't use claims. `stet prove` shows that it ends.
-- The proofs take std's dates, sorts and heap as given, and the compiler too. test/vectors.stet compares the built program's vector code with a plain sort.
+- The proofs take std's dates, sorts, heap, maps, base64 and varints as given, and the compiler too. test/vectors.stet compares the built program's vector code with a plain sort.
 
-**Only tested:** that a search leaves most prices unread. Tests limit what the first page reads for a year, a season, a month, short stays, three days either way and a sale with many ties, in both layouts, and for a small route. A route with only a month or two of departures may still be mostly read (NOTES.md). No test limits a later page, which reads more. Memory sizes and the wording of errors are only tested too. The tests also compare searches with a plain filter and sort.
+**Only tested:** that a search leaves most prices unread. Tests limit what the first page reads for a year, a season, a month, short stays, three days either way and a sale with many ties, in both layouts, and for a small route. A route with only a month or two of departures may still be mostly read (NOTES.md). No test limits a later page, which reads more. Memory sizes, including a changed route's, and the wording of errors are only tested too. So are a bookmark's length, that one which is cut short or mistyped isn't another bookmark, and that a refused batch has the very error that building gives. Speed is only measured, by bench/. The tests also compare searches, batches and pages with a plain filter and sort.
