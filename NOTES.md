@@ -11,6 +11,8 @@ None.
 5. A search for the best few leaves most of the route's prices unread. A short route is excused (see below).
 6. After any batches, a route gives just the answers of one built afresh from the latest fares, and a refused batch changes nothing.
 7. Paging by bookmark never shows me the same dates twice, and never passes over a better trip that I haven't seen, however prices change between pages.
+8. Every trip that I'm shown leaves and comes back on the days of the week that I asked for.
+9. Naming a day of the week only takes away the trips on other days. I get all the rest, in the same order.
 
 ## Other rules
 - A length of stay is counted in nights: the return date minus the departure date. A day trip has 0.
@@ -22,6 +24,13 @@ None.
 - Fares with far-off dates are kept, as long as the departures and the stays on sale each span at most 16,000 days.
 - Paging with `after` on a changed or rebuilt route goes on from that trip's price and dates. So a trip whose price moved across that point in between can be missed or shown again.
 - Deep paging with `after` may be slow. On a band of over 512 departures or 128 stays, the time to page to the end grows with the square of the trips.
+
+### Days of the week
+- A query can name one day for the departure, one for the return, or both. One that's left out means any day.
+- The windows and the length of stay still apply, so Friday to Sunday can be 2 nights, or 9, or 16. The same day for both allows a day trip, or a whole number of weeks.
+- Days that can't be met within the windows or the stay match nothing, and aren't an error.
+- The trip that a page comes after needn't be on the named days. With a bookmark, the days may differ between pages.
+- Days of the week cost a route no memory, and cost a query that names none no time.
 
 ### Batches
 - A batch's fares come oldest first. Each replaces what the route has for its dates, even beyond the departures and stays on sale so far, and the later of two wins.
