@@ -14,7 +14,7 @@ import ./index/bookmark { Bookmark, Pair, pair_of, pairs_differ, spellings_diffe
 import ./index/calendar { Stretch, date_of, number_of }
 import ./index/feed { Entry, Extent, Feed }
 import ./index/grid { Cell, Coordinate, Key, Span, cell_in, code_in, key_of, max_span }
-import ./index/minima { Minima }
+import ./index/layout { LargeBand, Layout, layout_of }
 import ./index/prices { Natural, PriceList, is_rising }
 import ./index/ranking { are_among, has_more_than, no_price, rank }
 import ./index/region { Interval, Region }
@@ -81,11 +81,6 @@ pub type Route {
   claim @shortest_stay >= 0 and @rows == @layout.band().rows and @columns == @layout.band().columns
   claim @prices.size == @layout.band().sold_out and @layout.is_valid()
   claim has_real_dates(@layout.band(), @first_day, @shortest_stay)
-
-// A band that's too large for a sheet is slower to search, and needs tables at several levels.
-type Layout = small(Sheet) | large(Box<LargeBand>)
-
-data LargeBand { band: Band, minima: Minima }
 
 // Keeps the fares whose stay is permitted, which may come in any order. Dates that have no fare are
 // sold out. It fails if two fares that it would keep have the same dates and different prices.
@@ -325,17 +320,6 @@ inline fn Route.add_strip(
   }
 }
 
-// Returns the codes of `cell`'s strip, from the top down.
-inline fn Layout.strip_at(self, cell: Cell) -> [u32; 16] {
-  proved require @band().stores(cell)
-  claim every lane in 0..16 { result[lane] == @band().code(in_strip(cell, lane)) }
-
-  match self {
-    :small(sheet) => sheet.strip_at(cell)
-    :large(large) => large.band.strip_at(cell)
-  }
-}
-
 // Returns a feed's distinct prices and a band of their codes, or none if two fares disagree.
 inline fn encode(feed: Feed, days: Extent, stays: Extent) -> (List<Natural>, Band)? {
   proved require days.size <= max_span, feed.has_extent(feed.days, days)
@@ -362,13 +346,6 @@ inline fn encode(feed: Feed, days: Extent, stays: Extent) -> (List<Natural>, Ban
 
   band = try Band.new(feed, ranks, prices.size, days.least, stays.least, days.size, stays.size)
   (prices, band)
-}
-
-fn layout_of(take band: Band) -> Layout {
-  claim identical(result.band(), band) and result.is_valid()
-
-  if Sheet.of(band) is some(sheet) { return :small(sheet) }
-  :large(Box.of(LargeBand { minima: Minima.of(band), band }))
 }
 
 // Returns none if the trip is sold out, or its stay isn't permitted.
@@ -687,11 +664,7 @@ fn Route.code_at(self, row: Int, column: Int) -> u32? {
   claim result == @code_for(row, column)
 
   if not (0 <= row < @rows and 0 <= column < @columns) { return none }
-  code = match @layout {
-    :small(sheet) => sheet.code_at(Cell { row, column })
-    :large(large) => u32(large.band.code_at(Cell { row, column }))
-  }
-
+  code = @layout.code_at(Cell { row, column })
   if code == @prices.size { none } else { code }
 }
 

@@ -2,17 +2,6 @@
 
 part of fares
 
-spec fn Layout.band(self) -> Band {
-  match self {
-    :small(sheet) => sheet.band
-    :large(large) => large.band
-  }
-}
-
-spec fn Layout.is_valid(self) -> Bool {
-  if self is :large(large) { large.minima.is_for(large.band) } else { true }
-}
-
 spec fn is_day(number: Int) -> Bool { -719_528 <= number <= 2_932_896 }
 
 // Whether each cell on sale is on the band, and within the calendar.
