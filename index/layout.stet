@@ -2,10 +2,10 @@
 
 must only panic explicitly
 
-import ./band { Band, in_strip }
-import ./grid { Cell }
+import ./band { Band, in_strip, strip_size }
+import ./grid { Cell, Code, Key, key_of }
 import ./minima { Minima }
-import ./sheet { Sheet }
+import ./sheet { Sheet, cell_of }
 
 // A band that's too large for a sheet is slower to search, and needs tables at several levels.
 pub type Layout = small(Sheet) | large(Box<LargeBand>)
@@ -30,6 +30,15 @@ pub fn layout_of(take band: Band) -> Layout {
   :large(Box.of(LargeBand { minima: Minima.of(band), band }))
 }
 
+pub inline fn Layout.sold_out(self) -> Code {
+  claim result == @band().sold_out
+
+  match self {
+    :small(sheet) => sheet.sold_out
+    :large(large) => large.band.sold_out
+  }
+}
+
 pub inline fn Layout.code_at(self, cell: Cell) -> u32 {
   proved require @band().stores(cell)
   claim result == @band().code(cell)
@@ -48,5 +57,19 @@ pub inline fn Layout.strip_at(self, cell: Cell) -> [u32; 16] {
   match self {
     :small(sheet) => sheet.strip_at(cell)
     :large(large) => large.band.strip_at(cell)
+  }
+}
+
+// A block is 16 strips side by side, and so is square.
+pub const block_side = strip_size
+
+// Returns the least key of the block that starts at `corner`, which may be a sold-out cell's.
+pub inline fn Layout.least_in_block(self, corner: Cell) -> Key {
+  match self {
+    :small(sheet) => {
+      key = sheet.least_in_group(corner.row / strip_size, corner.column)
+      key_of(sheet.code_of(key), cell_of(key))
+    }
+    :large(large) => large.minima.least_in_block(large.band, 0, corner)
   }
 }

@@ -171,9 +171,14 @@ inline fn Minima.least_in_part(self, band: Band, level: Level, corner: Cell) -> 
     return band.least_in_strip(corner, Interval { low: 0, high: band.rows - 1 }, 0) else never
   }
 
-  proof first_is_least(self, band, level - 1, corner)
-  cell = cell_at(@table_for(level - 1, corner, proof_only(band))[0], corner)
-  prove cell == @entry(level - 1, corner, 0) by { entry_is_at(self, level - 1, corner, 0) }
+  @least_in_block(band, level - 1, corner)
+}
+
+// Returns the least key of the block that starts at `corner`.
+pub inline fn Minima.least_in_block(self, band: Band, level: Level, corner: Cell) -> Key {
+  proof first_is_least(self, band, level, corner)
+  cell = cell_at(@table_for(level, corner, proof_only(band))[0], corner)
+  prove cell == @entry(level, corner, 0) by { entry_is_at(self, level, corner, 0) }
   key_of(band.code_at(cell), cell)
 }
 

@@ -34,7 +34,7 @@ pub type Sheet {
   pub readonly band: ProofOnly<Band>,  // The band that it was made from.
   columns: Columns,
   width: Width,
-  sold_out: u16,
+  pub readonly sold_out: u16,
   codes: List<u8>,
 
   // The highest 12 bits of each strip's least ShortKey, and then that cell's row in the strip.
@@ -322,6 +322,17 @@ pub inline fn Sheet.least_keys(self, tier: Tier, left: Column) -> Lanes {
   }
 
   keys
+}
+
+// Returns the least key of up to 16 strips side by side.
+pub inline fn Sheet.least_in_group(self, tier: Tier, left: Column) -> ShortKey {
+  keys = @least_keys(tier, left)
+  var least = blank
+  for lane in 0..16 {
+    least = min(least, if left + lane < @columns { keys[lane] } else { blank })
+  }
+
+  least
 }
 
 // `place` is for the strip's first cell.

@@ -1,0 +1,90 @@
+import random
+import ./days { Phase }
+import ./layout { layout_of }
+import ./region { Interval }
+import ./samples { Prices, band_of, band_with_prices }
+
+const all = Interval { low: 0, high: 999 }
+
+// The first is a sheet, and the others are too large for one.
+fn some_shape() -> (Int, Int) { each((365, 60), (700, 30), (365, 130)) }
+
+// Returns the first `count` keys, and how many codes were read to find them.
+fn best(band: Band, region: Region, days: Days, count: Int, floor: Key = 0) -> (List<Key>, Int) {
+  layout = layout_of(band)
+  var comb = Comb.start(layout, region, days, floor), keys = List<Key>()
+  while keys.size < count and comb.next(layout) is some(key) { keys.push(key) }
+  (keys, comb.codes_read)
+}
+
+fn whole(band: Band) -> Region {
+  Region.of(band.rows, band.columns, all, all, all) else panic("the band has cells")
+}
+
+test "a comb gives the keys that a plain scan finds" (seed: u32, out: Phase?, back: Phase?) {
+  days = Days.of(out, back) else return
+  var rng = random.new(seed)
+  (rows, columns) = each((40, 35), (20, 130))
+  band = band_of(rows, columns, (_, _) => if rng.chance(0.8) { rng.below(9) } else { none })
+  region = try Region.of(
+    rows,
+    columns,
+    Interval { low: rng.below(8), high: rows - rng.below(8) },
+    Interval { low: rng.below(17), high: columns - rng.below(17) },
+    Interval { low: rng.below(30), high: rows + columns - rng.below(30) },
+  )
+
+  floor = key_of(rng.below(3), Cell { row: rng.below(rows), column: rng.below(columns) })
+  var keys = List<Key>()
+  for row in 0..rows {
+    for column in 0..columns {
+      cell = Cell { row, column }
+      is_on_days = (out is none or out == row % 7) and (back is none or back == (row + column) % 7)
+      if is_on_days and region.has(cell) and band.code_at(cell) < band.sold_out {
+        keys.push(key_of(band.code_at(cell), cell))
+      }
+    }
+  }
+
+  expect best(band, region, days, 9999, floor).0 == keys.filter(key => key >= floor).sorted()
+}
+
+test "the best ten read under a fifth of a year's prices, or a 25th if both days are named" {
+  (rows, columns) = some_shape()
+  band = band_with_prices(rows, columns, each(Prices.all))
+  for (days, share) in [(Days.rows(4), 5), (Days.diagonals(6), 5), (Days.both(4, 6), 25)] {
+    (keys, codes_read) = best(band, whole(band), days, 10)
+    expect keys.size == 10 and codes_read < rows * columns / share
+  }
+}
+
+test "they read no more if the named days are the dearest, or are sold out" {
+  (rows, columns) = some_shape()
+  is_on_sale = each(true, false)
+  band = band_of(rows, columns, (row, column) => {
+    usual = (row * columns + column) * 7919 % 3001
+    if row % 7 != 4 and (row + column) % 7 != 6 {
+      usual
+    } else if is_on_sale {
+      9000 + usual
+    } else {
+      none
+    }
+  })
+
+  for (days, share) in [(Days.rows(4), 5), (Days.diagonals(6), 5), (Days.both(4, 6), 25)] {
+    (keys, codes_read) = best(band, whole(band), days, 10)
+    expect keys.size == 10 * Int(is_on_sale) and codes_read < rows * columns / share
+  }
+}
+
+test "the best ten of a route that only flies on the named day leave most of its prices unread" {
+  (rows, columns) = some_shape()
+  slope = each(-1, 0, 1, 7919)
+  band = band_of(rows, columns, (row, column) => {
+    if row % 7 == 4 { (50_000 + (row * columns + column) * slope) % 100_003 } else { none }
+  })
+
+  (keys, codes_read) = best(band, whole(band), :rows(4), 10)
+  expect keys.size == 10 and codes_read < rows * columns / 7 / 5
+}
