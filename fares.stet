@@ -12,6 +12,8 @@ import time { Date }
 import ./index/band { Band, Grid, in_strip, strip_size }
 import ./index/bookmark { Bookmark, Pair, pair_of, pairs_differ, spellings_differ }
 import ./index/calendar { Stretch, date_of, number_of }
+import ./index/comb { Comb }
+import ./index/days { Days, Phase, week }
 import ./index/feed { Entry, Extent, Feed }
 import ./index/grid { Cell, Coordinate, Key, Span, cell_in, code_in, key_of, max_span }
 import ./index/layout { LargeBand, Layout, layout_of }
@@ -42,8 +44,25 @@ pub data Window {
   last: Date = Date { year: 9999, month: 12, day: 31 },
 }
 
+// Its number is what `Date.weekday` returns.
+pub table Weekday | number: Int {
+  monday          | 1
+  tuesday         | 2
+  wednesday       | 3
+  thursday        | 4
+  friday          | 5
+  saturday        | 6
+  sunday          | 7
+}
+
 // What a traveler will accept. Whatever is left out is unlimited.
-pub data Query { departs: Window = Window {}, returns: Window = Window {}, stay: Stay = Stay {} }
+pub data Query {
+  departs: Window = Window {},
+  returns: Window = Window {},
+  stay: Stay = Stay {},
+  departs_on: Weekday? = none,
+  returns_on: Weekday? = none,
+}
 
 pub data Trip { departs: Date, returns: Date, price: Price }
 
@@ -497,6 +516,7 @@ pub fn Route.search(self, query: Query, after: Trip? = none) -> Search {
   }
 
   region = @region_for(query) else return Search { route: self, cursor: :empty }
+  if @days_for(query) is some(days) { return @search_days(region, days, after) }
   if @layout is :small(sheet) { Sieve.prefetch(sheet, region) }
   if after is none { @prices.prefetch() }
 
@@ -517,6 +537,13 @@ pub fn Route.search(self, query: Query, after: Trip? = none) -> Search {
   search
 }
 
+fn Route.search_days(self, region: Region, days: Days, after: Trip?) -> Search {
+  from self
+
+  floor = if after is some(trip) { @floor_after(trip) } else { 0 }
+  Search { route: self, cursor: :comb(Comb.start(@layout, region, days, floor)) }
+}
+
 // The bytes that the route's lists hold.
 pub fn Route.byte_size(self) -> Int {
   @prices.byte_size() + match @layout {
@@ -529,8 +556,9 @@ pub fn Route.byte_size(self) -> Int {
 pub type Search { route: read Route, cursor: Cursor }
   claim @cursor.is_for(@route)
 
-// It's empty if none of the route's dates fit the query.
-type Cursor = empty | sieve(read Sheet, Sieve) | walk(read LargeBand, Walk)
+// It's empty if none of the route's dates fit the windows and the stay. Otherwise it's a comb if
+// the query names a day of the week.
+type Cursor = empty | sieve(read Sheet, Sieve) | walk(read LargeBand, Walk) | comb(Comb)
 
 pub Search is Iterator {
   fn next(edit self) -> Trip? {
@@ -556,6 +584,7 @@ pub Search is Iterator {
         proof walk_step(old self, self, trip)
         trip
       }
+      :comb(comb) => @route.trip_for(try comb.next(@route.layout))
     }
   }
 }
@@ -610,7 +639,7 @@ fn Route.region_for(self, query: Query) -> Region? {
   claim if result is some(region) { region.bottom < @rows and region.right < @columns }
   claim every trip: Trip {
     if @sells(trip) {
-      query.allows(trip) == (result is some(region) and region.has(@cell_for(trip)))
+      query.has_room_for(trip) == (result is some(region) and region.has(@cell_for(trip)))
     }
   } by {
     if @sells(trip) { sold_trip_has_cell(self, trip) }
@@ -625,6 +654,14 @@ fn Route.region_for(self, query: Query) -> Region? {
       high: query.stay.longest - @shortest_stay,
     },
     query.returns.days_since(Int(@first_day) + @shortest_stay),
+  )
+}
+
+// Returns none if the query names no day of the week.
+inline fn Route.days_for(self, query: Query) -> Days? {
+  Days.of(
+    query.departs_on.map(day => day.days_since(@first_day)),
+    query.returns_on.map(day => day.days_since(Int(@first_day) + @shortest_stay)),
   )
 }
 
@@ -734,6 +771,13 @@ fn Window.days_since(self, day: Int) -> Interval {
   Interval { low: number_of(@first) - day, high: number_of(@last) - day }
 }
 
+// Counts the days from a day number to the next that's this day of the week, which may be itself.
+fn Weekday.days_since(self, day: Int) -> Phase {
+  require -(1 << 32) <= day <= 1 << 32
+
+  (@number - Weekday.thursday.number - day).floor_mod(week)  // Day 0 was a Thursday.
+}
+
 simd fn permitted_fares(fares: [Fare], permitted: Stay) -> Feed {
   claim is_feed_of(result, fares, permitted)
 
@@ -755,8 +799,16 @@ simd fn permitted_fares(fares: [Fare], permitted: Stay) -> Feed {
   Feed { days, nights, prices }
 }
 
+pub spec fn Query.allows(self, trip: Trip) -> Bool { @has_room_for(trip) and @has_days_of(trip) }
+
+// Whether a trip leaves and comes back on the days of the week that are named, if any are.
+pub spec fn Query.has_days_of(self, trip: Trip) -> Bool {
+  (if @departs_on is some(day) { trip.departs.weekday() == day.number } else { true })
+    and if @returns_on is some(day) { trip.returns.weekday() == day.number } else { true }
+}
+
 // Whether a trip fits both windows and the length of stay.
-pub spec fn Query.allows(self, trip: Trip) -> Bool {
+pub spec fn Query.has_room_for(self, trip: Trip) -> Bool {
   @departs.first.day_number() <= trip.departs.day_number() <= @departs.last.day_number()
     and @returns.first.day_number() <= trip.returns.day_number() <= @returns.last.day_number()
     and @stay.shortest <= time.days_between(trip.departs, trip.returns) <= @stay.longest
@@ -894,6 +946,7 @@ pub spec fn Search.has_left(self, trip: Trip) -> Bool {
     :empty => false
     :sieve(sheet, sieve) => sieve.has_left(sheet, @route.short_key_for(sheet, trip))
     :walk(large, walk) => walk.has_left(large.band, @route.cell_for(trip))
+    :comb(comb) => comb.has_left(@route.layout.band(), @route.cell_for(trip))
   }
 }
 
