@@ -38,6 +38,13 @@ fn main() {
 
   if route.cheapest(late, 9) != [trips[0], trips[3]] { panic("the late returns are wrong") }
 
+  // Day 0 was a Thursday, and so the last departure is on a Monday.
+  if route.cheapest(Query { departs_on: :monday }, 9) != [trips[0], trips[2]]
+      or route.cheapest(Query { returns_on: :monday }, 9) != [trips[1], trips[2]]
+      or route.cheapest(Query { departs_on: :monday, returns_on: :friday }, 9) != [trips[0]] {
+    panic("the days of the week are wrong")
+  }
+
   (best, cheaper) = (trips[0], trip(0, 0, 0))
   route.apply([
     Fare { departs: best.departs, returns: best.returns, price: none },

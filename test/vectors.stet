@@ -37,6 +37,11 @@ fn compare(trips: [Trip]) {
     })
 
     if route.search(query).list() != expected { panic("a search's trips are wrong") }
+    if route.search(Query { ..query, returns_on: :sunday }).list()
+        != expected.filter(trip => trip.returns.weekday() == 7) {
+      panic("the trips that come back on Sunday are wrong")
+    }
+
     for at in 0..expected.size by 1999 {
       if route.cheapest(query, 10, after: expected[at]) != expected[at + 1..].first_items(10) {
         panic("the page after trip {at} is wrong")

@@ -1,6 +1,6 @@
 // Compares the package with a plain filter and sort.
 
-import fares { Fare, Price, Query, Route, RouteError, Stay, Trip }
+import fares { Fare, Price, Query, Route, RouteError, Stay, Trip, Weekday }
 import random
 import time
 import ./plain { plain_after, plain_changed, plain_conflict, plain_search, plain_unseen }
@@ -41,6 +41,16 @@ fn some_query(count: Int, stays: Int, edit rng: random.Rng) -> Query {
   }
 }
 
+// Names the day of the departure, of the return, or of both.
+fn on_some_days(query: Query, edit rng: random.Rng) -> Query {
+  (departs_on, returns_on) = (Weekday.all[rng.below(7)], Weekday.all[rng.below(7)])
+  match rng.below(3) {
+    0 => Query { ..query, departs_on }
+    1 => Query { ..query, returns_on }
+    else => Query { ..query, departs_on, returns_on }
+  }
+}
+
 // Asks for pages of random sizes until one is short.
 fn all_pages(route: Route, query: Query, edit rng: random.Rng) -> List<Trip> {
   var search = route.search(query), trips = List<Trip>()
@@ -64,6 +74,8 @@ test "a small calendar's pages are the plain search's trips" (seed: u32, prices:
   for _ in 0..6 {
     query = some_query(count, stays, edit rng)
     expect all_pages(route, query, edit rng) == plain_search(all, permitted, query)
+    on_days = on_some_days(query, edit rng)
+    expect all_pages(route, on_days, edit rng) == plain_search(all, permitted, on_days)
   }
 }
 
@@ -75,7 +87,8 @@ test "pages that resume after their last trip are the plain search's trips" (
   all = calendar(40, 20, (departs, nights) => price(prices, departs, nights, edit rng))
     + maybe_a_distant_fare()
   route = Route.new(all)
-  query = some_query(40, 20, edit rng)
+  var query = some_query(40, 20, edit rng)
+  if each(false, true) { query = on_some_days(query, edit rng) }
   var trips = List<Trip>()
   loop {
     page = route.cheapest(query, 1 + rng.below(40), after: trips.last())
@@ -96,12 +109,13 @@ test "a search can resume after a trip that the route doesn't have" {
 
   permitted = Stay { shortest: 2 }
   route = Route.new(all, permitted)
-  in_order = plain_search(all, permitted, Query {})
+  query = each(Query {}, Query { departs_on: :monday }, Query { returns_on: :friday })
+  in_order = plain_search(all, permitted, query)
   departs = each(-20_000, -1, 0, 3, 15, 16, 17, 18, 20_000)
   for nights in [-20_000, 0, 1, 2, 3, 4, 5, 20_000] {
     for cents in [0, 2, 3, 4, 5, Int.max_value()] {
       last = trip(departs, departs + nights, cents)
-      expect route.search(Query {}, after: last).list() == plain_after(in_order, last)
+      expect route.search(query, after: last).list() == plain_after(in_order, last)
     }
   }
 }
@@ -118,6 +132,8 @@ test "a wide, sparse calendar's pages are the plain search's trips" (seed: u32, 
   for _ in 0..6 {
     query = some_query(count, stays, edit rng)
     expect all_pages(route, query, edit rng) == plain_search(all, Stay {}, query)
+    on_days = on_some_days(query, edit rng)
+    expect all_pages(route, on_days, edit rng) == plain_search(all, Stay {}, on_days)
   }
 }
 
@@ -251,7 +267,7 @@ test "after any batches, a route is like one built from the latest fares" (
       expect route.price(one.departs, one.returns) == fresh.price(one.departs, one.returns)
     }
 
-    for query in [Query {}, some_query(count, stays, edit rng)] {
+    for query in [Query {}, some_query(count, stays, edit rng), on_some_days(Query {}, edit rng)] {
       expect all_pages(route, query, edit rng) == plain_search(all, permitted, query)
     }
   }
@@ -271,11 +287,13 @@ test "a page has the best trips that weren't shown, however prices change" (
   (count, stays) = (1 + rng.below(20), 1 + rng.below(12))
   var all = calendar(count, stays, (departs, nights) => price(prices, departs, nights, edit rng))
   all.extend(maybe_a_distant_fare())
+  may_name_days = each(false, true)
   var route = Route.new(all), places: List<(Text?, List<Trip>)> = [(none, [])]
   for _ in 0..12 {
     (bookmark, shown) =
       places[if rng.chance(0.8) { places.size - 1 } else { rng.below(places.size) }]
-    query = if rng.chance(0.5) { Query {} } else { some_query(count, stays, edit rng) }
+    var query = if rng.chance(0.5) { Query {} } else { some_query(count, stays, edit rng) }
+    if may_name_days and rng.chance(0.7) { query = on_some_days(query, edit rng) }
     size = rng.below(25)
     page = route.page(query, size, bookmark)
     expect page.trips == plain_unseen(plain_search(all, Stay {}, query), shown).first_items(size)

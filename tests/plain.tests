@@ -1,6 +1,6 @@
 // The spec's words as slow, obvious code, which calls nothing of the package's.
 
-import fares { Fare, Query, Stay, Trip }
+import fares { Fare, Query, Stay, Trip, Weekday }
 import time { Date }
 
 pub fn plain_search(all: [Fare], permitted: Stay, query: Query) -> List<Trip> {
@@ -11,12 +11,19 @@ pub fn plain_search(all: [Fare], permitted: Stay, query: Query) -> List<Trip> {
     if permitted.shortest <= nights <= permitted.longest
         and query.stay.shortest <= nights <= query.stay.longest
         and query.departs.first <= fare.departs <= query.departs.last
-        and query.returns.first <= fare.returns <= query.returns.last {
+        and query.returns.first <= fare.returns <= query.returns.last
+        and falls_on(fare.departs, query.departs_on)
+        and falls_on(fare.returns, query.returns_on) {
       trips.push(Trip { departs: fare.departs, returns: fare.returns, price })
     }
   }
 
   trips.sorted_by(trip => (trip.price, trip.departs, trip.returns))
+}
+
+fn falls_on(date: Date, day: Weekday?) -> Bool {
+  days: [Weekday; 7] = [:monday, :tuesday, :wednesday, :thursday, :friday, :saturday, :sunday]
+  day is none or day == days[date.weekday() - 1]
 }
 
 pub fn plain_after(trips: [Trip], last: Trip) -> List<Trip> {
