@@ -419,6 +419,28 @@ pub proof fn pages_join(route: Route, query: Query, after: Trip?, count: Size, m
   )
 }
 
+// Naming days of the week only takes away the trips on other days. A page is the start of all the
+// rest, in the order that they have when no day is named.
+pub proof fn days_only_take_away(route: Route, query: Query, count: Size, after: Trip?) {
+  spec any_day = Query { ..query, departs_on: none, returns_on: none }
+  spec all = route.cheapest(any_day, 1 << 56, after)
+  spec rest = all.filter(trip => query.has_days_of(trip))
+
+  claim route.cheapest(query, count, after) == rest[..min(count, rest.size)]
+
+  prove all.size < 1 << 56
+  prove is_in_order(rest)
+  prove every trip: Trip { rest.has(trip) == route.matches(query, after, trip) }
+  page_is_unique(
+    route,
+    query,
+    after,
+    count,
+    route.cheapest(query, count, after),
+    rest[..min(count, rest.size)],
+  )
+}
+
 // Returns the `count` cheapest trips that fit the query, leaving out the dates of every trip on the
 // pages that led to `bookmark`. Pass none for the first page. The query and the route's prices may
 // differ from one page to the next.
@@ -539,6 +561,16 @@ pub fn Route.search(self, query: Query, after: Trip? = none) -> Search {
 
 fn Route.search_days(self, region: Region, days: Days, after: Trip?) -> Search {
   from self
+  proved require region.bottom < @rows, region.right < @columns
+  claim every trip: Trip {
+    result.has_left(trip)
+      == (@sells(trip)
+        and region.has(@cell_for(trip))
+        and days.has(@cell_for(trip))
+        and follows(after, trip))
+  } by {
+    if @sells(trip) { sold_trip_has_cell(self, trip) }
+  }
 
   floor = if after is some(trip) { @floor_after(trip) } else { 0 }
   Search { route: self, cursor: :comb(Comb.start(@layout, region, days, floor)) }
@@ -581,10 +613,15 @@ pub Search is Iterator {
       :walk(large, walk) => {
         key = try walk.next(large.band, large.minima)
         trip = @route.trip_for(key)
-        proof walk_step(old self, self, trip)
+        proof cell_step(old self, self, trip)
         trip
       }
-      :comb(comb) => @route.trip_for(try comb.next(@route.layout))
+      :comb(comb) => {
+        key = try comb.next(@route.layout)
+        trip = @route.trip_for(key)
+        proof cell_step(old self, self, trip)
+        trip
+      }
     }
   }
 }
@@ -659,6 +696,14 @@ fn Route.region_for(self, query: Query) -> Region? {
 
 // Returns none if the query names no day of the week.
 inline fn Route.days_for(self, query: Query) -> Days? {
+  claim every trip: Trip {
+    if @sells(trip) {
+      query.has_days_of(trip) == if result is some(days) { days.has(@cell_for(trip)) } else { true }
+    }
+  } by {
+    if @sells(trip) { sold_trip_has_cell(self, trip) }
+  }
+
   Days.of(
     query.departs_on.map(day => day.days_since(@first_day)),
     query.returns_on.map(day => day.days_since(Int(@first_day) + @shortest_stay)),
@@ -774,6 +819,9 @@ fn Window.days_since(self, day: Int) -> Interval {
 // Counts the days from a day number to the next that's this day of the week, which may be itself.
 fn Weekday.days_since(self, day: Int) -> Phase {
   require -(1 << 32) <= day <= 1 << 32
+  claim every date: Date {
+    (date.weekday() == @number) == ((date.day_number() - day).floor_mod(7) == result)
+  }
 
   (@number - Weekday.thursday.number - day).floor_mod(week)  // Day 0 was a Thursday.
 }

@@ -3,9 +3,9 @@
 must only panic explicitly
 
 import ./band { Band, in_strip, strip_size }
-import ./grid { Cell, Code, Key, key_of }
-import ./minima { Minima }
-import ./sheet { Sheet, cell_of }
+import ./grid { Cell, Code, Key, cell_in, key_of }
+import ./minima { Minima, first_is_least }
+import ./sheet { Sheet, cell_of, keys_keep_order }
 
 // A band that's too large for a sheet is slower to search, and needs tables at several levels.
 pub type Layout = small(Sheet) | large(Box<LargeBand>)
@@ -63,13 +63,45 @@ pub inline fn Layout.strip_at(self, cell: Cell) -> [u32; 16] {
 // A block is 16 strips side by side, and so is square.
 pub const block_side = strip_size
 
+pub spec fn shares_block(a: Cell, b: Cell) -> Bool {
+  a.row / block_side == b.row / block_side and a.column / block_side == b.column / block_side
+}
+
 // Returns the least key of the block that starts at `corner`, which may be a sold-out cell's.
 pub inline fn Layout.least_in_block(self, corner: Cell) -> Key {
+  proved require @is_valid(), @band().has(corner)
+  proved require corner.row % block_side == 0, corner.column % block_side == 0
+  claim result == @band().key(cell_in(result)) and shares_block(cell_in(result), corner)
+  claim every cell: Cell {
+    if @band().has(cell) and shares_block(cell, corner) { result <= @band().key(cell) }
+  }
+
   match self {
     :small(sheet) => {
       key = sheet.least_in_group(corner.row / strip_size, corner.column)
+      prove every cell: Cell {
+        if sheet.band.has(cell) and shares_block(cell, corner) {
+          sheet.band.key(cell_of(key)) <= sheet.band.key(cell)
+        }
+      } by {
+        if sheet.band.has(cell) {
+          keys_keep_order(sheet, sheet.key_at(cell.row, cell.column), key)
+        }
+      }
+
       key_of(sheet.code_of(key), cell_of(key))
     }
-    :large(large) => large.minima.least_in_block(large.band, 0, corner)
+    :large(large) => {
+      prove every cell: Cell {
+        if large.band.has(cell) and shares_block(cell, corner) {
+          large.band.key(large.minima.entry(0, corner, 0)) <= large.band.key(cell)
+        }
+      } by {
+        if large.band.has(cell) { first_is_least(large.minima, large.band, 0, cell) }
+      }
+
+      proof first_is_least(large.minima, large.band, 0, corner)
+      large.minima.least_in_block(large.band, 0, corner)
+    }
   }
 }

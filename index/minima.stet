@@ -171,11 +171,15 @@ inline fn Minima.least_in_part(self, band: Band, level: Level, corner: Cell) -> 
     return band.least_in_strip(corner, Interval { low: 0, high: band.rows - 1 }, 0) else never
   }
 
+  proof first_is_least(self, band, level - 1, corner)
   @least_in_block(band, level - 1, corner)
 }
 
 // Returns the least key of the block that starts at `corner`.
 pub inline fn Minima.least_in_block(self, band: Band, level: Level, corner: Cell) -> Key {
+  proved require @has_level(band, level), band.has(corner), corner == corner_of(level + 1, corner)
+  claim result == band.key(cell_in(result)) and cell_in(result) == @entry(level, corner, 0)
+
   proof first_is_least(self, band, level, corner)
   cell = cell_at(@table_for(level, corner, proof_only(band))[0], corner)
   prove cell == @entry(level, corner, 0) by { entry_is_at(self, level, corner, 0) }

@@ -326,9 +326,22 @@ pub inline fn Sheet.least_keys(self, tier: Tier, left: Column) -> Lanes {
 
 // Returns the least key of up to 16 strips side by side.
 pub inline fn Sheet.least_in_group(self, tier: Tier, left: Column) -> ShortKey {
+  proved require @stores(tier, left)
+  spec end = min(left + 16, @band.columns)
+  claim left <= column_of(result) < end and @is_least(result, tier, column_of(result))
+  claim every column in left..end { not @has_key_within(tier, column, result - 1) }
+
   keys = @least_keys(tier, left)
   var least = blank
   for lane in 0..16 {
+    invariant if lane == 0 {
+      least == blank
+    } else {
+      any done in 0..min(lane, end - left) { least == keys[done] }
+    }
+
+    invariant every done in 0..min(lane, end - left) { least <= keys[done] }
+
     least = min(least, if left + lane < @columns { keys[lane] } else { blank })
   }
 

@@ -111,7 +111,7 @@ spec fn Cursor.is_for(self, route: Route) -> Bool {
     :walk(large, walk) => route.layout is :large(own)
       and identical(own.band, large.band)
       and walk.is_for(large.band, large.minima)
-    :comb(_) => true
+    :comb(comb) => comb.is_for(route.layout.band())
   }
 }
 
@@ -148,20 +148,25 @@ proof fn sieve_step(before: Search, after: Search, keys: [ShortKey], trips: [Tri
   }
 }
 
-proof fn walk_step(before: Search, after: Search, given: Trip) {
+// Whether a walk or a comb has yet to give a cell.
+spec fn Cursor.has_cell(self, band: Band, cell: Cell) -> Bool {
+  self is :walk(_, walk) and walk.has_left(band, cell)
+    or self is :comb(comb) and comb.has_left(band, cell)
+}
+
+proof fn cell_step(before: Search, after: Search, given: Trip) {
   spec route = before.route
   spec band = route.layout.band()
 
   require identical(after.route, route), route.sells(given)
-  require before.cursor is :walk(_, earlier)
-    and after.cursor is :walk(_, later)
-    and earlier.has_left(band, route.cell_for(given))
+  require after.cursor is :walk(_, _) | :comb(_)
+  require before.cursor.has_cell(band, route.cell_for(given))
     and (every cell: Cell {
-      if earlier.has_left(band, cell) { route.key_for(given) <= band.key(cell) }
+      if before.cursor.has_cell(band, cell) { route.key_for(given) <= band.key(cell) }
     })
     and every cell: Cell {
-      later.has_left(band, cell)
-        == (earlier.has_left(band, cell) and route.key_for(given) != band.key(cell))
+      after.cursor.has_cell(band, cell)
+        == (before.cursor.has_cell(band, cell) and route.key_for(given) != band.key(cell))
     }
 
   claim after.has_given(before, [given])
