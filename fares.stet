@@ -428,7 +428,6 @@ pub proof fn days_only_take_away(route: Route, query: Query, count: Size, after:
 
   claim route.cheapest(query, count, after) == rest[..min(count, rest.size)]
 
-  prove all.size < 1 << 56
   prove is_in_order(rest)
   prove every trip: Trip { rest.has(trip) == route.matches(query, after, trip) }
   page_is_unique(
@@ -568,8 +567,6 @@ fn Route.search_days(self, region: Region, days: Days, after: Trip?) -> Search {
         and region.has(@cell_for(trip))
         and days.has(@cell_for(trip))
         and follows(after, trip))
-  } by {
-    if @sells(trip) { sold_trip_has_cell(self, trip) }
   }
 
   floor = if after is some(trip) { @floor_after(trip) } else { 0 }
@@ -700,8 +697,6 @@ inline fn Route.days_for(self, query: Query) -> Days? {
     if @sells(trip) {
       query.has_days_of(trip) == if result is some(days) { days.has(@cell_for(trip)) } else { true }
     }
-  } by {
-    if @sells(trip) { sold_trip_has_cell(self, trip) }
   }
 
   Days.of(

@@ -51,8 +51,6 @@ pub simd fn Comb.start(layout: Layout, region: Region, days: Days, floor: Key) -
 
   var comb = Comb { region, days, floor, leads: Queue.new() }
   for down in region.top / block_side..region.bottom / block_side + 1 {
-    invariant comb.is_starting(band, region, days, floor, down, 0)
-
     for across in region.left / block_side..region.right / block_side + 1 {
       invariant comb.is_starting(band, region, days, floor, down, across)
 
@@ -101,10 +99,8 @@ pub fn Comb.next(edit self, layout: Layout) -> Key? {
     key = Key(least)
     cell = cell_in(key)
     if @least_in_block(layout, cell, max(key + 1, @floor)) is some(next) { @add(layout, next) }
-    prove every other: Cell {
-      if before.has_left(band, other) { key <= band.key(other) }
-    }
 
+    // The new lead stands for all that the old one did, apart from that one's own cell.
     prove every other: Cell {
       if before.has_left(band, other) and other != cell { @covers(band, other) }
     }

@@ -92,14 +92,6 @@ pub inline fn Layout.least_in_block(self, corner: Cell) -> Key {
       key_of(sheet.code_of(key), cell_of(key))
     }
     :large(large) => {
-      prove every cell: Cell {
-        if large.band.has(cell) and shares_block(cell, corner) {
-          large.band.key(large.minima.entry(0, corner, 0)) <= large.band.key(cell)
-        }
-      } by {
-        if large.band.has(cell) { first_is_least(large.minima, large.band, 0, cell) }
-      }
-
       proof first_is_least(large.minima, large.band, 0, corner)
       large.minima.least_in_block(large.band, 0, corner)
     }
