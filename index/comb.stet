@@ -156,6 +156,17 @@ inline fn Comb.least_in_block(edit self, layout: Layout, cell: Cell, floor: Int)
     phase = @days.phase_in(column) else continue
     rows = @region.rows_in(column)
     (first, last) = (max(rows.low, top), min(rows.high, top + block_side - 1))
+    if first > last { continue }
+
+    // Without this, it would read most prices of a route that only flies on these days.
+    if layout.known_minimum(Cell { row: first, column }) is some(key)
+        and cell_in(key).row % week == phase
+        and rows.has(cell_in(key).row)
+        and key >= floor {
+      least = min(least, key)
+      continue
+    }
+
     var row = first + (phase - first).floor_mod(week)
     while row <= last {
       invariant row >= first and row % week == phase

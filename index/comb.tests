@@ -88,3 +88,14 @@ test "the best ten of a route that only flies on the named day leave most of its
   (keys, codes_read) = best(band, whole(band), :rows(4), 10)
   expect keys.size == 10 and codes_read < rows * columns / 7 / 5
 }
+
+test "so do those of a season's route that only flies on the named day" {
+  slope = each(-1, 0, 1, 7919)
+  band = band_of(112, 14, (row, column) => {
+    if row % 7 == 4 { (50_000 + (row * 14 + column) * slope) % 100_003 } else { none }
+  })
+
+  // It has 16 departures. A code that's read twice counts twice.
+  (keys, codes_read) = best(band, whole(band), :rows(4), 5)
+  expect keys.size == 5 and codes_read < 16 * 14 / 2
+}

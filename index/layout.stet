@@ -2,7 +2,7 @@
 
 must only panic explicitly
 
-import ./band { Band, in_strip, strip_size }
+import ./band { Band, in_strip, shares_strip, strip_size }
 import ./grid { Cell, Code, Key, cell_in, key_of }
 import ./minima { Minima, first_is_least }
 import ./sheet { Sheet, cell_of, keys_keep_order }
@@ -58,6 +58,28 @@ pub inline fn Layout.strip_at(self, cell: Cell) -> [u32; 16] {
     :small(sheet) => sheet.strip_at(cell)
     :large(large) => large.band.strip_at(cell)
   }
+}
+
+// Returns the least key of `cell`'s strip, if a table has it. Only a sheet's does.
+pub inline fn Layout.known_minimum(self, cell: Cell) -> Key? {
+  proved require @band().has(cell)
+  claim if result is some(key) {
+    key == @band().key(cell_in(key)) and shares_strip(cell_in(key), cell) and every other: Cell {
+      if shares_strip(other, cell) { key <= @band().key(other) }
+    }
+  }
+
+  :small(sheet) = self else return none
+  key = sheet.least_key(cell.row / strip_size, cell.column)
+  prove every other: Cell {
+    if shares_strip(other, cell) { sheet.band.key(cell_of(key)) <= sheet.band.key(other) }
+  } by {
+    if shares_strip(other, cell) {
+      keys_keep_order(sheet, sheet.key_at(other.row, other.column), key)
+    }
+  }
+
+  key_of(sheet.code_of(key), cell_of(key))
 }
 
 // A block is 16 strips side by side, and so is square.

@@ -324,6 +324,17 @@ pub inline fn Sheet.least_keys(self, tier: Tier, left: Column) -> Lanes {
   keys
 }
 
+// It's `least_keys` for one strip.
+pub inline fn Sheet.least_key(self, tier: Tier, column: Column) -> ShortKey {
+  proved require @stores(tier, column)
+  claim @is_least(result, tier, column)
+
+  at = @strip_number(tier, column)
+  key = key_in_entry(@minima[at], place_of(tier * strip_size, column))
+  proof entry_has_least_key(self, tier, column)
+  if @width > max_short_width { key | (u32(@low_bits[at]) << 16) } else { key }
+}
+
 // Returns the least key of up to 16 strips side by side.
 pub inline fn Sheet.least_in_group(self, tier: Tier, left: Column) -> ShortKey {
   proved require @stores(tier, left)
