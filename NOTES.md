@@ -1,7 +1,7 @@
 # Notes
 
 ## Open questions about the spec
-None.
+- **Rule 5, where most of a route's trips are on the named day, but cheaper ones on other days are scattered among them.** The tables of minima then point at the other days, so the search can read all of the named day's prices, and those are most of the route's. Its answers are still right. Minima for each day of the week would avoid that, but a route may take no more memory, and giving up early would break rules 4 and 9. Is such a route excused, or is it worth the memory?
 
 ## Rules that must always hold
 1. Every trip that I'm shown leaves in my departure window, comes back in my return window, and lasts as long as I asked.

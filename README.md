@@ -1,6 +1,6 @@
 # fares
 
-Finds the cheapest round trips within a departure window, a return window and a length of stay. Prices can change while travelers are paging. It's a Stet package. A year of one route's fares, with stays of up to 30 nights, takes about 10 to 30 KB, depending on how many prices it has, and finding the best ten takes under a microsecond.
+Finds the cheapest round trips within a departure window, a return window and a length of stay, on any days of the week or on chosen ones. Prices can change while travelers are paging. It's a Stet package. A year of one route's fares, with stays of up to 30 nights, takes about 10 to 30 KB, depending on how many prices it has, and finding the best ten takes under a microsecond.
 
 Add it with `stet add PATH_TO_THIS_FOLDER travel/fares`, and then:
 
@@ -54,6 +54,23 @@ Windows and stays include both ends, and any limit that's left out of a Query is
 
 Pass `permitted` if a feed may have mistyped dates. A route takes memory for every departure and stay between its extremes, so two stray fares 40 years out can turn 30 KB into 480 MB. With stays of up to 30 nights, they make it 1 MB.
 
+## A weekend away
+A Query can name the day of the week for the departure, the return or both, in any call that takes one.
+
+```stet
+weekend = Query {
+  departs_on: :friday,
+  returns_on: :sunday,
+  stay: Stay { longest: 2 },  // Without this, 9 nights or 16 would fit too.
+}
+
+for trip in route.cheapest(weekend, 5) {
+  Console.print("{trip.departs} to {trip.returns}: {trip.price}")
+}
+```
+
+Each day is a `Weekday`, from `:monday` to `:sunday`, and one that's left out means any day. The same day for both allows a day trip, or a whole number of weeks. If the days can't be met within the windows and the stay, nothing fits. For a day that comes as text, `Weekday.from_name("friday")` gives it, or none if there's no such day.
+
 ## Which way to page
 | Use | When | What it costs |
 |-|-|-|
@@ -69,12 +86,13 @@ A bookmark has only ASCII letters, digits, `-` and `_`, and at most 600 of them 
 - **A band of up to 512 departures by 128 stays is a sheet** (index/sheet.stet). Its codes take only as many bits as they need, and a table records where the minimum lies in each strip of 16 departures, and how low it is, in 1 bit per cell, or 1.5 from 4,096 prices up.
 - **A search of a sheet** (index/sieve.stet) gets a bound from those minima, reads the strips that are within it, and picks their best 16 with vector instructions. If its departures times its stays are under 512, and its strips are at most a quarter of the route's, it reads all of those, which is quicker.
 - **A larger band** (index/band.stet) has codes of 1, 2 or 4 bytes, and tables of minima at three levels (index/minima.stet). Its search (index/walk.stet) takes those minima from the cheapest up, and reads a strip only once its minimum has come up.
+- **A search that names a day** (index/comb.stet) works on both layouts, and needs no table of its own. It takes blocks of 16 departures by 16 stays from the cheapest up, and in each reads only the cells on the named days, which are a seventh of them, or a 49th if both are named.
 - **A batch** reads the route's fares back from its band, and indexes them again with the changes. So a changed route is just what building gives, and a batch costs about the same for one change as for a hundred. Send changes together.
 - **A bookmark** (index/bookmark.stet) lists the pairs of dates that were shown, with a checksum. A page searches for that many more trips than it needs, and leaves those out.
 - **The proofs' lemmas** are in index/proofs/ and index/fields.stet. None of that is compiled.
 
 ## Speed
-bench/ has four programs. Run one as in `stet build bench/load.stet -o tmp/load && tmp/load`. These times are from one core of a cloud AMD EPYC with AVX-512. With only AVX2, searching takes about a fifth longer.
+bench/ has five programs. Run one as in `stet build bench/load.stet -o tmp/load && tmp/load`. These times are from one core of a cloud AMD EPYC with AVX-512. With only AVX2, searching takes about a fifth longer.
 
 **load.stet** is a booking site's traffic. It builds 5,000 routes of 9,900 fares in 0.34 s, at 18 KB each. Then it runs 2 million searches on random routes, which show 4.3 million pages of ten, in 1.8 s. About half of that is spent waiting for memory. It peaks at 93 MB.
 
@@ -102,6 +120,17 @@ Building a route takes about 60 µs for a year of 31 stays (11,315 fares), and 0
 | 2 stays | 5 µs | 10 µs | 0.5 µs | 5 µs | 24 µs |
 | 365 stays | 0.75 ms | 1.0 ms | 0.8 µs | 9 µs | 79 µs |
 
+**weekdays.stet** times ten trips on named days, from a year's route. Those searches take longer than others, and most if the named days are the dearest. These times are from a slower machine, a cloud Intel Xeon, on which load.stet's searches take 2.8 s.
+
+| Route | Friday | Friday, page 10 by bookmark | Friday to Sunday | The same, for 2 nights | Friday to Sunday, by throwing other trips away |
+|-|-:|-:|-:|-:|-:|
+| 31 stays | 10 µs | 35 µs | 4 µs | 2 µs | 21 µs |
+| 31 stays, dear weekends | 15 µs | 40 µs | 5 µs | 2 µs | 320 µs |
+| 365 stays | 13 µs | 85 µs | 20 µs | 2 µs | 23 µs |
+| 365 stays, dear weekends | 130 µs | 150 µs | 50 µs | 2 µs | 16 ms |
+
+Such a search starts by looking at each block within its windows and stay, which on the whole of the largest band takes 50 to 90 ms.
+
 **Later pages.** A page by `after` reads again the strips of the trips before it. Here's what a page of ten costs, with random prices and no limits on the query.
 
 | Route | First page | After 100 trips | From halfway | Every page, by `after` | All, from one Search |
@@ -113,6 +142,8 @@ Building a route takes about 60 µs for a year of 31 stays (11,315 fares), and 0
 **Proved,** for every feed, batch, query and text, on sheets and on larger bands. The claims are in fares.stet.
 - A route sells each permitted fare at the price that it was given, and nothing else. So a sold-out trip never appears.
 - Every trip fits both windows and the length of stay.
+- Every trip leaves and comes back on the days of the week that were named, for every date that a route can hold. A day is its number in std's `Date.weekday`. That each name has the right number is only tested.
+- Naming a day only takes away the trips on other days. All the rest come, in the same order.
 - Trips come in exact order: by price, then departure, then return.
 - A page has the best trips. One that fits, and comes after `after`, is only left off a page that's full of better ones. So a short page is the last.
 - On a route that doesn't change, asking for more never skips or repeats a trip. A page and the one after it are just what one longer page would be, and a Search gives each trip once, in order, until none is left.
@@ -127,7 +158,7 @@ Building a route takes about 60 µs for a year of 31 stays (11,315 fares), and 0
 - Paging by `after` is proved for one route. If it's changed or rebuilt between pages, each page is right for its own route, but a trip whose price moved can be missed or shown again.
 - Running out of memory isn't covered.
 - A release of a program that says `must not panic` refuses calls of this package, since that check doesn't use the package's claims. Write `claim never panics` on the function that calls it, which does.
-- `stet add` reports a loop that may not end, in `Walk.next`, since its quick check doesn't use claims. `stet prove` shows that it ends.
+- `stet add` reports two loops that may not end, in `Walk.next` and `Comb.next`, since its quick check doesn't use claims. `stet prove` shows that they end.
 - The proofs take std's dates, sorts, heap, maps, base64 and varints as given, and the compiler too. test/vectors.stet compares the built program's vector code with a plain sort.
 
-**Only tested:** that a search leaves most prices unread. Tests limit what the first page reads for a year, a season, a month, short stays, three days either way and a sale with many ties, in both layouts, and for a small route. A route with only a month or two of departures may still be mostly read (NOTES.md). No test limits a later page, which reads more. Memory sizes, including a changed route's, and the wording of errors are only tested too. So are a bookmark's length, that one which is cut short or mistyped isn't another bookmark, and that a refused batch has the very error that building gives. Speed is only measured, by bench/. The tests also compare searches, batches and pages with a plain filter and sort.
+**Only tested:** that a search leaves most prices unread. Tests limit what the first page reads for a year, a season, a month, short stays, three days either way and a sale with many ties, in both layouts, and for a small route. For named days, they limit it where those days are ordinary, the dearest, sold out or the only ones flown. A route with only a month or two of departures may still be mostly read, and so may one that has nearly all its trips on the named day and cheaper ones on others (NOTES.md). No test limits a later page, which reads more. Memory sizes, including a changed route's, and the wording of errors are only tested too. So are a bookmark's length, that one which is cut short or mistyped isn't another bookmark, and that a refused batch has the very error that building gives. Speed is only measured, by bench/. The tests also compare searches, batches and pages with a plain filter and sort.
