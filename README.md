@@ -139,26 +139,35 @@ Such a search starts by looking at each block within its windows and stay, which
 | 365 days by 365 stays (a larger band) | 0.6 µs | 5 µs | 570 µs | 7 s | 11 ms |
 
 ## What's proved, and what's tested
-**Proved,** for every feed, batch, query and text, on sheets and on larger bands. The claims are in fares.stet.
+**Proved,** for routes of every size, and for every feed, batch, query and text. The claims are in fares.stet.
 - A route sells each permitted fare at the price that it was given, and nothing else. So a sold-out trip never appears.
 - Every trip fits both windows and the length of stay.
-- Every trip leaves and comes back on the days of the week that were named, for every date that a route can hold. A day is its number in std's `Date.weekday`. That each name has the right number is only tested.
+- Every trip leaves and comes back on the days of the week that you named.
 - Naming a day only takes away the trips on other days. All the rest come, in the same order.
 - Trips come in exact order: by price, then departure, then return.
-- A page has the best trips. One that fits, and comes after `after`, is only left off a page that's full of better ones. So a short page is the last.
-- On a route that doesn't change, asking for more never skips or repeats a trip. A page and the one after it are just what one longer page would be, and a Search gives each trip once, in order, until none is left.
-- `Route.new` refuses a feed in which two permitted fares for the same dates disagree. When it refuses one, the fault that it names is really there.
-- After a batch, a route sells just the latest permitted fares, from the first departure on. Routes that sell the same trips give the same answers to `cheapest` and `price`, so a changed route answers as a fresh one does.
-- A refused batch changes nothing. A batch is only refused if the trips that it would leave on sale really span over 16,000 days.
-- A page by bookmark has the best trips that fit now and weren't shown, in order, and never the same dates twice. Its new bookmark reads back, on any route, as just the old one's dates and the page's own. So however prices change, no dates come again and no better unseen trip is passed over.
-- A bookmark has only letters, digits, `-` and `_`. Every bookmark is accepted. That other text is refused is checked on every call, by writing out again what was read.
+- `cheapest` gives the best trips that fit, or the best that follow `after`. So a short page is the last.
+- On a route that doesn't change, asking for more never skips or repeats a trip. Two pages in a row are just what one longer page would be, and a Search gives each trip once, until none is left.
+- `Route.new` refuses a feed in which two permitted fares for the same dates disagree. Whenever it refuses a feed, the fault that it names is really there.
+- After a batch, a route sells just the latest permitted fares, from that batch's `first_departure` on. It gives the same trips and prices as a route built afresh from those fares.
+- A refused batch changes nothing. A batch is only refused if the departures or the stays that it would leave on sale span over 16,000 days.
+- A page by bookmark has the best trips that fit now and weren't on the pages that led to it. So however prices change, no dates come again, and no better unseen trip is passed over.
+- A bookmark has only letters, digits, `-` and `_`, and any route accepts it.
 - Building, changing and searching always end, and nothing in the package panics.
 
 **Where the proofs stop.**
-- Paging by `after` is proved for one route. If it's changed or rebuilt between pages, each page is right for its own route, but a trip whose price moved can be missed or shown again.
+- Your own code panics if it passes a negative price, stay or count, or a count over 2^56. So check numbers that come from a feed or a link, as `Size.of(count)` does.
+- If a route is changed or rebuilt while you page by `after`, each page is right in itself, but a trip whose price moved can be missed or shown again.
+- Every call checks that its bookmark is well formed, and refuses other text. That doesn't show that this route gave it out. A forged bookmark, or another route's, is accepted and hides the dates that it lists.
 - Running out of memory isn't covered.
-- A release of a program that says `must not panic` refuses calls of this package, since that check doesn't use the package's claims. Write `claim never panics` on the function that calls it, which does.
+- A program that says `must not panic` can't be released if it calls this package, since that check doesn't use the package's claims. Write `claim never panics` on the calling function instead.
 - `stet add` reports two loops that may not end, in `Walk.next` and `Comb.next`, since its quick check doesn't use claims. `stet prove` shows that they end.
-- The proofs take std's dates, sorts, heap, maps, base64 and varints as given, and the compiler too. test/vectors.stet compares the built program's vector code with a plain sort.
+- The proofs trust the compiler, and the standard library's dates, sorts, heap, maps, base64 and varints. test/vectors.stet compares the built program's vector code with a plain sort.
 
-**Only tested:** that a search leaves most prices unread. Tests limit what the first page reads for a year, a season, a month, short stays, three days either way and a sale with many ties, in both layouts, and for a small route. For named days, they limit it where those days are ordinary, the dearest, sold out or the only ones flown. A route with only a month or two of departures may still be mostly read, and so may one that has nearly all its trips on the named day and cheaper ones on others (NOTES.md). No test limits a later page, which reads more. Memory sizes, including a changed route's, and the wording of errors are only tested too. So are a bookmark's length, that one which is cut short or mistyped isn't another bookmark, and that a refused batch has the very error that building gives. Speed is only measured, by bench/. The tests also compare searches, batches and pages with a plain filter and sort.
+**Only tested.**
+- A search leaves most prices unread. Tests limit what a first page reads, for wide and narrow queries, many ties and named days, on small and large routes. No test limits a later page, which reads more. Two kinds of route may still be mostly read: one with only a month or two of departures, and one with most of its trips on the named day and cheaper ones on other days (NOTES.md).
+- Each day's name means the right day, so that `:friday` is Friday. The proofs know the days only by number.
+- A bookmark that's cut short or mistyped is refused, and one for a hundred trips from a year's route has at most 600 characters.
+- How much memory a route takes, before and after a batch.
+- The wording of errors, and that a refused batch has the same error as building gives.
+
+The tests also compare searches, batches and pages with a plain filter and sort. Speed is only measured, by bench/.
