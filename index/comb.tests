@@ -99,3 +99,30 @@ test "so do those of a season's route that only flies on the named day" {
   (keys, codes_read) = best(band, whole(band), :rows(4), 5)
   expect keys.size == 5 and codes_read < 16 * 14 / 2
 }
+
+// Flies on the day of row 0 for 1 to 14 nights, which are columns 0 to 13. Longer stays cost more.
+fn weekly_price(row: Int, column: Int) -> Int? {
+  if row % 7 != 0 or column >= 14 { return none }
+  30_000 + 6000 * (column + 1) + 100 * (row / 7 * 37 % 50)
+}
+
+fn from_column(band: Band, left: Int) -> Region {
+  Region.of(band.rows, band.columns, all, Interval { low: left, high: 999 }, all)
+    else panic("the band has that column")
+}
+
+test "the best five of a weekly route of 78 weeks, without its shortest stays, leave most unread" {
+  band = band_of(77 * 7 + 1, 14, weekly_price)
+  nights = each(3, 7)
+  (keys, codes_read) = best(band, from_column(band, nights - 1), :rows(0), 5)
+  expect keys.size == 5 and codes_read < 1092 / 2
+}
+
+test "so do those of a weekly route of 52 weeks that has one fare of 182 nights" {
+  band = band_of(51 * 7 + 1, 182, (row, column) => {
+    if (row, column) == (0, 181) { 900_000 } else { weekly_price(row, column) }
+  })
+
+  (keys, codes_read) = best(band, from_column(band, 2), :rows(0), 5)
+  expect keys.size == 5 and codes_read <= 729 / 2
+}

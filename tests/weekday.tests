@@ -120,3 +120,43 @@ test "a leap day moves the day of the return" {
   expect route.cheapest(Query { departs_on: :monday, returns_on: :wednesday }, 10) == [trips[0]]
   expect route.cheapest(Query { departs_on: :wednesday, returns_on: :thursday }, 10) == [trips[1]]
 }
+
+fn date(year: Int, month: Int, day: Int) -> Date { Date { year, month, day } }
+
+fn stay_from(departs: Date, nights: Int, price: Price) -> Trip {
+  Trip { departs, returns: departs.plus_days(nights) else panic("no such date"), price }
+}
+
+// It flies on Saturdays from January 9, 2027, for 1 to 14 nights.
+fn saturday_trips(weeks: Int) -> List<Trip> {
+  List.filled_by(weeks * 14, at => {
+    (week, nights) = (at / 14, at % 14 + 1)
+    departs = date(2027, 1, 9).plus_days(7 * week) else panic("no such date")
+    stay_from(departs, nights, 30_000 + 6000 * nights + 100 * (37 * week % 50))
+  })
+}
+
+// index/comb.tests limits what this and the next one read.
+test "a weekly route of 78 weeks gives its best five Saturdays" {
+  (nights, price) = each((3, 48_000), (7, 72_000))
+  query = Query { departs_on: :saturday, stay: Stay { shortest: nights } }
+  expect route_of(saturday_trips(78)).cheapest(query, 5) == [
+    stay_from(date(2027, 1, 9), nights, price),
+    stay_from(date(2027, 12, 25), nights, price),
+    stay_from(date(2027, 6, 19), nights, price + 100),
+    stay_from(date(2028, 6, 3), nights, price + 100),
+    stay_from(date(2027, 11, 27), nights, price + 200),
+  ]
+}
+
+test "so does one of 52 weeks that has one fare of 182 nights" {
+  long = Trip { departs: date(2027, 1, 9), returns: date(2027, 7, 10), price: 900_000 }
+  query = Query { departs_on: :saturday, stay: Stay { shortest: 3 } }
+  expect route_of(saturday_trips(52) + [long]).cheapest(query, 5) == [
+    stay_from(date(2027, 1, 9), 3, 48_000),
+    stay_from(date(2027, 12, 25), 3, 48_000),
+    stay_from(date(2027, 6, 19), 3, 48_100),
+    stay_from(date(2027, 11, 27), 3, 48_200),
+    stay_from(date(2027, 5, 22), 3, 48_300),
+  ]
+}
