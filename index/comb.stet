@@ -25,7 +25,10 @@ pub type Comb {
   days: Days,
   floor: Key,
   leads: Queue,
-  codes_read: Int = 0,  // Only tests read this, so it may wrap around.
+
+  // Only tests read these, so they may wrap around. The second leaves out sold-out cells.
+  codes_read: Int = 0,
+  prices_read: Int = 0,
 }
 
 // Whether a cell is in the region, on the days and on sale, and hasn't been given or left out.
@@ -55,8 +58,10 @@ pub simd fn Comb.start(layout: Layout, region: Region, days: Days, floor: Key) -
       invariant comb.is_starting(band, region, days, floor, down, across)
 
       corner = Cell { row: down * block_side, column: across * block_side }
-      comb.add(layout, layout.least_in_block(corner))
+      key = layout.least_in_block(corner)
+      comb.add(layout, key)
       comb.codes_read +%= 1
+      comb.prices_read +%= Int(layout is :large(_) and code_in(key) < layout.sold_out())
     }
   }
 
@@ -179,6 +184,7 @@ inline fn Comb.least_in_block(edit self, layout: Layout, cell: Cell, floor: Int)
       key = key_of(layout.code_at(Cell { row, column }), Cell { row, column })
       least = min(least, if key >= floor { key } else { no_key })
       @codes_read +%= 1
+      @prices_read +%= Int(code_in(key) < layout.sold_out())
       row += week
     }
   }

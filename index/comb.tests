@@ -126,3 +126,100 @@ test "so do those of a weekly route of 52 weeks that has one fare of 182 nights"
   (keys, codes_read) = best(band, from_column(band, 2), :rows(0), 5)
   expect keys.size == 5 and codes_read <= 729 / 2
 }
+
+test "so do those of a weekly route of 78 weeks that has only one stay" {
+  band = band_of(77 * 7 + 1, 1, weekly_price)
+  (keys, codes_read) = best(band, whole(band), :rows(0), 5)
+  expect keys.size == 5 and codes_read < 78 / 2
+}
+
+// A route that isn't short, and has no cheaper trip on other days than these.
+data Charter { band: Band, price_count: Int, days: Days }
+
+fn some_days(edit rng: random.Rng) -> Days {
+  (out, back) = (rng.below(7), rng.below(7))
+  [Days.rows(out), :diagonals(back), :both(out, back)][rng.below(3)]
+}
+
+// It flies weekly or fortnightly, for one stay or many, and its prices slope either way. It may be
+// long or wide enough for a large band, or be made so by one far-off fare. It may have a few dearer
+// trips three days later.
+fn some_charter(edit rng: random.Rng) -> Charter {
+  (days, period) = (some_days(edit rng), 7 * rng.between(1, 2))
+  stays = [1, 2, 3, 8, 14, 31, 140][rng.below(7)]
+  stay_step = if days is :both(_, _) or stays < 14 and rng.chance(0.5) { 7 } else { 1 }
+  first_column = if days is :both(out, back) { (back - out).floor_mod(7) } else { 0 }
+  flights = max(26, 250 / stays) * [1, 2, 4][rng.below(3)] + rng.below(20)
+  (per_night, per_day) = ([0, 6000, -6000][rng.below(3)], rng.between(-1, 1))
+  noise = [1, 50, 5000][rng.below(3)]
+
+  var prices = Map<(Int, Int), Int>()
+  for stay in 0..if stay_step == 7 { min(stays, 20) } else { stays } {
+    column = first_column + stay * stay_step
+    phase = days.phase_in(column) else panic("each stay has flights")
+    for flight in 0..flights {
+      row = phase + flight * period
+      prices[(row, column)] = 1_000_000 + per_night * stay + per_day * row + rng.below(noise)
+    }
+  }
+
+  if rng.chance(0.3) {
+    phase = days.phase_in(first_column) else panic("each stay has flights")
+    stray = if flights * period < 1000 {
+      (phase, first_column + 182)
+    } else {
+      (phase, 21 + first_column)
+    }
+
+    prices[stray] = rng.below(2_000_000)
+  }
+
+  if rng.chance(0.3) {
+    for (row, column) in prices.keys() {
+      if rng.chance(0.1) { prices[(row + 3, column)] = 2_000_000 + rng.below(noise) }
+    }
+  }
+
+  rows = 1 + (prices.keys().map(cell => cell.0).max() else 0)
+  columns = 1 + (prices.keys().map(cell => cell.1).max() else 0)
+  band = band_of(rows, columns, (row, column) => prices.get((row, column)))
+  Charter { band, price_count: prices.size, days }
+}
+
+// It's often all of 0..size, and otherwise leaves some out at either end.
+fn some_interval(size: Int, edit rng: random.Rng) -> Interval {
+  low = [0, 0, 1, rng.below(size)][rng.below(4)]
+  Interval { low, high: [size, size, size - 2, low + rng.below(size)][rng.below(4)] }
+}
+
+test "the best five leave most prices unread if no other day has cheaper trips among them" (
+  seed: u32,
+) {
+  var rng = random.new(seed)
+  Charter { band, price_count, days } = some_charter(edit rng)
+  layout = layout_of(band)
+  for _ in 0..20 {
+    region = Region.of(
+      band.rows,
+      band.columns,
+      some_interval(band.rows, edit rng),
+      some_interval(band.columns, edit rng),
+      some_interval(band.rows + band.columns, edit rng),
+    ) else continue
+
+    // The second names another day, on which there's no trip.
+    for named in [days, a_day_later(days)] {
+      var comb = Comb.start(layout, region, named, 0)
+      for _ in 0..5 { _ = comb.next(layout) }
+      expect 2 * comb.prices_read < price_count
+    }
+  }
+}
+
+fn a_day_later(days: Days) -> Days {
+  match days {
+    :rows(out) => :rows((out + 1) % 7)
+    :diagonals(back) => :diagonals((back + 1) % 7)
+    :both(out, back) => :both((out + 1) % 7, (back + 1) % 7)
+  }
+}
