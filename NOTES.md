@@ -1,14 +1,14 @@
 # Notes
 
 ## Open questions about the spec
-- **Rule 5, where most of a route's trips are on the named day, but cheaper ones on other days are scattered among them.** The tables of minima then point at the other days, so the search can read all of the named day's prices, and those are most of the route's. Its answers are still right. Minima for each day of the week would avoid that, but a route may take no more memory, and giving up early would break rules 4 and 9. Is such a route excused, or is it worth the memory?
+- **Rule 5, on a route with only two or three fares in each block of 16 departures by 16 stays, when the query's stay rules out the cheaper ones.** Take one that flies every second Saturday for six years, for 7 or 14 nights, and ask for the best five of 14 nights. Naming Saturday reads just under half of its 312 prices, but naming no day reads about 280. If it flies every third Saturday or less often, any search reads at least half, since no table orders the 14-night fares. The answers are right, and take microseconds. Reading less would take more memory, or a change to the search that names no day, which has to keep its speed. Is such a route excused?
 
 ## Rules that must always hold
 1. Every trip that I'm shown leaves in my departure window, comes back in my return window, and lasts as long as I asked.
 2. I'm never shown a trip that's sold out, or at any price but the latest that was given for it.
 3. Cheaper trips come first, even by one cent. At the same price, the earlier departure comes first, and then the earlier return.
 4. While prices stay the same, asking for more never skips a trip or repeats one, and only runs out when I've seen them all.
-5. A search for the best few leaves most of the route's prices unread. A short route is excused (see below).
+5. A search for the best few leaves most of the route's prices unread. A short route is excused, and so is a named day with cheaper trips on other days among its own (see below).
 6. After any batches, a route gives just the answers of one built afresh from the latest fares, and a refused batch changes nothing.
 7. Paging by bookmark never shows me the same dates twice, and never passes over a better trip that I haven't seen, however prices change between pages.
 8. Every trip that I'm shown leaves and comes back on the days of the week that I asked for.
@@ -30,6 +30,7 @@
 - The windows and the length of stay still apply, so Friday to Sunday can be 2 nights, or 9, or 16. The same day for both allows a day trip, or a whole number of weeks.
 - Days that can't be met within the windows or the stay match nothing, and aren't an error.
 - The trip that a page comes after needn't be on the named days. With a bookmark, the days may differ between pages.
+- Where cheaper trips on other days lie among those on the named day, a search may read all of the named day's prices, even if they're most of the route's. Avoiding that isn't worth any memory. Otherwise rule 5 holds for routes of every size, whichever day is named.
 - Days of the week cost a route no memory, and cost a query that names none no time.
 
 ### Batches

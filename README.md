@@ -86,7 +86,7 @@ A bookmark has only ASCII letters, digits, `-` and `_`, and at most 600 of them 
 - **A band of up to 512 departures by 128 stays is a sheet** (index/sheet.stet). Its codes take only as many bits as they need, and a table records where the minimum lies in each strip of 16 departures, and how low it is, in 1 bit per cell, or 1.5 from 4,096 prices up.
 - **A search of a sheet** (index/sieve.stet) gets a bound from those minima, reads the strips that are within it, and picks their best 16 with vector instructions. If its departures times its stays are under 512, and its strips are at most a quarter of the route's, it reads all of those, which is quicker.
 - **A larger band** (index/band.stet) has codes of 1, 2 or 4 bytes, and tables of minima at three levels (index/minima.stet). Its search (index/walk.stet) takes those minima from the cheapest up, and reads a strip only once its minimum has come up.
-- **A search that names a day** (index/comb.stet) works on both layouts, and needs no table of its own. It takes blocks of 16 departures by 16 stays from the cheapest up, and in each reads only the cells on the named days, which are a seventh of them, or a 49th if both are named.
+- **A search that names a day** (index/comb.stet) works on both layouts, and needs no table of its own. It takes blocks of 16 departures by 16 stays from the cheapest up, and in each reads only the cells on the named days, which are a seventh of them, or a 49th if both are named. Where those are the cheapest, the strips' minima rule out most of them too. On a larger band it finds the blocks through the upper levels of the tables.
 - **A batch** reads the route's fares back from its band, and indexes them again with the changes. So a changed route is just what building gives, and a batch costs about the same for one change as for a hundred. Send changes together.
 - **A bookmark** (index/bookmark.stet) lists the pairs of dates that were shown, with a checksum. A page searches for that many more trips than it needs, and leaves those out.
 - **The proofs' lemmas** are in index/proofs/ and index/fields.stet. None of that is compiled.
@@ -120,16 +120,16 @@ Building a route takes about 60 µs for a year of 31 stays (11,315 fares), and 0
 | 2 stays | 5 µs | 10 µs | 0.5 µs | 5 µs | 24 µs |
 | 365 stays | 0.75 ms | 1.0 ms | 0.8 µs | 9 µs | 79 µs |
 
-**weekdays.stet** times ten trips on named days, from a year's route. Those searches take longer than others, and most if the named days are the dearest. These times are from a slower machine, a cloud Intel Xeon, on which load.stet's searches take 2.8 s.
+**weekdays.stet** times ten trips on named days, from a year's route. Those searches take longer than others, and most if the named days are the dearest.
 
 | Route | Friday | Friday, page 10 by bookmark | Friday to Sunday | The same, for 2 nights | Friday to Sunday, by throwing other trips away |
 |-|-:|-:|-:|-:|-:|
-| 31 stays | 10 µs | 35 µs | 4 µs | 2 µs | 21 µs |
-| 31 stays, dear weekends | 15 µs | 40 µs | 5 µs | 2 µs | 320 µs |
-| 365 stays | 13 µs | 85 µs | 20 µs | 2 µs | 23 µs |
-| 365 stays, dear weekends | 130 µs | 150 µs | 50 µs | 2 µs | 16 ms |
+| 31 stays | 9 µs | 32 µs | 4 µs | 1.7 µs | 15 µs |
+| 31 stays, dear weekends | 13 µs | 36 µs | 4 µs | 1.7 µs | 190 µs |
+| 365 stays | 10 µs | 85 µs | 20 µs | 1.5 µs | 20 µs |
+| 365 stays, dear weekends | 120 µs | 140 µs | 46 µs | 1.5 µs | 10 ms |
 
-Such a search starts by looking at each block within its windows and stay, which on the whole of the largest band takes 50 to 90 ms.
+On the whole of the largest band, such a search takes 0.04 to 0.2 ms if the named days have the cheapest trips. If they have none, it looks at every block that has a fare, which can take 0.3 s.
 
 **Later pages.** A page by `after` reads again the strips of the trips before it. Here's what a page of ten costs, with random prices and no limits on the query.
 
@@ -164,7 +164,7 @@ Such a search starts by looking at each block within its windows and stay, which
 - The proofs trust the compiler, and the standard library's dates, sorts, heap, maps, base64 and varints. test/vectors.stet compares the built program's vector code with a plain sort.
 
 **Only tested.**
-- A search leaves most prices unread. Tests limit what a first page reads, for wide and narrow queries, many ties and named days, on small and large routes. No test limits a later page, which reads more. Two kinds of route may still be mostly read: one with only a month or two of departures, and one with most of its trips on the named day and cheaper ones on other days (NOTES.md).
+- A search leaves most prices unread. Tests limit what a first page reads, for wide and narrow queries, many ties and named days, on small and large routes, including weekly and fortnightly ones. No test limits a later page, which reads more. Three kinds of route may still be mostly read: a short one, one with cheaper trips on other days among those on the named day, and one with only a few fares a fortnight, if the query's stay rules out the cheaper ones (NOTES.md).
 - Each day's name means the right day, so that `:friday` is Friday. The proofs know the days only by number.
 - A bookmark that's cut short or mistyped is refused, and one for a hundred trips from a year's route has at most 600 characters.
 - How much memory a route takes, before and after a batch.

@@ -2,22 +2,30 @@
 // either layout.
 //
 // The tables of minima say little about those cells, since the days that travelers want are often
-// the dearest. So a comb only uses them to put off blocks, and reads no other day's cells in a
-// block that it opens.
+// the dearest. So a comb only uses them to put off blocks and strips, and reads no other day's
+// cells in a block that it opens.
 //
-// It keeps a queue with a lead for each block. That's the key of one of the block's cells, and no
-// cell that's still to come from that block has a smaller one.
+// It keeps a queue of leads. A lead is a cell's key, and no cell that it stands for has a smaller
+// one. At level 0 it stands for the rest of that cell's block. A large band also has leads at the
+// levels above, which stand for the parts of a table from one rank on, as a walk's do.
 
 part proofs/comb
 
 must only panic explicitly
 
-import ./band { Band }
+import ./band { Band, shares_strip, strip_size }
 import ./days { Days, week }
 import ./grid { Cell, Key, cell_in, code_in, key_of }
-import ./layout { Layout, block_side, shares_block }
+import ./layout { LargeBand, Layout, block_side, least_in_block, shares_block }
+import ./minima {
+  Level, Rank, are_together, descending, entry_is_least, is_ranked, reach_is_above, reaches,
+  side_of, top_level,
+}
 import ./queue { Queue }
 import ./region { Region }
+
+// A key, then a level in 2 bits, then a rank in 4.
+type Lead = Int where 0 <= it < 1 << 62
 
 // It has given the keys below `floor`, or leaves them out.
 pub type Comb {
@@ -25,6 +33,9 @@ pub type Comb {
   days: Days,
   floor: Key,
   leads: Queue,
+
+  // Whether it has had a lead that's on the days.
+  has_met_days: Bool = false,
 
   // Only tests read these, so they may wrap around. The second leaves out sold-out cells.
   codes_read: Int = 0,
@@ -43,7 +54,7 @@ pub simd fn Comb.start(layout: Layout, region: Region, days: Days, floor: Key) -
   spec band = layout.band()
 
   proved require layout.is_valid(), region.bottom < band.rows, region.right < band.columns
-  claim result.is_for(band)
+  claim result.is_for(layout)
   claim every cell: Cell {
     result.has_left(band, cell)
       == (region.has(cell)
@@ -53,15 +64,25 @@ pub simd fn Comb.start(layout: Layout, region: Region, days: Days, floor: Key) -
   }
 
   var comb = Comb { region, days, floor, leads: Queue.new() }
-  for down in region.top / block_side..region.bottom / block_side + 1 {
-    for across in region.left / block_side..region.right / block_side + 1 {
-      invariant comb.is_starting(band, region, days, floor, down, across)
+  spec empty = comb
+  match layout {
+    :small(sheet) => for down in region.top / block_side..region.bottom / block_side + 1 {
+      for across in region.left / block_side..region.right / block_side + 1 {
+        invariant comb.is_starting(layout, empty, block_side, down, across)
 
-      corner = Cell { row: down * block_side, column: across * block_side }
-      key = layout.least_in_block(corner)
-      comb.add(layout, key)
-      comb.codes_read +%= 1
-      comb.prices_read +%= Int(layout is :large(_) and code_in(key) < layout.sold_out())
+        corner = Cell { row: down * block_side, column: across * block_side }
+        comb.add(layout, least_in_block(sheet, corner), 0, 0)
+        comb.codes_read +%= 1
+      }
+    }
+    :large(large) => for down in region.top / top_side..region.bottom / top_side + 1 {
+      for across in region.left / top_side..region.right / top_side + 1 {
+        invariant comb.is_starting(layout, empty, top_side, down, across)
+
+        corner = Cell { row: down * top_side, column: across * top_side }
+        proof parts_are_ranked(large, top_level)
+        comb.add_groups(layout, large, corner, 0)
+      }
     }
   }
 
@@ -69,12 +90,12 @@ pub simd fn Comb.start(layout: Layout, region: Region, days: Days, floor: Key) -
 }
 
 // Returns the next cell that isn't sold out.
-pub fn Comb.next(edit self, layout: Layout) -> Key? {
+pub simd fn Comb.next(edit self, layout: Layout) -> Key? {
   spec band = layout.band()
 
-  proved require @is_for(band)
+  proved require @is_for(layout)
   claim terminates
-  claim @is_for(band)
+  claim @is_for(layout)
   claim if result is some(key) {
     key == band.key(cell_in(key)) and (old self).has_left(band, cell_in(key))
   }
@@ -89,107 +110,288 @@ pub fn Comb.next(edit self, layout: Layout) -> Key? {
 
   spec var last = 0
   loop {
-    // A lead only gives way to a greater one, so each pass takes a greater lead than the last, or
+    // A lead only gives way to greater ones, so each pass takes a greater lead than the last, or
     // uses up a copy of the same one.
-    invariant @is_for(band) and @has_same_cells(old self)
-    invariant 0 <= last < no_key and every lead: Int {
+    invariant @is_for(layout)
+      and every cell: Cell { @has_left(band, cell) == (old self).has_left(band, cell) }
+
+    invariant 0 <= last < 1 << 62 and every lead: Int {
       if @leads.count(lead) > 0 { lead >= last }
     }
 
-    decreases (no_key - last, @leads.count(last))
+    decreases ((1 << 62) - last, @leads.count(last))
 
     spec before = self
+    proof leads_are_below(self, layout)
     least = try @leads.pop_least()
     prove before.leads.count(least) > 0
-    key = Key(least)
-    cell = cell_in(key)
-    if @least_in_block(layout, cell, max(key + 1, @floor)) is some(next) { @add(layout, next) }
+    lead = Lead(least)
+    key = key_in(lead)
+    is_next = key >= @floor and @region.has(cell_in(key)) and @days.has(cell_in(key))
+    proof lead_has_parts(layout, lead)
+    @floor = max(@floor, key + 1)
+    @follow(layout, lead)
+    if is_next { return key }
 
-    // The new lead stands for all that the old one did, apart from that one's own cell.
-    prove every other: Cell {
-      if before.has_left(band, other) and other != cell { @covers(band, other) }
-    }
-
-    if key >= @floor and @region.has(cell) and @days.has(cell) {
-      @floor = key + 1
-      return key
-    }
-
-    spec last = key
+    spec last = lead
   }
 }
 
-// If a lead is sold out, then so is the rest of its block.
-inline fn Comb.add(edit self, layout: Layout, key: Key) {
-  spec band = layout.band()
+inline fn key_in(lead: Lead) -> Key { lead / 64 }
 
-  proved require @is_sound(band), key == band.key(cell_in(key))
-  claim @is_sound(band) and @has_same_cells(old self)
-  claim every lead: Int {
-    @leads.count(lead)
-      == (old @leads).count(lead) + Int(lead == key and code_in(key) < band.sold_out)
-  }
+inline fn level_in(lead: Lead) -> Int { lead / 16 % 4 }
 
-  claim every cell: Cell {
-    if (old self).covers(band, cell) or @has_left(band, cell) and stands_for(band, key, cell) {
-      @covers(band, cell)
-    }
-  }
+inline fn rank_in(lead: Lead) -> Rank { lead % 16 }
 
-  if code_in(key) < layout.sold_out() { @leads.push(key) }
-}
-
-// Looks at the cells of `cell`'s block that are in the region and on the days, and returns their
-// least key that's at least `floor`. That may be a sold-out cell's.
-inline fn Comb.least_in_block(edit self, layout: Layout, cell: Cell, floor: Int) -> Key? {
-  spec band = layout.band()
-
-  proved require @region.bottom < band.rows, @region.right < band.columns
-  claim @has_same_cells(old self) and identical(@leads, old @leads)
-  claim is_found(band, cell, floor, result else no_key)
+// Adds leads for all that's left of what a lead stood for.
+inline fn Comb.follow(edit self, layout: Layout, lead: Lead) {
+  proved require @is_sound(layout), is_lead(layout, lead)
+  claim @extends(old self, layout)
   claim every other: Cell {
-    if @is_sought(band, cell, floor, other) { result is some(key) and key <= band.key(other) }
+    if stands_for(layout, lead, other) { @covers(layout, other) }
   }
 
-  (top, left) = (cell.row - cell.row % block_side, cell.column - cell.column % block_side)
+  cell = cell_in(key_in(lead))
+  proof lead_has_parts(layout, lead)
+  if layout is :large(large) and level_in(lead) > 0 {
+    var rank = rank_in(lead)
+    if level_in(lead) == 2 {
+      proof descending(large.band, large.minima, cell, 2, rank)
+      @add_groups(layout, large, cell, rank + 1)
+      rank = 0  // It's the minimum of its own group.
+    }
+
+    proof descending(large.band, large.minima, cell, 1, rank)
+    @add_blocks(layout, large, cell, rank + 1)
+  }
+
+  @open(layout, cell)
+}
+
+// Adds leads for the groups of blocks in `cell`'s table at level 2, from rank `first` on.
+simd fn Comb.add_groups(edit self, layout: Layout, large: LargeBand, cell: Cell, first: Int) {
+  proved require @is_sound(layout), is_large(layout, large), large.band.has(cell), 0 <= first <= 16
+  claim @extends(old self, layout) and @covers_ranks(layout, large, 2, cell, first, 16)
+
+  var skipped = first
+  while large.minima.next_part(large.band, 2, cell, skipped, @region) is some((rank, least)) {
+    invariant first <= skipped <= 16
+      and @extends(old self, layout)
+      and @covers_ranks(layout, large, 2, cell, first, skipped)
+    decreases 16 - skipped
+
+    // A sold-out group has its minimum in its corner, and one read rules it out.
+    is_corner = least.row % group_side == 0 and least.column % group_side == 0
+    proof entry_is_part(large, 2, cell, rank)
+    if (is_corner or @is_worth_reading(least)) and @put_off(layout, large, least, 2, rank) {
+      return
+    }
+
+    @add_blocks(layout, large, least, 0)
+    skipped = rank + 1
+  }
+}
+
+// Adds leads for the blocks in `cell`'s table at level 1, from rank `first` on.
+simd fn Comb.add_blocks(edit self, layout: Layout, large: LargeBand, cell: Cell, first: Int) {
+  proved require @is_sound(layout), is_large(layout, large), large.band.has(cell), 0 <= first <= 16
+  claim @extends(old self, layout) and @covers_ranks(layout, large, 1, cell, first, 16)
+
+  var skipped = first
+  while large.minima.next_part(large.band, 1, cell, skipped, @region) is some((rank, least)) {
+    invariant first <= skipped <= 16
+      and @extends(old self, layout)
+      and @covers_ranks(layout, large, 1, cell, first, skipped)
+    decreases 16 - skipped
+
+    proof entry_is_part(large, 1, cell, rank)
+    if @is_worth_reading(least) and @put_off(layout, large, least, 1, rank) { return }
+    @open(layout, least)
+    skipped = rank + 1
+  }
+}
+
+// A large band's tables only say where a minimum is, so a lead costs a read. On a route with few
+// fares in each block, those could add up to most of its prices. They'd seldom put anything off if
+// the stay is too short or too long, and never if the named days have no trip.
+inline fn Comb.is_worth_reading(self, least: Cell) -> Bool {
+  @region.left <= least.column <= @region.right and (@has_met_days or @days.has(least))
+}
+
+// Adds one lead for a table's parts from `rank` on, unless their minimum is below the floor.
+inline fn Comb.put_off(
+  edit self,
+  layout: Layout,
+  large: LargeBand,
+  least: Cell,
+  level: Level,
+  rank: Rank,
+) -> Bool {
+  proved require @is_sound(layout), is_large(layout, large), large.band.has(least)
+  proved require level > 0, large.minima.entry(level, least, rank) == least
+  claim @extends(old self, layout)
+  claim if result { @covers_ranks(layout, large, level, least, rank, 16) }
+
+  key = @key_at(layout, least)
+  if key < @floor { return false }
+  @add(layout, key, level, rank)
+  true
+}
+
+// If a lead is sold out, then so is all that it stands for.
+inline fn Comb.add(edit self, layout: Layout, key: Key, level: Level, rank: Rank) {
+  proved require @is_sound(layout), can_lead(layout, key, level, rank)
+  claim @has_gained(old self, layout, key)
+  claim every other: Cell {
+    if leads_to(layout, key, level, rank, other) { @covers(layout, other) }
+  }
+
+  proof lead_is_made(layout, key, level, rank)
+  if code_in(key) >= layout.sold_out() { return }
+  @leads.push(key * 64 + level * 16 + rank)
+  @has_met_days = @has_met_days or @days.has(cell_in(key))
+}
+
+// Adds a lead for what's left of `cell`'s block.
+inline fn Comb.open(edit self, layout: Layout, cell: Cell) {
+  proved require @is_sound(layout), layout is :small(_) or layout.band().has(cell)
+  claim @extends(old self, layout)
+  claim every other: Cell {
+    if shares_block(other, cell) { @covers(layout, other) }
+  }
+
+  // Going by rank is slower for each strip, and seldom stops early if other days are cheaper.
+  least = if layout is :large(large)
+      and large.minima.next_part(large.band, 0, cell, 0, @region) is some((_, first))
+      and @days.has(first) {
+    @least_by_rank(layout, large, cell)
+  } else {
+    @least_by_column(layout, cell)
+  }
+
+  if Key.of(least) is some(key) { @add(layout, key, 0, 0) }
+}
+
+// Returns the least key that's left in `cell`'s block. If there's none, it returns `no_key` or a
+// sold-out cell's.
+inline fn Comb.least_by_column(edit self, layout: Layout, cell: Cell) -> Int {
+  spec band = layout.band()
+
+  proved require @is_sound(layout)
+  claim @has_only_read(old self) and @is_found(band, cell, result)
+  claim every other: Cell {
+    if @has_left(band, other) and shares_block(other, cell) { result <= band.key(other) }
+  }
+
+  left = cell.column - cell.column % block_side
   var least = no_key
   for column in max(left, @region.left)..min(left + block_side, @region.right + 1) {
-    invariant is_found(band, cell, floor, least) and every other: Cell {
-      if @is_sought(band, cell, floor, other) and other.column < column { least <= band.key(other) }
-    }
-
-    phase = @days.phase_in(column) else continue
-    rows = @region.rows_in(column)
-    (first, last) = (max(rows.low, top), min(rows.high, top + block_side - 1))
-    if first > last { continue }
-
-    // Without this, it would read most prices of a route that only flies on these days.
-    if layout.known_minimum(Cell { row: first, column }) is some(key)
-        and cell_in(key).row % week == phase
-        and rows.has(cell_in(key).row)
-        and key >= floor {
-      least = min(least, key)
-      continue
-    }
-
-    var row = first + (phase - first).floor_mod(week)
-    while row <= last {
-      invariant row >= first and row % week == phase
-      invariant is_found(band, cell, floor, least) and every other: Cell {
-        if @is_sought(band, cell, floor, other) and (other.column, other.row) < (column, row) {
-          least <= band.key(other)
-        }
+    invariant @has_only_read(old self) and @is_found(band, cell, least)
+    invariant every other: Cell {
+      if @has_left(band, other) and shares_block(other, cell) and other.column < column {
+        least <= band.key(other)
       }
-
-      key = key_of(layout.code_at(Cell { row, column }), Cell { row, column })
-      least = min(least, if key >= floor { key } else { no_key })
-      @codes_read +%= 1
-      @prices_read +%= Int(code_in(key) < layout.sold_out())
-      row += week
     }
+
+    least = min(least, @least_in_strip(layout, Cell { row: cell.row, column }))
   }
 
-  Key.of(least)
+  least
+}
+
+// It's `least_by_column`, but takes the strips in the order of their minima. The first minimum
+// that's left rules out all the later strips, so it reads few of the named days' prices where those
+// are the cheapest.
+inline fn Comb.least_by_rank(edit self, layout: Layout, large: LargeBand, cell: Cell) -> Int {
+  spec band = layout.band()
+
+  proved require @is_sound(layout), is_large(layout, large), band.has(cell)
+  claim @has_only_read(old self) and @is_found(band, cell, result)
+  claim every other: Cell {
+    if @has_left(band, other) and shares_block(other, cell) { result <= band.key(other) }
+  }
+
+  proof parts_are_ranked(large, 0)
+  var least = no_key, skipped = 0
+  while large.minima.next_part(large.band, 0, cell, skipped, @region) is some((rank, first)) {
+    invariant 0 <= skipped <= 16 and @has_only_read(old self) and @is_found(band, cell, least)
+    invariant every other: Cell {
+      if @has_left(band, other) and shares_block(other, cell) {
+        least <= band.key(other) or large.minima.is_ranked_from(0, other, skipped)
+      }
+    }
+
+    decreases 16 - skipped
+
+    proof entry_is_part(large, 0, cell, rank)
+
+    // If `cell` fits, then it has just been read, and is below the floor.
+    if first != cell and @region.has(first) and @days.has(first) {
+      key = @key_at(layout, first)
+      if key >= @floor { return min(least, key) }
+    }
+
+    least = min(least, @least_in_strip(layout, first))
+    skipped = rank + 1
+  }
+
+  least
+}
+
+// It's `least_by_column` for one strip.
+inline fn Comb.least_in_strip(edit self, layout: Layout, cell: Cell) -> Int {
+  spec band = layout.band()
+
+  proved require @is_sound(layout)
+  claim @has_only_read(old self) and @is_found(band, cell, result)
+  claim every other: Cell {
+    if @has_left(band, other) and shares_strip(other, cell) { result <= band.key(other) }
+  }
+
+  (top, column) = (cell.row - cell.row % strip_size, cell.column)
+  phase = @days.phase_in(column) else return no_key
+  rows = @region.rows_in(column)
+  (first, last) = (max(rows.low, top), min(rows.high, top + strip_size - 1))
+  if first > last { return no_key }
+
+  // Without this, it would read most prices of a sheet that only flies on these days.
+  if layout.known_minimum(Cell { row: first, column }) is some(key)
+      and cell_in(key).row % week == phase
+      and rows.has(cell_in(key).row)
+      and key >= @floor {
+    return key
+  }
+
+  var least = no_key, row = first + (phase - first).floor_mod(week)
+  while row <= last {
+    invariant row >= first and row % week == phase
+    invariant @has_only_read(old self) and @is_found(band, cell, least)
+    invariant every other: Cell {
+      if @has_left(band, other) and shares_strip(other, cell) and other.row < row {
+        least <= band.key(other)
+      }
+    }
+
+    key = @key_at(layout, Cell { row, column })
+    least = min(least, if key >= @floor { key } else { no_key })
+    row += week
+  }
+
+  least
+}
+
+inline fn Comb.key_at(edit self, layout: Layout, cell: Cell) -> Key {
+  proved require layout.band().has(cell)
+  claim @has_only_read(old self) and result == layout.band().key(cell)
+
+  code = layout.code_at(cell)
+  @codes_read +%= 1
+  @prices_read +%= Int(code < layout.sold_out())
+  key_of(code, cell)
 }
 
 const no_key = 1 << 56
+
+// A group is the blocks of one table at level 1.
+const group_side = side_of(1)
+const top_side = side_of(top_level)

@@ -4,7 +4,7 @@ must only panic explicitly
 
 import ./band { Band, in_strip, shares_strip, strip_size }
 import ./grid { Cell, Code, Key, cell_in, key_of }
-import ./minima { Minima, first_is_least }
+import ./minima { Minima }
 import ./sheet { Sheet, cell_of, keys_keep_order }
 
 // A band that's too large for a sheet is slower to search, and needs tables at several levels.
@@ -90,32 +90,24 @@ pub spec fn shares_block(a: Cell, b: Cell) -> Bool {
 }
 
 // Returns the least key of the block that starts at `corner`, which may be a sold-out cell's.
-pub inline fn Layout.least_in_block(self, corner: Cell) -> Key {
-  proved require @is_valid(), @band().has(corner)
+pub inline fn least_in_block(sheet: Sheet, corner: Cell) -> Key {
+  proved require sheet.band.has(corner)
   proved require corner.row % block_side == 0, corner.column % block_side == 0
-  claim result == @band().key(cell_in(result)) and shares_block(cell_in(result), corner)
+  claim result == sheet.band.key(cell_in(result)) and shares_block(cell_in(result), corner)
   claim every cell: Cell {
-    if @band().has(cell) and shares_block(cell, corner) { result <= @band().key(cell) }
+    if sheet.band.has(cell) and shares_block(cell, corner) { result <= sheet.band.key(cell) }
   }
 
-  match self {
-    :small(sheet) => {
-      key = sheet.least_in_group(corner.row / strip_size, corner.column)
-      prove every cell: Cell {
-        if sheet.band.has(cell) and shares_block(cell, corner) {
-          sheet.band.key(cell_of(key)) <= sheet.band.key(cell)
-        }
-      } by {
-        if sheet.band.has(cell) {
-          keys_keep_order(sheet, sheet.key_at(cell.row, cell.column), key)
-        }
-      }
-
-      key_of(sheet.code_of(key), cell_of(key))
+  key = sheet.least_in_group(corner.row / strip_size, corner.column)
+  prove every cell: Cell {
+    if sheet.band.has(cell) and shares_block(cell, corner) {
+      sheet.band.key(cell_of(key)) <= sheet.band.key(cell)
     }
-    :large(large) => {
-      proof first_is_least(large.minima, large.band, 0, corner)
-      large.minima.least_in_block(large.band, 0, corner)
+  } by {
+    if sheet.band.has(cell) {
+      keys_keep_order(sheet, sheet.key_at(cell.row, cell.column), key)
     }
   }
+
+  key_of(sheet.code_of(key), cell_of(key))
 }

@@ -176,7 +176,7 @@ inline fn Minima.least_in_part(self, band: Band, level: Level, corner: Cell) -> 
 }
 
 // Returns the least key of the block that starts at `corner`.
-pub inline fn Minima.least_in_block(self, band: Band, level: Level, corner: Cell) -> Key {
+inline fn Minima.least_in_block(self, band: Band, level: Level, corner: Cell) -> Key {
   proved require @has_level(band, level), band.has(corner), corner == corner_of(level + 1, corner)
   claim result == band.key(cell_in(result)) and cell_in(result) == @entry(level, corner, 0)
 

@@ -13,8 +13,8 @@ must only panic explicitly
 import ./band { Band }
 import ./grid { Cell, Key, cell_in, code_in, key_of }
 import ./minima {
-  Depth, Level, Minima, Rank, are_together, entry_is_below, entry_is_least, first_is_least,
-  is_ranked, side_bits, top_level,
+  Depth, Level, Minima, Rank, descending, entry_is_least, is_entry, is_ranked, reach_is_above,
+  reaches, side_bits, top_level,
 }
 import ./queue { Queue }
 import ./region { Region }

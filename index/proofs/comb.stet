@@ -1,69 +1,204 @@
 part of comb
 
-spec fn is_lead(band: Band, lead: Int) -> Bool {
-  0 <= lead < no_key and lead == band.key(cell_in(lead)) and code_in(lead) < band.sold_out
+spec fn is_large(layout: Layout, large: LargeBand) -> Bool {
+  layout is :large(own) and identical(own.band, large.band) and identical(own.minima, large.minima)
 }
 
-spec fn stands_for(band: Band, lead: Key, cell: Cell) -> Bool {
-  shares_block(cell_in(lead), cell) and lead <= band.key(cell)
+// Whether a key is a cell's, and above level 0, whether that cell has this rank in its table.
+spec fn can_lead(layout: Layout, key: Key, level: Level, rank: Rank) -> Bool {
+  cell = cell_in(key)
+  key == layout.band().key(cell) and match layout {
+    :small(_) => level == 0
+    :large(large) =>
+      large.band.has(cell) and (level == 0 or large.minima.entry(level, cell, rank) == cell)
+  }
 }
 
-spec fn Comb.covers(self, band: Band, cell: Cell) -> Bool {
-  any lead: Key { @leads.count(lead) > 0 and stands_for(band, lead, cell) }
+spec fn leads_to(layout: Layout, key: Key, level: Level, rank: Rank, other: Cell) -> Bool {
+  if level == 0 {
+    return shares_block(cell_in(key), other) and key <= layout.band().key(other)
+  }
+
+  layout is :large(large)
+    and reaches(large.band, large.minima, cell_in(key), level + 1, rank, other)
+}
+
+spec fn is_lead(layout: Layout, lead: Lead) -> Bool {
+  opaque
+  level_in(lead) <= top_level
+    and can_lead(layout, key_in(lead), level_in(lead), rank_in(lead))
+    and code_in(key_in(lead)) < layout.band().sold_out
+}
+
+spec fn stands_for(layout: Layout, lead: Lead, other: Cell) -> Bool {
+  opaque
+  level_in(lead) <= top_level
+    and leads_to(layout, key_in(lead), level_in(lead), rank_in(lead), other)
+}
+
+// Whether a lead stands for a cell, if that cell is left.
+spec fn Comb.covers(self, layout: Layout, cell: Cell) -> Bool {
+  not @has_left(layout.band(), cell)
+    or any lead: Lead { @leads.count(lead) > 0 and stands_for(layout, lead, cell) }
+}
+
+// Whether it covers the parts of `cell`'s table from rank `first` on, or those before `end`.
+spec fn Comb.covers_ranks(
+  self,
+  layout: Layout,
+  large: LargeBand,
+  level: Level,
+  cell: Cell,
+  first: Int,
+  end: Int,
+) -> Bool {
+  every other: Cell {
+    if reaches(large.band, large.minima, cell, level + 1, first, other) {
+      @covers(layout, other) or large.minima.is_ranked_from(level, other, end)
+    }
+  }
 }
 
 // Whether it fits the band, and its queue has nothing but leads.
-spec fn Comb.is_sound(self, band: Band) -> Bool {
-  @region.bottom < band.rows
-    and @region.right < band.columns
+spec fn Comb.is_sound(self, layout: Layout) -> Bool {
+  layout.is_valid()
+    and @region.bottom < layout.band().rows
+    and @region.right < layout.band().columns
     and @leads.is_valid()
     and every lead: Int {
-      if @leads.count(lead) > 0 { is_lead(band, lead) }
+      if @leads.count(lead) > 0 { 0 <= lead < 1 << 62 and is_lead(layout, lead) }
     }
 }
 
 // What a comb keeps true between calls.
-pub spec fn Comb.is_for(self, band: Band) -> Bool {
-  @is_sound(band) and every cell: Cell {
-    if @has_left(band, cell) { @covers(band, cell) }
-  }
+pub spec fn Comb.is_for(self, layout: Layout) -> Bool {
+  @is_sound(layout) and every cell: Cell { @covers(layout, cell) }
 }
 
 spec fn Comb.has_same_cells(self, before: Comb) -> Bool {
   identical(@region, before.region) and @days == before.days and @floor == before.floor
 }
 
-// Whether it has leads for the blocks before the one that's `down` and `across`.
+spec fn Comb.has_only_read(self, before: Comb) -> Bool {
+  @has_same_cells(before) and identical(@leads, before.leads)
+}
+
+// Whether it has only gained leads, whose keys are at least `least`.
+spec fn Comb.has_gained(self, before: Comb, layout: Layout, least: Key) -> Bool {
+  @is_sound(layout) and @has_same_cells(before) and every lead: Int {
+    @leads.count(lead) == before.leads.count(lead)
+      or @leads.count(lead) > before.leads.count(lead) and lead >= least * 64
+  }
+}
+
+spec fn Comb.extends(self, before: Comb, layout: Layout) -> Bool {
+  @has_gained(before, layout, @floor)
+}
+
+// Whether it covers the squares before the one that's `down` and `across`.
 spec fn Comb.is_starting(
   self,
-  band: Band,
-  region: Region,
-  days: Days,
-  floor: Key,
+  layout: Layout,
+  empty: Comb,
+  side: Int,
   down: Int,
   across: Int,
 ) -> Bool {
-  @is_sound(band)
-    and identical(@region, region)
-    and @days == days
-    and @floor == floor
-    and every cell: Cell {
-      if @has_left(band, cell)
-          and (cell.row / block_side, cell.column / block_side) < (down, across) {
-        @covers(band, cell)
+  require side > 0
+
+  @is_sound(layout) and @has_same_cells(empty) and every cell: Cell {
+    if (cell.row / side, cell.column / side) < (down, across) { @covers(layout, cell) }
+  }
+}
+
+// Whether a number is `no_key`, or the key of a cell in `cell`'s block from the floor up.
+spec fn Comb.is_found(self, band: Band, cell: Cell, least: Int) -> Bool {
+  least == no_key
+    or @floor <= least < no_key
+      and least == band.key(cell_in(least))
+      and band.has(cell_in(least))
+      and shares_block(cell_in(least), cell)
+}
+
+proof fn lead_has_parts(layout: Layout, lead: Lead) {
+  require is_lead(layout, lead)
+  claim level_in(lead) <= top_level
+    and can_lead(layout, key_in(lead), level_in(lead), rank_in(lead))
+    and code_in(key_in(lead)) < layout.band().sold_out
+  claim every other: Cell {
+    stands_for(layout, lead, other)
+      == leads_to(layout, key_in(lead), level_in(lead), rank_in(lead), other)
+  }
+}
+
+proof fn lead_is_made(layout: Layout, key: Key, level: Level, rank: Rank) {
+  spec lead = key * 64 + level * 16 + rank
+
+  require layout.is_valid(), can_lead(layout, key, level, rank)
+
+  claim is_lead(layout, lead) == (code_in(key) < layout.band().sold_out)
+  claim every other: Cell {
+    stands_for(layout, lead, other) == leads_to(layout, key, level, rank, other)
+  }
+
+  claim every other: Cell {
+    if layout.band().has(other) and leads_to(layout, key, level, rank, other) {
+      key <= layout.band().key(other)
+    }
+  }
+
+  prove key_in(lead) == key and level_in(lead) == level and rank_in(lead) == rank
+  if level > 0 and layout is :large(large) {
+    reach_is_above(large.band, large.minima, cell_in(key), level + 1, rank)
+  }
+}
+
+// No cell that's left comes before all the leads.
+proof fn leads_are_below(comb: Comb, layout: Layout) {
+  spec band = layout.band()
+
+  require comb.is_sound(layout)
+
+  claim every lead: Lead {
+    every cell: Cell {
+      if comb.leads.count(lead) > 0 and band.has(cell) and stands_for(layout, lead, cell) {
+        key_in(lead) <= band.key(cell)
       }
     }
+  } by {
+    if comb.leads.count(lead) > 0 {
+      lead_has_parts(layout, lead)
+      lead_is_made(layout, key_in(lead), level_in(lead), rank_in(lead))
+    }
+  }
 }
 
-// Whether `other` is one of the cells that a search of `cell`'s block has to look at.
-spec fn Comb.is_sought(self, band: Band, cell: Cell, floor: Int, other: Cell) -> Bool {
-  shares_block(other, cell) and @region.has(other) and @days.has(other) and band.key(other) >= floor
+proof fn parts_are_ranked(large: LargeBand, level: Level) {
+  require large.minima.is_for(large.band)
+  claim every cell: Cell {
+    if large.band.has(cell) { large.minima.is_ranked_from(level, cell, 0) }
+  } by {
+    if large.band.has(cell) { is_ranked(large.minima, large.band, level, cell) }
+  }
 }
 
-// Whether a number is `no_key`, or the key of a cell in `cell`'s block from `floor` up.
-spec fn is_found(band: Band, cell: Cell, floor: Int, least: Int) -> Bool {
-  least == no_key
-    or max(floor, 0) <= least < no_key
-      and least == band.key(cell_in(least))
-      and shares_block(cell_in(least), cell)
+// A table's parts from a rank on are that rank's own part, and those after it.
+proof fn entry_is_part(large: LargeBand, level: Level, cell: Cell, rank: Rank) {
+  spec least = large.minima.entry(level, cell, rank)
+
+  require large.minima.is_for(large.band), large.band.has(cell)
+
+  claim are_together(level + 1, least, cell) and large.minima.entry(level, least, rank) == least
+  claim every other: Cell {
+    if large.band.has(other) and reaches(large.band, large.minima, cell, level + 1, rank, other) {
+      large.band.key(least) <= large.band.key(other)
+        and (large.minima.is_ranked_from(level, other, rank + 1)
+          or are_together(level, other, least)
+            and (level == 0 or large.minima.is_ranked_from(level - 1, other, 0)))
+    }
+  }
+
+  entry_is_least(large.minima, large.band, level, cell, rank, cell)
+  reach_is_above(large.band, large.minima, least, level + 1, rank)
+  if level > 0 { parts_are_ranked(large, level - 1) }
 }

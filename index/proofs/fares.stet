@@ -111,7 +111,7 @@ spec fn Cursor.is_for(self, route: Route) -> Bool {
     :walk(large, walk) => route.layout is :large(own)
       and identical(own.band, large.band)
       and walk.is_for(large.band, large.minima)
-    :comb(comb) => comb.is_for(route.layout.band())
+    :comb(comb) => comb.is_for(route.layout)
   }
 }
 

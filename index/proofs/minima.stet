@@ -333,3 +333,54 @@ proof fn overlap_is_right(region: Region, level: Level, neighbor: Cell, place: P
 
   claim are_together(level, corner, entry)
 }
+
+pub spec fn is_entry(minima: Minima, cell: Cell, depth: Depth, rank: Rank) -> Bool {
+  depth == 0 or minima.entry(depth - 1, cell, rank) == cell
+}
+
+// Whether `other` is in the rest of `cell`'s strip, or in a part of its block from a rank on.
+pub spec fn reaches(
+  band: Band,
+  minima: Minima,
+  cell: Cell,
+  depth: Depth,
+  rank: Int,
+  other: Cell,
+) -> Bool {
+  are_together(depth, other, cell)
+    and if depth == 0 {
+      band.key(other) >= band.key(cell)
+    } else {
+      minima.is_ranked_from(depth - 1, other, rank)
+    }
+}
+
+pub proof fn reach_is_above(band: Band, minima: Minima, cell: Cell, depth: Depth, rank: Rank) {
+  require minima.is_for(band), is_entry(minima, cell, depth, rank)
+  claim every other: Cell {
+    if band.has(other) and reaches(band, minima, cell, depth, rank, other) {
+      band.key(other) >= band.key(cell)
+    }
+  } by {
+    if depth > 0 { entry_is_below(minima, band, depth - 1, other, rank) }
+  }
+}
+
+// A block's parts from a rank on are that rank's own part, and those after it.
+pub proof fn descending(band: Band, minima: Minima, cell: Cell, level: Level, rank: Rank) {
+  require minima.is_for(band), band.has(cell), minima.entry(level, cell, rank) == cell
+  claim is_entry(minima, cell, level, 0)
+  claim every other: Cell {
+    if band.has(other) and reaches(band, minima, cell, level + 1, rank, other) {
+      reaches(band, minima, cell, level + 1, rank + 1, other)
+        or reaches(band, minima, cell, level, 0, other)
+    }
+  } by {
+    if level > 0 { is_ranked(minima, band, level - 1, other) }
+  }
+
+  if level > 0 {
+    first_is_least(minima, band, level - 1, cell)
+    entry_is_least(minima, band, level, cell, rank, minima.entry(level - 1, cell, 0))
+  }
+}
