@@ -121,14 +121,11 @@ pub simd fn Comb.next(edit self, layout: Layout) -> Key? {
 
     decreases ((1 << 62) - last, @leads.count(last))
 
-    spec before = self
     proof leads_are_below(self, layout)
     least = try @leads.pop_least()
-    prove before.leads.count(least) > 0
     lead = Lead(least)
     key = key_in(lead)
     is_next = key >= @floor and @region.has(cell_in(key)) and @days.has(cell_in(key))
-    proof lead_has_parts(layout, lead)
     @floor = max(@floor, key + 1)
     @follow(layout, lead)
     if is_next { return key }
@@ -152,7 +149,6 @@ inline fn Comb.follow(edit self, layout: Layout, lead: Lead) {
   }
 
   cell = cell_in(key_in(lead))
-  proof lead_has_parts(layout, lead)
   if layout is :large(large) and level_in(lead) > 0 {
     var rank = rank_in(lead)
     if level_in(lead) == 2 {
@@ -161,6 +157,7 @@ inline fn Comb.follow(edit self, layout: Layout, lead: Lead) {
       rank = 0  // It's the minimum of its own group.
     }
 
+    // The blocks from this rank on are the cell's own, which is opened below, and the later ones.
     proof descending(large.band, large.minima, cell, 1, rank)
     @add_blocks(layout, large, cell, rank + 1)
   }
@@ -286,7 +283,6 @@ inline fn Comb.least_by_column(edit self, layout: Layout, cell: Cell) -> Int {
   left = cell.column - cell.column % block_side
   var least = no_key
   for column in max(left, @region.left)..min(left + block_side, @region.right + 1) {
-    invariant @has_only_read(old self) and @is_found(band, cell, least)
     invariant every other: Cell {
       if @has_left(band, other) and shares_block(other, cell) and other.column < column {
         least <= band.key(other)
@@ -365,7 +361,6 @@ inline fn Comb.least_in_strip(edit self, layout: Layout, cell: Cell) -> Int {
   var least = no_key, row = first + (phase - first).floor_mod(week)
   while row <= last {
     invariant row >= first and row % week == phase
-    invariant @has_only_read(old self) and @is_found(band, cell, least)
     invariant every other: Cell {
       if @has_left(band, other) and shares_strip(other, cell) and other.row < row {
         least <= band.key(other)

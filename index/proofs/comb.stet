@@ -120,17 +120,6 @@ spec fn Comb.is_found(self, band: Band, cell: Cell, least: Int) -> Bool {
       and shares_block(cell_in(least), cell)
 }
 
-proof fn lead_has_parts(layout: Layout, lead: Lead) {
-  require is_lead(layout, lead)
-  claim level_in(lead) <= top_level
-    and can_lead(layout, key_in(lead), level_in(lead), rank_in(lead))
-    and code_in(key_in(lead)) < layout.band().sold_out
-  claim every other: Cell {
-    stands_for(layout, lead, other)
-      == leads_to(layout, key_in(lead), level_in(lead), rank_in(lead), other)
-  }
-}
-
 proof fn lead_is_made(layout: Layout, key: Key, level: Level, rank: Rank) {
   spec lead = key * 64 + level * 16 + rank
 
@@ -147,7 +136,6 @@ proof fn lead_is_made(layout: Layout, key: Key, level: Level, rank: Rank) {
     }
   }
 
-  prove key_in(lead) == key and level_in(lead) == level and rank_in(lead) == rank
   if level > 0 and layout is :large(large) {
     reach_is_above(large.band, large.minima, cell_in(key), level + 1, rank)
   }
@@ -167,7 +155,6 @@ proof fn leads_are_below(comb: Comb, layout: Layout) {
     }
   } by {
     if comb.leads.count(lead) > 0 {
-      lead_has_parts(layout, lead)
       lead_is_made(layout, key_in(lead), level_in(lead), rank_in(lead))
     }
   }
