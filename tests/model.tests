@@ -3,7 +3,9 @@
 import fares { Fare, Price, Query, Route, RouteError, Stay, Trip, Weekday }
 import random
 import time
-import ./plain { plain_after, plain_changed, plain_conflict, plain_search, plain_unseen }
+import ./plain {
+  plain_after, plain_changed, plain_conflict, plain_search, plain_span_error, plain_unseen,
+}
 import ./samples { calendar, day, days, fare, trip }
 
 // Slopes put each block's minimum at its edge, often just outside the query.
@@ -276,6 +278,39 @@ test "after any batches, a route is like one built from the latest fares" (
 fn refusal(all: [Fare], permitted: Stay) -> RouteError? {
   _ = Route.new(all, permitted) catch error { return error }
   none
+}
+
+// Its dates often repeat, so a far-off fare may be sold out or replaced. Some leave or come back
+// over 16,000 days from the rest, and some return before they depart.
+fn some_mistyped_fares(edit rng: random.Rng) -> List<Fare> {
+  List.filled_by(rng.below(12), _ => {
+    departs = rng.below(3) + if rng.chance(0.15) { [-17_000, 17_000][rng.below(2)] } else { 0 }
+    nights = rng.below(4) - 1 + if rng.chance(0.15) { 17_000 } else { 0 }
+    fare(departs, departs + nights, if rng.chance(0.4) { none } else { rng.below(3) })
+  })
+}
+
+test "a refusal for a span names the first and the last of what would be on sale" (seed: u32) {
+  var rng = random.new(seed), all = List<Fare>()
+  permitted = Stay { shortest: rng.below(2), longest: [30, 17_000, 99_999][rng.below(3)] }
+  var route = Route.new(all, permitted)
+  for _ in 0..10 {
+    batch = some_mistyped_fares(edit rng)
+    first_departure = if rng.chance(0.3) { day(rng.below(3)) } else { none }
+    latest = plain_changed(all, batch, first_departure)
+    if plain_span_error(latest, permitted) is some(expected) {
+      expect route.apply(batch, first_departure) fails error and "{error}" == expected
+      expect Route.new(latest, permitted) fails error and "{error}" == expected
+    } else {
+      route.apply(batch, first_departure)
+      all = latest
+    }
+
+    // As a feed, the batch may have a conflict too, but its span comes first.
+    if plain_span_error(batch, permitted) is some(expected) {
+      expect Route.new(batch, permitted) fails error and "{error}" == expected
+    }
+  }
 }
 
 // A traveler may go back, so each page goes on from the last one or from any before it.

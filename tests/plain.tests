@@ -56,3 +56,20 @@ pub fn plain_changed(all: [Fare], batch: [Fare], first_departure: Date?) -> List
   for fare in all + batch { latest[(fare.departs, fare.returns)] = fare }
   latest.values().filter(fare => fare.departs >= (first_departure else fare.departs))
 }
+
+// What a refusal for spanning too much should say, if these fares do.
+pub fn plain_span_error(all: [Fare], permitted: Stay) -> Text? {
+  on_sale = plain_search(all, permitted, Query {})
+  departures = on_sale.map(trip => trip.departs).sorted()
+  (first, last) = (try departures.first(), try departures.last())
+  days = time.days_between(first, last) + 1
+  if days > 16_000 {
+    return "the departures span {days} days, from {first} to {last}, and the limit is 16000"
+  }
+
+  stays = on_sale.map(trip => time.days_between(trip.departs, trip.returns))
+  (shortest, longest) = (try stays.min(), try stays.max())
+  lengths = longest - shortest + 1
+  if lengths <= 16_000 { return none }
+  "the stays span {lengths} lengths, from {shortest} to {longest} nights, and the limit is 16000"
+}
