@@ -13,6 +13,7 @@
 7. Paging by bookmark never shows me the same dates twice, and never passes over a better trip that I haven't seen, however prices change between pages.
 8. Every trip that I'm shown leaves and comes back on the days of the week that I asked for.
 9. Naming a day of the week only takes away the trips on other days. I get all the rest, in the same order.
+10. When a feed or a batch is refused for its span, the two ends that I'm told are really the first and the last of what would be on sale.
 
 ## Other rules
 - A length of stay is counted in nights: the return date minus the departure date. A day trip has 0.
@@ -22,6 +23,7 @@
 - Building refuses two fares for the same dates that disagree, and accepts repeats that agree. A sold-out fare disagrees with a priced one.
 - Rule 5 counts the route's prices, and not only those that fit the query. It excuses a route that has only a month or two of departures, or only a few strips for each trip that's asked for. The best five of 31 days by 30 stays can read from half to all of them.
 - Fares with far-off dates are kept, as long as the departures and the stays on sale each span at most 16,000 days.
+- If a feed has several faults, its departures' span is reported first, then its stays' span, and then fares that disagree. Where two disagree, a priced one counts toward a span's ends.
 - Paging with `after` on a changed or rebuilt route goes on from that trip's price and dates. So a trip whose price moved across that point in between can be missed or shown again.
 - Deep paging with `after` may be slow. On a band of over 512 departures or 128 stays, the time to page to the end grows with the square of the trips.
 

@@ -42,7 +42,7 @@ fn main() {
 | Call | What it does |
 |-|-|
 | `Route.new(fares, permitted)` | Indexes the fares whose stay is permitted, and leaves out the others. Dates with no fare are sold out. It fails if two fares for the same dates disagree, or if the departures or the stays on sale span more than 16,000 days. |
-| `route.apply(batch, first_departure)` | Takes a list of fares, oldest first. Each replaces what the route has for its dates, so it can reprice a trip, sell it out or add it. The later of two wins, and stays that weren't permitted are left out. If `first_departure` is given, trips that leave before it are dropped, including the batch's own. It fails, and changes nothing, if what would be on sale spans more than 16,000 days. |
+| `route.apply(batch, first_departure)` | Takes a list of fares, oldest first. Each replaces what the route has for its dates, so it can reprice a trip, sell it out or add it. The later of two wins, and stays that weren't permitted are left out. If `first_departure` is given, trips that leave before it are dropped, including the batch's own. It fails, and changes nothing, if what would be on sale spans more than 16,000 days (see When a batch is refused). |
 | `route.page(query, count, bookmark)` | Returns a Page, with `trips` and a new `bookmark`. The trips are the best that fit now, apart from all the dates on the pages that led to the bookmark. Leave it out, or pass none, for the first page. A short page means that nothing else fits now, and an empty page's bookmark keeps the place. It fails with InvalidBookmark for any other text, even empty text. |
 | `route.cheapest(query, count, after)` | Returns the best trips, by price, then departure, then return. A short page is the last. `after` is the last trip already shown, so a server needn't remember anything between requests. If it's left out or none, you get the first page. An empty page's `last()` is none, so stop there, or you'll start again. |
 | `route.search(query, after)` | Returns a Search, which gives the same trips through `more(count)`, `next()` or a `for` loop. To go through many pages, keep a Search, since a page by `after` costs more the deeper it is (see Speed). |
@@ -70,6 +70,45 @@ for trip in route.cheapest(weekend, 5) {
 ```
 
 Each day is a `Weekday`, from `:monday` to `:sunday`, and one that's left out means any day. The same day for both allows a day trip, or a whole number of weeks. If the days can't be met within the windows and the stay, nothing fits. For a day that comes as text, `Weekday.from_name("friday")` gives it, or none if there's no such day.
+
+## When a batch is refused
+One mistyped year can get a whole batch refused, and the trips that it sold out then stay on sale. The package can't tell which end of the span is the mistake, so its RouteError names both. Building gives the same errors.
+
+| Error | What it holds | Its text |
+|-|-|-|
+| `:too_many_departures(ends)` | A Window, with the `first` and the `last` departure | the departures span 16439 days, from 2027-04-01 to 2072-04-02, and the limit is 16000 |
+| `:too_many_stays(ends)` | A Stay, with the `shortest` and the `longest` | the stays span 16442 lengths, from 3 to 16444 nights, and the limit is 16000 |
+
+The ends are those of the trips that would be on sale, so fares that are sold out, replaced, dropped or not permitted don't count. Decide which end is wrong, take out the fares that put it on sale, and send the rest again. There may be more than one mistake, so repeat that until the batch is accepted.
+
+```stet
+// `horizon` is the last departure that the site could be selling.
+fn apply_without_typos(edit route: Route, take batch: List<Fare>, horizon: Date) {
+  loop {
+    route.apply(batch) catch error {
+      size = batch.size
+      batch.retain(fare => fare.price is none or not is_typo(fare, error, horizon))
+      if batch.size == size { fail error }
+      continue
+    }
+
+    return
+  }
+}
+
+fn is_typo(fare: Fare, error: RouteError, horizon: Date) -> Bool {
+  match error {
+    :too_many_departures(ends) => {
+      mistyped = if ends.last > horizon { ends.last } else { ends.first }
+      fare.departs == mistyped
+    }
+    :too_many_stays(ends) => time.days_between(fare.departs, fare.returns) == ends.longest
+    :conflicting_fares(_, _) => false
+  }
+}
+```
+
+If no fare was taken out, the wrong end is already on the route. Sell those trips out in the batch, or drop early ones with `first_departure`.
 
 ## Which way to page
 | Use | When | What it costs |
@@ -150,6 +189,7 @@ On the whole of the largest band, such a search takes 0.04 to 0.2 ms if the name
 - `Route.new` refuses a feed in which two permitted fares for the same dates disagree. Whenever it refuses a feed, the fault that it names is really there.
 - After a batch, a route sells just the latest permitted fares, from that batch's `first_departure` on. It gives the same trips and prices as a route built afresh from those fares.
 - A refused batch changes nothing. A batch is only refused if the departures or the stays that it would leave on sale span over 16,000 days.
+- When a feed or a batch is refused for its span, the two ends that the error holds are the first and the last departure, or the shortest and the longest stay, of what would be on sale.
 - A page by bookmark has the best trips that fit now and weren't on the pages that led to it. So however prices change, no dates come again, and no better unseen trip is passed over.
 - A bookmark has only letters, digits, `-` and `_`, and any route accepts it.
 - Building, changing and searching always end, and nothing in the package panics.
@@ -168,6 +208,6 @@ On the whole of the largest band, such a search takes 0.04 to 0.2 ms if the name
 - Each day's name means the right day, so that `:friday` is Friday. The proofs know the days only by number.
 - A bookmark that's cut short or mistyped is refused, and one for a hundred trips from a year's route has at most 600 characters.
 - How much memory a route takes, before and after a batch.
-- The wording of errors, and that a refused batch has the same error as building gives.
+- The wording of errors, including the count of days in it, which error comes when there are several, and that a refused batch has the same error as building gives.
 
 The tests also compare searches, batches and pages with a plain filter and sort. Speed is only measured, by bench/.

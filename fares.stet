@@ -75,14 +75,25 @@ InvalidBookmark is Shown {
   fn text(self) -> Text { "the text isn't a bookmark, or has been cut short" }
 }
 
-pub type RouteError = conflicting_fares(Date, Date) | too_many_departures(Int) | too_many_stays(Int)
+// An error about a span has both ends of what would be on sale, since either may be the mistake.
+pub type RouteError =
+  | conflicting_fares(Date, Date)
+  | too_many_departures(Window)
+  | too_many_stays(Stay)
 
 RouteError is Shown {
   fn text(self) -> Text {
     match self {
       :conflicting_fares(departs, returns) => "the fares for {departs} to {returns} disagree"
-      :too_many_departures(days) => "the departures span {days} days, and the limit is {max_span}"
-      :too_many_stays(lengths) => "the stays span {lengths} lengths, and the limit is {max_span}"
+      :too_many_departures(Window { first, last }) => {
+        days = time.days_between(first, last) + 1
+        "the departures span {days} days, from {first} to {last}, and the limit is {max_span}"
+      }
+      :too_many_stays(Stay { shortest, longest }) => {
+        lengths = i128(longest) - shortest + 1
+        ends = "from {shortest} to {longest} nights"
+        "the stays span {lengths} lengths, {ends}, and the limit is {max_span}"
+      }
     }
   }
 }
@@ -124,6 +135,13 @@ pub fn Route.new(fares: [Fare], permitted: Stay = Stay {}) -> Route fails RouteE
   claim if succeeds { result.permitted == permitted }
   claim if fails error { error.is_true_of(fares, permitted) }
 
+  // No fare that would be on sale lies beyond the ends that an error names.
+  claim if fails error {
+    every fare in fares {
+      if permitted.allows(fare) and fare.price is not none { error.encloses(fare) }
+    }
+  }
+
   feed = permitted_fares(fares, permitted)
   route = Route.of(feed, permitted)
   proof route_has_fares(fares, permitted, feed, route)
@@ -134,11 +152,17 @@ pub fn Route.new(fares: [Fare], permitted: Stay = Stay {}) -> Route fails RouteE
 fn Route.of(feed: Feed, permitted: Stay) -> Route fails RouteError {
   proved require is_real(feed)
   claim if succeeds { result.is_of(feed) and result.permitted == permitted }
-  claim if fails error { error.is_fault_in(feed) }
+  claim if fails error { error.is_fault_in(feed) and error.encloses_feed(feed) }
 
   (days, stays) = feed.extents()
-  rows = Span.of(days.size) else fail :too_many_departures(days.size)
-  columns = Span.of(stays.size) else fail :too_many_stays(stays.size)
+  rows = Span.of(days.size) else fail :too_many_departures(Window {
+    first: date_of(days.least),
+    last: date_of(days.greatest()),
+  })
+
+  columns = Span.of(stays.size)
+    else fail :too_many_stays(Stay { shortest: stays.least, longest: stays.greatest() })
+
   (prices, band) = encode(feed, days, stays) else {
     at = feed.first_conflict() else never
     day = Int(feed.days[at])
@@ -186,6 +210,13 @@ pub fn Route.apply(edit self, batch: [Fare], first_departure: Date? = none) fail
 
   claim if fails { identical(self, old self) }
   claim if fails error { error.is_true_after(self, batch, first_departure) }
+
+  // No trip that would be on sale lies beyond the ends that an error names.
+  claim if fails error {
+    every trip: Trip {
+      if @would_sell(batch, first_departure, trip) { error.encloses(trip.fare()) }
+    }
+  }
 
   first_day = number_of(first_departure else Window {}.first)
   changes = latest_prices(batch, @permitted)
@@ -891,7 +922,8 @@ pub spec fn last_change(batch: [Fare], permitted: Stay, trip: Trip) -> Fare? {
   last_change(batch[..batch.size - 1], permitted, trip)
 }
 
-// Whether two of the trips that a batch would leave on sale are as far apart as an error says.
+// Whether an error's ends are too far apart, and are those of trips that a batch would leave on
+// sale.
 pub spec fn RouteError.is_true_after(
   self,
   route: Route,
@@ -926,10 +958,21 @@ spec fn RouteError.is_shown_by(self, a: Fare, b: Fare) -> Bool {
       and a.returns == back
       and b.returns == back
       and a.price != b.price
-    :too_many_departures(days) =>
-      are_on_sale and days > 16_000 and days == time.days_between(a.departs, b.departs) + 1
-    :too_many_stays(lengths) =>
-      are_on_sale and lengths > 16_000 and lengths == b.nights() - a.nights() + 1
+    :too_many_departures(ends) => are_on_sale
+      and (ends.first, ends.last) == (a.departs, b.departs)
+      and time.days_between(a.departs, b.departs) + 1 > 16_000
+    :too_many_stays(ends) => are_on_sale
+      and (ends.shortest, ends.longest) == (a.nights(), b.nights())
+      and b.nights() - a.nights() + 1 > 16_000
+  }
+}
+
+// Whether a fare is within the two ends that an error names, if it names any.
+pub spec fn RouteError.encloses(self, fare: Fare) -> Bool {
+  match self {
+    :conflicting_fares(_, _) => true
+    :too_many_departures(ends) => ends.first <= fare.departs <= ends.last
+    :too_many_stays(ends) => ends.shortest <= fare.nights() <= ends.longest
   }
 }
 

@@ -10,6 +10,8 @@ pub data Feed { days: List<i32>, nights: List<i32>, prices: List<Int> }
 // The least of some numbers, and how many integers there are from that to the greatest.
 pub data Extent { least: i32, size: Size }
 
+pub fn Extent.greatest(self) -> Int { @least + @size - 1 }
+
 pub spec fn Feed.has_same_dates(self, a: Int, b: Int) -> Bool {
   0 <= a < @prices.size
     and 0 <= b < @prices.size

@@ -45,7 +45,8 @@ test "a batch that spans too many departures changes nothing" {
   far_off = dates(2071, 1, 20, 27)
   batch = [d.fare(none), far_off.fare(500)]
   var route = april_route()
-  expect route.apply(batch) fails :too_many_departures(16_001)
+  expect route.apply(batch) fails :too_many_departures(ends)
+    and (ends.first, ends.last) == (a.departs, far_off.departs)
   expect trips(route) == [b.at(19_900), d.at(28_400), a.at(31_900), e.at(31_900), f.at(35_000)]
 
   route.apply(batch, first_departure: april(2))
@@ -54,7 +55,10 @@ test "a batch that spans too many departures changes nothing" {
 
 test "the limits only count what's on sale after the whole batch" {
   var route = Route.new([fare(0, 1, 5)])
-  expect route.apply([fare(0, 16_001, 6)]) fails :too_many_stays(16_001)
+  expect route.apply([fare(0, 16_001, 6)]) fails :too_many_stays(Stay {
+    shortest: 1,
+    longest: 16_001,
+  })
 
   withdrawn = [fare(90_000, 90_001, 7), fare(90_000, 90_001, none)]
   route.apply([fare(0, 16_001, 6), fare(0, 1, none)] + withdrawn)

@@ -1,5 +1,5 @@
 import fares { Fare, Price, Route, RouteError, Stay }
-import ./samples { calendar, day, fare }
+import ./samples { calendar, day, days, fare }
 
 test "a route gives back its prices, and none for other dates" {
   route = Route.new([fare(20, 27, 300), fare(0, 9, 0), fare(1, 8, none)])
@@ -33,18 +33,22 @@ test "fares for the same dates have to agree" {
 test "departures and stays can each span 16,000 days" {
   expect Route.new([fare(0, 1, 5), fare(15_999, 16_000, 6)]).price(day(15_999), day(16_000)) == 6
   expect Route.new([fare(0, 1, 5), fare(0, 16_000, 6)]).price(day(0), day(16_000)) == 6
-  expect Route.new([fare(0, 1, 5), fare(16_000, 16_001, 6)]) fails :too_many_departures(16_001)
-  expect Route.new([fare(0, 1, 5), fare(0, 16_001, 6)]) fails :too_many_stays(16_001)
+  expect Route.new([fare(0, 1, 5), fare(16_000, 16_001, 6)]) fails :too_many_departures(ends)
+    and ends == days(0, 16_000)
+  expect Route.new([fare(0, 1, 5), fare(0, 16_001, 6)]) fails :too_many_stays(Stay {
+    shortest: 1,
+    longest: 16_001,
+  })
 }
 
 test "errors say what's wrong" {
   conflict = RouteError.conflicting_fares(day(0), day(7))
   expect "{conflict}" == "the fares for 2027-12-20 to 2027-12-27 disagree"
-  expect "{RouteError.too_many_departures(16_001)}"
-    == "the departures span 16001 days, and the limit is 16000"
+  expect "{RouteError.too_many_departures(days(0, 16_000))}"
+    == "the departures span 16001 days, from 2027-12-20 to 2071-10-10, and the limit is 16000"
 
-  expect "{RouteError.too_many_stays(16_001)}"
-    == "the stays span 16001 lengths, and the limit is 16000"
+  expect "{RouteError.too_many_stays(Stay { shortest: 1, longest: 16_001 })}"
+    == "the stays span 16001 lengths, from 1 to 16001 nights, and the limit is 16000"
 }
 
 test "a trip takes as many bits as its route's prices and a sold-out mark need" {

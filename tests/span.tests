@@ -1,6 +1,6 @@
 // Feeds and batches that are refused because of a mistyped year.
 
-import fares { Fare, Query, Route, Trip }
+import fares { Fare, Query, Route, RouteError, Trip }
 import time { Date }
 import ./april { Dates, april }
 
@@ -26,6 +26,12 @@ test "a batch that's refused for its departures names the earliest and the lates
     and "{error}"
       == "the departures span 16439 days, from 2027-04-01 to 2072-04-02, and the limit is 16000"
   expect trips(route) == [b.at(19_900), c.at(28_400), a.at(31_900)]
+
+  route.apply(batch) catch :too_many_departures(ends) {
+    route.apply(batch.filter(fare => fare.departs != ends.last))
+  }
+
+  expect trips(route) == [c.at(28_400), a.at(31_900)]
 }
 
 test "a departure that a batch drops or sells out isn't named" {
@@ -49,4 +55,46 @@ test "a feed's sold-out departure isn't named" {
   expect Route.new(feed() + strays) fails error
     and "{error}"
       == "the departures span 36523 days, from 1927-04-09 to 2027-04-06, and the limit is 16000"
+}
+
+test "README.md's way of sending a batch again gets past several mistyped years" {
+  long = Dates { departs: april(2), returns: Date { year: 2072, month: 4, day: 9 } }
+  typos = [in_april_of(2072, 2, 9), in_april_of(1927, 9, 16), in_april_of(2207, 2, 9), long]
+  var route = Route.new(feed())
+  apply_without_typos(
+    edit route,
+    typos.map(dates => dates.fare(30_000)) + [b.fare(none)],
+    april(30),
+  )
+  expect trips(route) == [c.at(28_400), a.at(31_900)]
+}
+
+test "it gives up if the mistyped fare is already on the route" {
+  var route = Route.new([in_april_of(2072, 2, 9).fare(30_000)])
+  expect apply_without_typos(edit route, feed(), april(30)) fails :too_many_departures(_)
+}
+
+// `horizon` is the last departure that the site could be selling.
+fn apply_without_typos(edit route: Route, take batch: List<Fare>, horizon: Date) {
+  loop {
+    route.apply(batch) catch error {
+      size = batch.size
+      batch.retain(fare => fare.price is none or not is_typo(fare, error, horizon))
+      if batch.size == size { fail error }
+      continue
+    }
+
+    return
+  }
+}
+
+fn is_typo(fare: Fare, error: RouteError, horizon: Date) -> Bool {
+  match error {
+    :too_many_departures(ends) => {
+      mistyped = if ends.last > horizon { ends.last } else { ends.first }
+      fare.departs == mistyped
+    }
+    :too_many_stays(ends) => time.days_between(fare.departs, fare.returns) == ends.longest
+    :conflicting_fares(_, _) => false
+  }
 }

@@ -306,9 +306,26 @@ spec fn RouteError.is_fault_of(self, a: Entry, b: Entry) -> Bool {
       and a.day + a.nights == back.day_number()
       and (b.day, b.nights) == (a.day, a.nights)
       and a.price != b.price
-    :too_many_departures(days) => are_on_sale and days > max_span and days == b.day - a.day + 1
-    :too_many_stays(lengths) =>
-      are_on_sale and lengths > max_span and lengths == b.nights - a.nights + 1
+    :too_many_departures(ends) => are_on_sale
+      and ends.first.day_number() == a.day
+      and ends.last.day_number() == b.day
+      and b.day - a.day + 1 > max_span
+    :too_many_stays(ends) => are_on_sale
+      and ends.shortest == a.nights
+      and ends.longest == b.nights
+      and b.nights - a.nights + 1 > max_span
+  }
+}
+
+// It's `encloses`, for all of a feed's fares that are on sale.
+spec fn RouteError.encloses_feed(self, feed: Feed) -> Bool {
+  every row in 0..feed.prices.size {
+    feed.prices[row] == no_price or match self {
+      :conflicting_fares(_, _) => true
+      :too_many_departures(ends) =>
+        ends.first.day_number() <= feed.days[row] <= ends.last.day_number()
+      :too_many_stays(ends) => ends.shortest <= feed.nights[row] <= ends.longest
+    }
   }
 }
 
