@@ -22,3 +22,20 @@ test "a year with prices to the cent across $500 or $50,000 is within README.md'
   (least, most) = stated_range()
   expect least <= size <= most
 }
+
+// Its prices are multiples of `step`, and at most `spread` apart. A few trips may be sold out.
+fn size_of_some_year(spread: Int, step: Int, edit rng: random.Rng) -> Int {
+  (days, sold_out) = (rng.between(365, 366), [0.0, 0.05][rng.below(2)])
+  fares = calendar(days, 31, (_, _) => {
+    if rng.chance(sold_out) { none } else { step * rng.between(0, spread / step) }
+  })
+
+  Route.new(fares).byte_size()
+}
+
+test "a year is within README.md's range, whatever its prices are" (seed: u32) {
+  var rng = random.new(seed)
+  spread = each(0, 1 << rng.below(63), Int.max_value() - 1)
+  (least, most) = stated_range()
+  expect least <= size_of_some_year(spread, [1, 100][rng.below(2)], edit rng) <= most
+}
