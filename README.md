@@ -1,6 +1,6 @@
 # fares
 
-Finds the cheapest round trips within a departure window, a return window and a length of stay, on any days of the week or on chosen ones. Prices can change while travelers are paging. It's a Stet package. A year of one route's fares, with stays of up to 30 nights, takes about 10 to 30 KB, depending on how many prices it has, and finding the best ten takes under a microsecond.
+Finds the cheapest round trips within a departure window, a return window and a length of stay, on any days of the week or on chosen ones. Prices can change while travelers are paging. It's a Stet package. A year of one route's fares, with stays of up to 30 nights, takes 2 to 115 KB, and at most 50 KB if its prices are within $50,000 of each other (see Memory). Finding the best ten takes under a microsecond.
 
 Add it with `stet add PATH_TO_THIS_FOLDER travel/fares`, and then:
 
@@ -51,8 +51,6 @@ fn main() {
 | `route.byte_size()` | Returns the memory that the route's lists hold. |
 
 Windows and stays include both ends, and any limit that's left out of a Query is open. Prices are whole numbers of the currency's smallest unit. demo/main.stet is a longer example, which pages by `after`.
-
-Pass `permitted` if a feed may have mistyped dates. A route takes memory for every departure and stay between its extremes, so two stray fares 40 years out can turn 30 KB into 480 MB. With stays of up to 30 nights, they make it 1 MB.
 
 ## A weekend away
 A Query can name the day of the week for the departure, the return or both, in any call that takes one.
@@ -118,6 +116,20 @@ If no fare was taken out, the wrong end is already on the route. Sell those trip
 | A kept Search | One process goes through many pages of a route that doesn't change meanwhile, as for an export. | It's the fastest way to reach the end. |
 
 A bookmark has only ASCII letters, digits, `-` and `_`, and at most 600 of them for a hundred trips from a year's route. It holds the dates themselves, so it works any number of times, in any process, and on a changed or rebuilt route. It isn't secret or signed, and doesn't say which route it's from, so start with none when the traveler picks another route.
+
+## Memory
+A route's size depends on how many different prices it has, and how far apart they are. This is the most that `byte_size` gives for a year of departures with stays of 0 to 30 nights. A KB is 1,000 bytes.
+
+| Prices | At most |
+|-|-:|
+| Whole dollars, across $500 | 15 KB |
+| To the cent, across $500 | 40 KB |
+| To the cent, across $50,000 | 50 KB |
+| Any at all | 115 KB |
+
+Add a third to those when you plan a site's memory, for the allocator's overhead. In a process with 5,000 routes, one of 36 KB really took 47, and one of 47 KB took 53.
+
+Pass `permitted` if a feed may have mistyped dates. A route takes memory for every departure and stay between its extremes, so two stray fares 40 years out can turn 30 KB into 480 MB. With stays of up to 30 nights, they make it 1 MB.
 
 ## How it works
 - **The band** has a row for each departure and a column for each stay. A cell holds its price's position in the route's sorted price list. Memory goes by the band's area, including its sold-out cells.
@@ -207,7 +219,7 @@ On the whole of the largest band, such a search takes 0.04 to 0.2 ms if the name
 - A search leaves most prices unread. Tests limit what a first page reads, for wide and narrow queries, many ties and named days, on small and large routes, including weekly and fortnightly ones. No test limits a later page, which reads more. Three kinds of route may still be mostly read: a short one, one with cheaper trips on other days among those on the named day, and one with only a few fares a fortnight, if the query's stay rules out the cheaper ones (NOTES.md).
 - Each day's name means the right day, so that `:friday` is Friday. The proofs know the days only by number.
 - A bookmark that's cut short or mistyped is refused, and one for a hundred trips from a year's route has at most 600 characters.
-- How much memory a route takes, before and after a batch.
+- How much memory a route takes, before and after a batch. tests/memory.tests reads this page's figures, and compares them with random years. The allocator's overhead was only measured by hand.
 - The wording of errors, including the count of days in it, which error comes when there are several, and that a refused batch has the same error as building gives.
 
 The tests also compare searches, batches and pages with a plain filter and sort. Speed is only measured, by bench/.

@@ -39,3 +39,16 @@ test "a year is within README.md's range, whatever its prices are" (seed: u32) {
   (least, most) = stated_range()
   expect least <= size_of_some_year(spread, [1, 100][rng.below(2)], edit rng) <= most
 }
+
+test "a year is within the size that README.md's table gives for its prices" (seed: u32) {
+  var rng = random.new(seed)
+  (row, spread, step) = each(
+    ("Whole dollars, across $500", 50_000, 100),
+    ("To the cent, across $500", 50_000, 1),
+    ("To the cent, across $50,000", 5_000_000, 1),
+    ("Any at all", Int.max_value() - 1, 1),
+  )
+
+  rest = readme.cut_bytes("| {row} | ").1 else panic("README.md has no such row")
+  expect size_of_some_year(spread, step, edit rng) <= 1000 * number_in(rest.cut(' ').0)
+}
