@@ -1,14 +1,14 @@
 # Notes
 
-## Open questions about the spec
-- **Rule 5, on a route with only two or three fares in each block of 16 departures by 16 stays, when the query's stay rules out the cheaper ones.** Take one that flies every second Saturday for six years, for 7 or 14 nights, and ask for the best five of 14 nights. Naming Saturday reads just under half of its 312 prices, but naming no day reads about 280. If it flies every third Saturday or less often, any search reads at least half, since no table orders the 14-night fares. The answers are right, and take microseconds. Reading less would take more memory, or a change to the search that names no day, which has to keep its speed. Is such a route excused?
-
 ## Rules that must always hold
 1. Every trip that I'm shown leaves in my departure window, comes back in my return window, and lasts as long as I asked.
 2. I'm never shown a trip that's sold out, or at any price but the latest that was given for it.
 3. Cheaper trips come first, even by one cent. At the same price, the earlier departure comes first, and then the earlier return.
 4. While prices stay the same, asking for more never skips a trip or repeats one, and only runs out when I've seen them all.
-5. A search for the best few leaves most of the route's prices unread. A short route is excused, and so is a named day with cheaper trips on other days among its own (see below).
+5. A search for the best few leaves most of the route's prices unread. That counts all of the route's prices, and not only those that fit the query. There are three exceptions:
+   - The route is short. It has only a month or two of departures, or only a few strips for each trip that's asked for. The best five of 31 days by 30 stays can read from half to all of its prices.
+   - The query names a day, and cheaper trips on other days lie among that day's. The search may then read all of the named day's prices, even if they're most of the route's. Avoiding that isn't worth any memory.
+   - The route has only two or three fares in each block of 16 departures by 16 stays, and the query's stay rules out the cheaper ones. An example is a search for 14 nights on a route that flies every second Saturday, for 7 or 14.
 6. After any batches, a route gives just the answers of one built afresh from the latest fares, and a refused batch changes nothing.
 7. Paging by bookmark never shows me the same dates twice, and never passes over a better trip that I haven't seen, however prices change between pages.
 8. Every trip that I'm shown leaves and comes back on the days of the week that I asked for.
@@ -21,7 +21,6 @@
 - A window or a stay whose ends are the wrong way round matches nothing, and isn't an error.
 - A price of 0 is a real price, and comes first. A price can't be negative.
 - Building refuses two fares for the same dates that disagree, and accepts repeats that agree. A sold-out fare disagrees with a priced one.
-- Rule 5 counts the route's prices, and not only those that fit the query. It excuses a route that has only a month or two of departures, or only a few strips for each trip that's asked for. The best five of 31 days by 30 stays can read from half to all of them.
 - Fares with far-off dates are kept, as long as the departures and the stays on sale each span at most 16,000 days.
 - If a feed has several faults, its departures' span is reported first, then its stays' span, and then fares that disagree. Where two disagree, a priced one counts toward a span's ends.
 - Paging with `after` on a changed or rebuilt route goes on from that trip's price and dates. So a trip whose price moved across that point in between can be missed or shown again.
@@ -32,7 +31,6 @@
 - The windows and the length of stay still apply, so Friday to Sunday can be 2 nights, or 9, or 16. The same day for both allows a day trip, or a whole number of weeks.
 - Days that can't be met within the windows or the stay match nothing, and aren't an error.
 - The trip that a page comes after needn't be on the named days. With a bookmark, the days may differ between pages.
-- Where cheaper trips on other days lie among those on the named day, a search may read all of the named day's prices, even if they're most of the route's. Avoiding that isn't worth any memory. Otherwise rule 5 holds for routes of every size, whichever day is named.
 - Days of the week cost a route no memory, and cost a query that names none no time.
 
 ### Batches

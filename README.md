@@ -216,7 +216,7 @@ On the whole of the largest band, such a search takes 0.04 to 0.2 ms if the name
 - The proofs trust the compiler, and the standard library's dates, sorts, heap, maps, base64 and varints. test/vectors.stet compares the built program's vector code with a plain sort.
 
 **Only tested.**
-- A search leaves most prices unread. Tests limit what a first page reads, for wide and narrow queries, many ties and named days, on small and large routes, including weekly and fortnightly ones. No test limits a later page, which reads more. Three kinds of route may still be mostly read: a short one, one with cheaper trips on other days among those on the named day, and one with only a few fares a fortnight, if the query's stay rules out the cheaper ones (NOTES.md).
+- A search leaves most prices unread. Tests limit what a first page reads, for wide and narrow queries, many ties and named days, on small and large routes, including weekly and fortnightly ones. No test limits a later page, which reads more. Rule 5 in NOTES.md gives the three cases in which most prices may still be read.
 - Each day's name means the right day, so that `:friday` is Friday. The proofs know the days only by number.
 - A bookmark that's cut short or mistyped is refused, and one for a hundred trips from a year's route has at most 600 characters.
 - How much memory a route takes, before and after a batch. tests/memory.tests reads this page's figures, and compares them with random years. The allocator's overhead was only measured by hand.
