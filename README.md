@@ -140,7 +140,7 @@ Pass `permitted` if a feed may have mistyped dates. A route takes memory for eve
 - **A search that names a day** (index/comb.stet) works on both layouts, and needs no table of its own. It takes blocks of 16 departures by 16 stays from the cheapest up, and in each reads only the cells on the named days, which are a seventh of them, or a 49th if both are named. Where those are the cheapest, the strips' minima rule out most of them too. On a larger band it finds the blocks through the upper levels of the tables.
 - **A batch** reads the route's fares back from its band, and indexes them again with the changes. So a changed route is just what building gives, and a batch costs about the same for one change as for a hundred. Send changes together.
 - **A bookmark** (index/bookmark.stet) lists the pairs of dates that were shown, with a checksum. A page searches for that many more trips than it needs, and leaves those out.
-- **The proofs' lemmas** are in index/proofs/ and index/fields.stet. None of that is compiled.
+- **The proofs' lemmas** are in route/proofs/, index/proofs/ and index/fields.stet. None of that is compiled.
 
 ## Speed
 bench/ has five programs. Run one as in `stet build bench/load.stet -o tmp/load && tmp/load`. These times are from one core of a cloud AMD EPYC with AVX-512. With only AVX2, searching takes about a fifth longer.
@@ -190,7 +190,7 @@ On the whole of the largest band, such a search takes 0.04 to 0.2 ms if the name
 | 365 days by 365 stays (a larger band) | 0.6 µs | 5 µs | 570 µs | 7 s | 11 ms |
 
 ## What's proved, and what's tested
-**Proved,** for routes of every size, and for every feed, batch, query and text. The claims are in fares.stet.
+**Proved,** for routes of every size, and for every feed, batch, query and text. The claims are in fares.stet and route/laws.stet.
 - A route sells each permitted fare at the price that it was given, and nothing else. So a sold-out trip never appears.
 - Every trip fits both windows and the length of stay.
 - Every trip leaves and comes back on the days of the week that you named.

@@ -5,7 +5,7 @@ set -e
 
 copy=$(mktemp -d)
 trap 'rm -rf "$copy"' EXIT
-cp -R package.stet fares.stet index "$copy"
+cp -R package.stet fares.stet index route "$copy"
 sed 's/^pub const max_span = .*/pub const max_span = 100/' index/grid.stet >"$copy/index/grid.stet"
 cd "$copy"
 grep -q 'max_span = 100$' index/grid.stet
