@@ -189,11 +189,11 @@ pub fn Route.apply(edit self, batch: [Fare], first_departure: Date? = none) fail
     }
   }
 
-  first_day = number_of(first_departure else Window {}.first)
+  cutoff = number_of(first_departure else Window {}.first)
   changes = latest_prices(batch, @permitted)
-  var feed = @unchanged_fares(changes, first_day)
-  add_changes(changes, first_day, edit feed)
-  proof changed_feed_is_right(self, batch, first_departure, changes, first_day, feed)
+  var feed = @unchanged_fares(changes, cutoff)
+  add_changes(changes, cutoff, edit feed)
+  proof changed_feed_is_right(self, batch, first_departure, changes, cutoff, feed)
   route = Route.of(feed, @permitted)
   proof route_sells_feed(route, feed)
   self = route
@@ -307,20 +307,25 @@ pub fn Route.search(self, query: Query, after: Trip? = none) -> Search {
   }
 
   region = @region_for(query) else return Search { route: self, cursor: :empty }
-  if @days_for(query) is some(days) { return @search_days(region, days, after) }
-  if @layout is :small(sheet) { Sieve.prefetch(sheet, region) }
-  if after is none { @prices.prefetch() }
+  days = @days_for(query)
+  if days is none {
+    if @layout is :small(sheet) { Sieve.prefetch(sheet, region) }
+    if after is none { @prices.prefetch() }
+  }
 
   floor = if after is some(trip) { @floor_after(trip) } else { 0 }
-  cursor: Cursor = match @layout {
-    :small(sheet) => :sieve(sheet, Sieve.start(sheet, region, floor))
-    :large(large) => :walk(large, Walk.start(large.band, large.minima, region, floor))
+  cursor: Cursor = if days is some(named) {
+    :comb(Comb.start(@layout, region, named, floor))
+  } else {
+    match @layout {
+      :small(sheet) => :sieve(sheet, Sieve.start(sheet, region, floor))
+      :large(large) => :walk(large, Walk.start(large.band, large.minima, region, floor))
+    }
   }
 
   search = Search { route: self, cursor }
   prove every trip: Trip {
-    search.has_left(trip)
-      == (@sells(trip) and region.has(@cell_for(trip)) and @key_for(trip) >= floor)
+    search.has_left(trip) == (@sells(trip) and query.allows(trip) and @key_for(trip) >= floor)
   } by {
     if @sells(trip) and @layout is :small(sheet) { short_keys_order_trips(self, sheet, trip, trip) }
   }
@@ -350,19 +355,19 @@ pub Search is Iterator {
       :empty => none
       :sieve(sheet, sieve) => {
         key = try sieve.next(sheet)
-        trip = @route.trip_in(sheet, key)
+        trip = @route.trip_for_short_key(sheet, key)
         proof sieve_step(old self, self, [key], [trip])
         trip
       }
       :walk(large, walk) => {
         key = try walk.next(large.band, large.minima)
-        trip = @route.trip_for(key)
+        trip = @route.trip_for_key(key)
         proof cell_step(old self, self, trip)
         trip
       }
       :comb(comb) => {
         key = try comb.next(@route.layout)
-        trip = @route.trip_for(key)
+        trip = @route.trip_for_key(key)
         proof cell_step(old self, self, trip)
         trip
       }

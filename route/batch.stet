@@ -1,5 +1,6 @@
 // Makes the feed that a route is built from again after a batch. It has the fares that the batch
-// leaves alone, which are read back from the band, and then the batch's own.
+// leaves alone, which are read back from the band, and then the batch's own. The cutoff is the
+// day number of the batch's first departure, before which trips are dropped.
 
 part of fares
 
@@ -14,36 +15,32 @@ fn latest_prices(batch: [Fare], permitted: Stay) -> Changes {
   for at, fare in batch {
     invariant are_latest(changes, batch[..at], permitted)
 
-    day = number_of(fare.departs)
-    stay = number_of(fare.returns) - day
-    if permitted.shortest <= stay <= permitted.longest {
-      changes[(i32(day), i32(stay))] = fare.price
-    }
+    if permitted_dates(fare, permitted) is some(dates) { changes[dates] = fare.price }
   }
 
   changes
 }
 
-// Adds the trips that the changes put on sale, from `first_day` on.
-fn add_changes(changes: Changes, first_day: Int, edit feed: Feed) {
+// Adds the trips that the changes put on sale, from `cutoff` on.
+fn add_changes(changes: Changes, cutoff: Int, edit feed: Feed) {
   claim every entry: Entry {
-    feed.has(entry) == ((old feed).has(entry) or is_added(changes, first_day, entry))
+    feed.has(entry) == ((old feed).has(entry) or is_added(changes, cutoff, entry))
   }
 
   for (day, nights), change in changes {
     invariant every entry: Entry {
       feed.has(entry)
         == ((old feed).has(entry)
-          or is_added(changes, first_day, entry) and not _rest.has((entry.day, entry.nights)))
+          or is_added(changes, cutoff, entry) and not _rest.has((entry.day, entry.nights)))
     }
 
-    if day >= first_day and change is some(price) { feed.add(Entry { day, nights, price }) }
+    if day >= cutoff and change is some(price) { feed.add(Entry { day, nights, price }) }
   }
 }
 
-// Reads back the trips on sale that leave from `first_day` on, and whose dates have no change.
-simd fn Route.unchanged_fares(self, changes: Changes, first_day: Int) -> Feed {
-  claim every entry: Entry { result.has(entry) == @keeps(changes, first_day, entry) }
+// Reads back the trips on sale that leave from `cutoff` on, and whose dates have no change.
+simd fn Route.unchanged_fares(self, changes: Changes, cutoff: Int) -> Feed {
+  claim every entry: Entry { result.has(entry) == @keeps(changes, cutoff, entry) }
 
   // Looking up each trip in `changes` would take as long as building the route.
   changed_strips = @strips_of(changes)
@@ -52,10 +49,10 @@ simd fn Route.unchanged_fares(self, changes: Changes, first_day: Int) -> Feed {
     for column in 0..@columns {
       invariant every entry: Entry {
         feed.has(entry)
-          == (@keeps(changes, first_day, entry) and @strip_for(entry) < (tier, Int(column)))
+          == (@keeps(changes, cutoff, entry) and @strip_for(entry) < (tier, Int(column)))
       }
 
-      @add_strip(tier, column, changes, changed_strips, first_day, edit feed)
+      @add_strip(tier, column, changes, changed_strips, cutoff, edit feed)
     }
   }
 
@@ -76,20 +73,21 @@ fn Route.strip_of(self, day: i32, nights: i32) -> (Int, Int) {
   ((Int(day) - @first_day).floor_div(strip_size), Int(nights) - @shortest_stay)
 }
 
+// It's `unchanged_fares` for one strip.
 inline fn Route.add_strip(
   self,
   tier: Coordinate,
   column: Coordinate,
   changes: Changes,
   changed_strips: Set<(Int, Int)>,
-  first_day: Int,
+  cutoff: Int,
   edit feed: Feed,
 ) {
   proved require tier * strip_size < @rows, column < @columns, @has_strips(changed_strips, changes)
   claim every entry: Entry {
     feed.has(entry)
       == ((old feed).has(entry)
-        or @keeps(changes, first_day, entry) and @strip_for(entry) == (tier, column))
+        or @keeps(changes, cutoff, entry) and @strip_for(entry) == (tier, column))
   }
 
   top = tier * strip_size
@@ -106,7 +104,7 @@ inline fn Route.add_strip(
     invariant every entry: Entry {
       feed.has(entry)
         == ((old feed).has(entry)
-          or @keeps(changes, first_day, entry)
+          or @keeps(changes, cutoff, entry)
             and @strip_for(entry) == (tier, column)
             and entry.day < @first_day + top + next)
     }
@@ -115,7 +113,7 @@ inline fn Route.add_strip(
 
     lane = masks.first_set_bit(on_sale)
     (day, nights) = (i32(@first_day + top + lane), i32(@shortest_stay + column))
-    if day >= first_day and not (has_changes and changes.has((day, nights))) {
+    if day >= cutoff and not (has_changes and changes.has((day, nights))) {
       feed.add(Entry { day, nights, price: @prices.get(codes[lane]) })
     }
 

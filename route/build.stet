@@ -2,17 +2,22 @@
 
 part of fares
 
+// Returns a fare's departure day and its nights, or none if that stay isn't permitted.
+inline fn permitted_dates(fare: Fare, permitted: Stay) -> (i32, i32)? {
+  day = number_of(fare.departs)
+  nights = number_of(fare.returns) - day
+  if permitted.shortest <= nights <= permitted.longest { (i32(day), i32(nights)) } else { none }
+}
+
 simd fn permitted_fares(fares: [Fare], permitted: Stay) -> Feed {
   claim is_feed_of(result, fares, permitted)
 
   var days = List.filled(fares.size, i32(0)), nights = List.filled(fares.size, i32(0))
   var prices = List.filled(fares.size, 0), kept = 0
   for fare in fares {
-    day = number_of(fare.departs)
-    stay = number_of(fare.returns) - day
-    if not (permitted.shortest <= stay <= permitted.longest) { continue }
-    days[kept] = i32(day)
-    nights[kept] = i32(stay)
+    (day, stay) = permitted_dates(fare, permitted) else continue
+    days[kept] = day
+    nights[kept] = stay
     prices[kept] = fare.price else no_price
     kept += 1
   }

@@ -2,21 +2,6 @@
 
 part of fares
 
-fn Route.search_days(self, region: Region, days: Days, after: Trip?) -> Search {
-  from self
-  proved require region.bottom < @rows, region.right < @columns
-  claim every trip: Trip {
-    result.has_left(trip)
-      == (@sells(trip)
-        and region.has(@cell_for(trip))
-        and days.has(@cell_for(trip))
-        and follows(after, trip))
-  }
-
-  floor = if after is some(trip) { @floor_after(trip) } else { 0 }
-  Search { route: self, cursor: :comb(Comb.start(@layout, region, days, floor)) }
-}
-
 fn Route.region_for(self, query: Query) -> Region? {
   claim if result is some(region) { region.bottom < @rows and region.right < @columns }
   claim every trip: Trip {

@@ -26,7 +26,7 @@ inline fn Search.add_few(edit self, wanted: Size, edit trips: List<Trip>) {
   }
 }
 
-// It's `trip_in` for each key, but finds the route's place in the calendar only once.
+// It's `trip_for_short_key` for each key, but finds the route's place in the calendar only once.
 inline fn Route.add_trips(self, sheet: Sheet, keys: [ShortKey], edit trips: List<Trip>) {
   spec size = old trips.size
 
@@ -50,25 +50,25 @@ inline fn Route.add_trips(self, sheet: Sheet, keys: [ShortKey], edit trips: List
       trips.push(trip)
     }
   } else {
-    for key in keys { trips.push(@trip_in(sheet, key)) }
+    for key in keys { trips.push(@trip_for_short_key(sheet, key)) }
   }
 }
 
-fn Route.trip_in(self, sheet: Sheet, key: ShortKey) -> Trip {
+fn Route.trip_for_short_key(self, sheet: Sheet, key: ShortKey) -> Trip {
   proved require @has_sheet(sheet), is_on_sale(sheet, key)
   claim @has_short_key(sheet, result, key)
 
-  @trip_at(cell_of(key), sheet.code_of(key))
+  @trip_for_cell(cell_of(key), sheet.code_of(key))
 }
 
-fn Route.trip_for(self, key: Key) -> Trip {
+fn Route.trip_for_key(self, key: Key) -> Trip {
   proved require key == @layout.band().key(cell_in(key)), code_in(key) < @prices.size
   claim @sells(result) and @cell_for(result) == cell_in(key)
 
-  @trip_at(cell_in(key), u32(code_in(key)))
+  @trip_for_cell(cell_in(key), u32(code_in(key)))
 }
 
-inline fn Route.trip_at(self, cell: Cell, code: u32) -> Trip {
+inline fn Route.trip_for_cell(self, cell: Cell, code: u32) -> Trip {
   proved require code == @layout.band().code(cell), code < @prices.size
   claim @sells(result) and @cell_for(result) == cell
 

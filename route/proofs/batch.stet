@@ -31,8 +31,8 @@ spec fn are_latest(changes: Changes, batch: [Fare], permitted: Stay) -> Bool {
   }
 }
 
-spec fn is_added(changes: Changes, first_day: Int, entry: Entry) -> Bool {
-  entry.day >= first_day
+spec fn is_added(changes: Changes, cutoff: Int, entry: Entry) -> Bool {
+  entry.day >= cutoff
     and changes.get((entry.day, entry.nights)) is some(change)
     and change is some(price)
     and price == entry.price
@@ -43,8 +43,8 @@ spec fn Route.has_entry(self, entry: Entry) -> Bool {
     and @prices.prices[code] == entry.price
 }
 
-spec fn Route.keeps(self, changes: Changes, first_day: Int, entry: Entry) -> Bool {
-  @has_entry(entry) and entry.day >= first_day and not changes.has((entry.day, entry.nights))
+spec fn Route.keeps(self, changes: Changes, cutoff: Int, entry: Entry) -> Bool {
+  @has_entry(entry) and entry.day >= cutoff and not changes.has((entry.day, entry.nights))
 }
 
 spec fn Route.strip_for(self, entry: Entry) -> (Int, Int) { @strip_of(entry.day, entry.nights) }
@@ -58,14 +58,13 @@ proof fn changed_feed_is_right(
   batch: [Fare],
   first_departure: Date?,
   changes: Changes,
-  first_day: Int,
+  cutoff: Int,
   feed: Feed,
 ) {
   require are_latest(changes, batch, route.permitted)
-  require first_day == if first_departure is some(first) { first.day_number() } else { -719_528 }
+  require cutoff == if first_departure is some(first) { first.day_number() } else { -719_528 }
   require every entry: Entry {
-    feed.has(entry)
-      == (route.keeps(changes, first_day, entry) or is_added(changes, first_day, entry))
+    feed.has(entry) == (route.keeps(changes, cutoff, entry) or is_added(changes, cutoff, entry))
   }
 
   claim is_real(feed)
