@@ -17,7 +17,7 @@ import time { Date }
 import ./index/band { Band, Grid, in_strip, strip_size }
 import ./index/bookmark { Bookmark, Pair, pair_of, pairs_differ, spellings_differ }
 import ./index/calendar { Stretch, date_of, number_of }
-import ./index/comb { Comb }
+import ./index/comb { Comb, Unmetered }
 import ./index/days { Days, Phase, week }
 import ./index/feed { Entry, Extent, Feed }
 import ./index/grid { Cell, Coordinate, Key, Span, cell_in, code_in, key_of, max_span }
@@ -315,7 +315,7 @@ pub fn Route.search(self, query: Query, after: Trip? = none) -> Search {
 
   floor = if after is some(trip) { @floor_after(trip) } else { 0 }
   cursor: Cursor = if days is some(named) {
-    :comb(Comb.start(@layout, region, named, floor))
+    :comb(Comb.start(@layout, region, named, floor, Unmetered {}))
   } else {
     match @layout {
       :small(sheet) => :sieve(sheet, Sieve.start(sheet, region, floor))
@@ -339,7 +339,7 @@ pub type Search { route: read Route, cursor: Cursor }
 
 // It's empty if none of the route's dates fit the windows and the stay. Otherwise it's a comb if
 // the query names a day of the week.
-type Cursor = empty | sieve(read Sheet, Sieve) | walk(read LargeBand, Walk) | comb(Comb)
+type Cursor = empty | sieve(read Sheet, Sieve) | walk(read LargeBand, Walk) | comb(Comb<Unmetered>)
 
 pub Search is Iterator {
   fn next(edit self) -> Trip? {

@@ -27,19 +27,26 @@ import ./region { Region }
 // A key, then a level in 2 bits, then a rank in 4.
 type Lead = Int where 0 <= it < 1 << 62
 
+// It's told of each code that a comb reads, so that tests can limit those. A real search is
+// Unmetered, since counting would slow it by up to a tenth.
+pub trait Meter { note_read(edit self, is_price: Bool) }
+
+pub data Unmetered {}
+
+pub Unmetered is Meter {
+  fn note_read(edit self, _is_price: Bool) {}
+}
+
 // It has given the keys below `floor`, or leaves them out.
-pub type Comb {
+pub type Comb<M: Meter + Plain> {
   region: Region,
   days: Days,
   floor: Key,
   leads: Queue,
+  meter: M,
 
   // Whether it has had a lead that's on the days.
   has_met_days: Bool = false,
-
-  // Only tests read these, so they may wrap around. The second leaves out sold-out cells.
-  codes_read: Int = 0,
-  prices_read: Int = 0,
 }
 
 // Whether a cell is in the region, on the days and on sale, and hasn't been given or left out.
@@ -50,7 +57,13 @@ pub spec fn Comb.has_left(self, band: Band, cell: Cell) -> Bool {
     and band.key(cell) >= @floor
 }
 
-pub simd fn Comb.start(layout: Layout, region: Region, days: Days, floor: Key) -> Comb {
+pub simd fn Comb.start(
+  layout: Layout,
+  region: Region,
+  days: Days,
+  floor: Key,
+  meter: M,
+) -> Comb<M> {
   spec band = layout.band()
 
   proved require layout.is_valid(), region.bottom < band.rows, region.right < band.columns
@@ -63,7 +76,7 @@ pub simd fn Comb.start(layout: Layout, region: Region, days: Days, floor: Key) -
         and band.key(cell) >= floor)
   }
 
-  var comb = Comb { region, days, floor, leads: Queue.new() }
+  var comb = Comb { region, days, floor, leads: Queue.new(), meter }
   spec empty = comb
   match layout {
     :small(sheet) => for down in region.top / block_side..region.bottom / block_side + 1 {
@@ -72,7 +85,7 @@ pub simd fn Comb.start(layout: Layout, region: Region, days: Days, floor: Key) -
 
         corner = Cell { row: down * block_side, column: across * block_side }
         comb.add(layout, least_in_block(sheet, corner), 0, 0)
-        comb.codes_read +%= 1
+        comb.meter.note_read(is_price: false)
       }
     }
     :large(large) => for down in region.top / top_side..region.bottom / top_side + 1 {
@@ -380,8 +393,7 @@ inline fn Comb.key_at(edit self, layout: Layout, cell: Cell) -> Key {
   claim @has_only_read(old self) and result == layout.band().key(cell)
 
   code = layout.code_at(cell)
-  @codes_read +%= 1
-  @prices_read +%= Int(code < layout.sold_out())
+  @meter.note_read(is_price: code < layout.sold_out())
   key_of(code, cell)
 }
 

@@ -6,15 +6,25 @@ import ./samples { Prices, band_of, band_with_prices }
 
 const all = Interval { low: 0, high: 999 }
 
+// Sold-out cells and the minima of a sheet's blocks count as codes, but not as prices.
+data Reads { codes: Int = 0, prices: Int = 0 }
+
+Reads is Meter {
+  fn note_read(edit self, is_price: Bool) {
+    @codes += 1
+    @prices += Int(is_price)
+  }
+}
+
 // The first is a sheet, and the others are too large for one.
 fn some_shape() -> (Int, Int) { each((365, 60), (700, 30), (365, 130)) }
 
 // Returns the first `count` keys, and how many codes were read to find them.
 fn best(band: Band, region: Region, days: Days, count: Int, floor: Key = 0) -> (List<Key>, Int) {
   layout = layout_of(band)
-  var comb = Comb.start(layout, region, days, floor), keys = List<Key>()
+  var comb = Comb.start(layout, region, days, floor, Reads {}), keys = List<Key>()
   while keys.size < count and comb.next(layout) is some(key) { keys.push(key) }
-  (keys, comb.codes_read)
+  (keys, comb.meter.codes)
 }
 
 fn whole(band: Band) -> Region {
@@ -209,9 +219,9 @@ test "the best five leave most prices unread if no other day has cheaper trips a
 
     // The second names another day, on which there's no trip.
     for named in [days, a_day_later(days)] {
-      var comb = Comb.start(layout, region, named, 0)
+      var comb = Comb.start(layout, region, named, 0, Reads {})
       for _ in 0..5 { _ = comb.next(layout) }
-      expect 2 * comb.prices_read < price_count
+      expect 2 * comb.meter.prices < price_count
     }
   }
 }

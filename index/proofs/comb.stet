@@ -75,23 +75,23 @@ pub spec fn Comb.is_for(self, layout: Layout) -> Bool {
   @is_sound(layout) and every cell: Cell { @covers(layout, cell) }
 }
 
-spec fn Comb.has_same_cells(self, before: Comb) -> Bool {
+spec fn Comb.has_same_cells(self, before: Comb<M>) -> Bool {
   identical(@region, before.region) and @days == before.days and @floor == before.floor
 }
 
-spec fn Comb.has_only_read(self, before: Comb) -> Bool {
+spec fn Comb.has_only_read(self, before: Comb<M>) -> Bool {
   @has_same_cells(before) and identical(@leads, before.leads)
 }
 
 // Whether it has only gained leads, whose keys are at least `least`.
-spec fn Comb.has_gained(self, before: Comb, layout: Layout, least: Key) -> Bool {
+spec fn Comb.has_gained(self, before: Comb<M>, layout: Layout, least: Key) -> Bool {
   @is_sound(layout) and @has_same_cells(before) and every lead: Int {
     @leads.count(lead) == before.leads.count(lead)
       or @leads.count(lead) > before.leads.count(lead) and lead >= least * 64
   }
 }
 
-spec fn Comb.extends(self, before: Comb, layout: Layout) -> Bool {
+spec fn Comb.extends(self, before: Comb<M>, layout: Layout) -> Bool {
   @has_gained(before, layout, @floor)
 }
 
@@ -99,7 +99,7 @@ spec fn Comb.extends(self, before: Comb, layout: Layout) -> Bool {
 spec fn Comb.is_starting(
   self,
   layout: Layout,
-  empty: Comb,
+  empty: Comb<M>,
   side: Int,
   down: Int,
   across: Int,
@@ -142,7 +142,7 @@ proof fn lead_is_made(layout: Layout, key: Key, level: Level, rank: Rank) {
 }
 
 // No cell that's left comes before all the leads.
-proof fn leads_are_below(comb: Comb, layout: Layout) {
+proof fn leads_are_below<M: Meter + Plain>(comb: Comb<M>, layout: Layout) {
   spec band = layout.band()
 
   require comb.is_sound(layout)
