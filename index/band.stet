@@ -13,6 +13,9 @@ import ./region { Interval }
 // Strips run that way because travelers tend to allow many departures and few lengths of stay.
 pub const strip_size = 16
 
+// A block is 16 strips side by side, and so is square.
+pub const block_side = strip_size
+
 pub type Band {
   pub readonly rows: Span,
   pub readonly columns: Span,
@@ -168,6 +171,10 @@ pub spec fn in_strip(cell: Cell, lane: Int) -> Cell {
 
 pub spec fn shares_strip(a: Cell, b: Cell) -> Bool {
   a.row / strip_size == b.row / strip_size and a.column == b.column
+}
+
+pub spec fn shares_block(a: Cell, b: Cell) -> Bool {
+  a.row / block_side == b.row / block_side and a.column / block_side == b.column / block_side
 }
 
 // Looks at the cells of `cell`'s strip that are in `rows`, and returns their least key that's at

@@ -13,10 +13,10 @@ part proofs/comb
 
 must only panic explicitly
 
-import ./band { Band, shares_strip, strip_size }
+import ./band { Band, block_side, shares_block, shares_strip, strip_size }
 import ./days { Days, week }
 import ./grid { Cell, Key, cell_in, code_in, key_of }
-import ./layout { LargeBand, Layout, block_side, least_in_block, shares_block }
+import ./layout { LargeBand, Layout }
 import ./minima {
   Level, Rank, are_together, descending, entry_is_least, is_ranked, reach_is_above, reaches,
   side_of, top_level,
@@ -84,7 +84,7 @@ pub simd fn Comb.start(
         invariant comb.is_starting(layout, empty, block_side, down, across)
 
         corner = Cell { row: down * block_side, column: across * block_side }
-        comb.add(layout, least_in_block(sheet, corner), 0, 0)
+        comb.add(layout, sheet.block_minimum(corner), 0, 0)
         comb.meter.note_read(is_price: false)
       }
     }
@@ -138,7 +138,7 @@ pub simd fn Comb.next(edit self, layout: Layout) -> Key? {
     least = try @leads.pop_least()
     lead = Lead(least)
     key = key_in(lead)
-    is_next = key >= @floor and @region.has(cell_in(key)) and @days.has(cell_in(key))
+    is_next = key >= @floor and @fits(cell_in(key))
     @floor = max(@floor, key + 1)
     @follow(layout, lead)
     if is_next { return key }
@@ -146,6 +146,8 @@ pub simd fn Comb.next(edit self, layout: Layout) -> Key? {
     spec last = lead
   }
 }
+
+inline fn Comb.fits(self, cell: Cell) -> Bool { @region.has(cell) and @days.has(cell) }
 
 inline fn key_in(lead: Lead) -> Key { lead / 64 }
 
@@ -264,7 +266,7 @@ inline fn Comb.add(edit self, layout: Layout, key: Key, level: Level, rank: Rank
 
 // Adds a lead for what's left of `cell`'s block.
 inline fn Comb.open(edit self, layout: Layout, cell: Cell) {
-  proved require @is_sound(layout), layout is :small(_) or layout.band().has(cell)
+  proved require @is_sound(layout), can_open(layout, cell)
   claim @extends(old self, layout)
   claim every other: Cell {
     if shares_block(other, cell) { @covers(layout, other) }
@@ -287,7 +289,7 @@ inline fn Comb.open(edit self, layout: Layout, cell: Cell) {
 inline fn Comb.least_by_column(edit self, layout: Layout, cell: Cell) -> Int {
   spec band = layout.band()
 
-  proved require @is_sound(layout)
+  proved require @is_sound(layout), can_open(layout, cell)
   claim @has_only_read(old self) and @is_found(band, cell, result)
   claim every other: Cell {
     if @has_left(band, other) and shares_block(other, cell) { result <= band.key(other) }
@@ -302,7 +304,12 @@ inline fn Comb.least_by_column(edit self, layout: Layout, cell: Cell) -> Int {
       }
     }
 
-    least = min(least, @least_in_strip(layout, Cell { row: cell.row, column }))
+    if @days.phase_in(column) is none { continue }
+
+    // A large band's tables only say where a minimum is, and a sheet's say how low it is too.
+    strip = Cell { row: cell.row, column }
+    minimum = if layout is :small(sheet) { sheet.strip_minimum(strip) } else { none }
+    least = min(least, @least_in_strip(layout, strip, minimum))
   }
 
   least
@@ -335,23 +342,22 @@ inline fn Comb.least_by_rank(edit self, layout: Layout, large: LargeBand, cell: 
     proof entry_is_part(large, 0, cell, rank)
 
     // If `cell` fits, then it has just been read, and is below the floor.
-    if first != cell and @region.has(first) and @days.has(first) {
-      key = @key_at(layout, first)
-      if key >= @floor { return min(least, key) }
-    }
-
-    least = min(least, @least_in_strip(layout, first))
+    minimum = if first != cell and @fits(first) { @key_at(layout, first) } else { none }
+    key = @least_in_strip(layout, first, minimum)
+    least = min(least, key)
+    if key == minimum { break }
     skipped = rank + 1
   }
 
   least
 }
 
-// It's `least_by_column` for one strip.
-inline fn Comb.least_in_strip(edit self, layout: Layout, cell: Cell) -> Int {
+// It's `least_by_column` for one strip. If the caller knows the strip's minimum, and that's left,
+// it reads nothing. Otherwise it would read most prices of a route that only flies on these days.
+inline fn Comb.least_in_strip(edit self, layout: Layout, cell: Cell, minimum: Key?) -> Int {
   spec band = layout.band()
 
-  proved require @is_sound(layout)
+  proved require @is_sound(layout), if minimum is some(key) { is_strip_minimum(band, cell, key) }
   claim @has_only_read(old self) and @is_found(band, cell, result)
   claim every other: Cell {
     if @has_left(band, other) and shares_strip(other, cell) { result <= band.key(other) }
@@ -363,8 +369,7 @@ inline fn Comb.least_in_strip(edit self, layout: Layout, cell: Cell) -> Int {
   (first, last) = (max(rows.low, top), min(rows.high, top + strip_size - 1))
   if first > last { return no_key }
 
-  // Without this, it would read most prices of a sheet that only flies on these days.
-  if layout.known_minimum(Cell { row: first, column }) is some(key)
+  if minimum is some(key)
       and cell_in(key).row % week == phase
       and rows.has(cell_in(key).row)
       and key >= @floor {

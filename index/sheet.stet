@@ -7,9 +7,9 @@ must only panic explicitly
 
 import masks { Lane16 }
 import cursor/low_bits as bits { number_at }
-import ./band { Band, in_strip, strip_size }
+import ./band { Band, block_side, in_strip, shares_block, shares_strip, strip_size }
 import ./fields
-import ./grid { Cell, Code, Key, cell_in, code_in }
+import ./grid { Cell, Code, Key, cell_in, code_in, key_of }
 import ./lanes { Lanes, blank, lanes_of }
 
 const column_bits = 7
@@ -325,7 +325,7 @@ pub inline fn Sheet.least_keys(self, tier: Tier, left: Column) -> Lanes {
 }
 
 // It's `least_keys` for one strip.
-pub inline fn Sheet.least_key(self, tier: Tier, column: Column) -> ShortKey {
+inline fn Sheet.least_key(self, tier: Tier, column: Column) -> ShortKey {
   proved require @stores(tier, column)
   claim @is_least(result, tier, column)
 
@@ -335,8 +335,8 @@ pub inline fn Sheet.least_key(self, tier: Tier, column: Column) -> ShortKey {
   if @width > max_short_width { key | (u32(@low_bits[at]) << 16) } else { key }
 }
 
-// Returns the least key of up to 16 strips side by side.
-pub inline fn Sheet.least_in_group(self, tier: Tier, left: Column) -> ShortKey {
+// Returns the least of `least_keys`.
+inline fn Sheet.least_of_strips(self, tier: Tier, left: Column) -> ShortKey {
   proved require @stores(tier, left)
   spec end = min(left + 16, @band.columns)
   claim left <= column_of(result) < end and @is_least(result, tier, column_of(result))
@@ -357,6 +357,43 @@ pub inline fn Sheet.least_in_group(self, tier: Tier, left: Column) -> ShortKey {
   }
 
   least
+}
+
+// Returns the least key of `cell`'s strip, which may be a sold-out cell's.
+pub inline fn Sheet.strip_minimum(self, cell: Cell) -> Key {
+  proved require @band.stores(cell)
+  claim result == @band.key(cell_in(result)) and shares_strip(cell_in(result), cell)
+  claim every other: Cell {
+    if shares_strip(other, cell) { result <= @band.key(other) }
+  }
+
+  key = @least_key(cell.row / strip_size, cell.column)
+  prove every other: Cell {
+    if shares_strip(other, cell) { @band.key(cell_of(key)) <= @band.key(other) }
+  } by {
+    if shares_strip(other, cell) { keys_keep_order(self, @key_at(other.row, other.column), key) }
+  }
+
+  key_of(@code_of(key), cell_of(key))
+}
+
+// Returns the least key of the block that starts at `corner`, which may be a sold-out cell's.
+pub inline fn Sheet.block_minimum(self, corner: Cell) -> Key {
+  proved require @band.has(corner), corner.row % block_side == 0, corner.column % block_side == 0
+  claim result == @band.key(cell_in(result)) and shares_block(cell_in(result), corner)
+  claim @band.stores(cell_in(result))
+  claim every cell: Cell {
+    if @band.has(cell) and shares_block(cell, corner) { result <= @band.key(cell) }
+  }
+
+  key = @least_of_strips(corner.row / strip_size, corner.column)
+  prove every cell: Cell {
+    if @band.has(cell) and shares_block(cell, corner) { @band.key(cell_of(key)) <= @band.key(cell) }
+  } by {
+    if @band.has(cell) { keys_keep_order(self, @key_at(cell.row, cell.column), key) }
+  }
+
+  key_of(@code_of(key), cell_of(key))
 }
 
 // `place` is for the strip's first cell.
