@@ -94,7 +94,7 @@ pub simd fn Comb.start(
 
         corner = Cell { row: down * top_side, column: across * top_side }
         proof parts_are_ranked(large, top_level)
-        comb.add_groups(layout, large, corner, 0)
+        comb.add_parts<2>(layout, large, corner, 0)
       }
     }
   }
@@ -168,57 +168,41 @@ inline fn Comb.follow(edit self, layout: Layout, lead: Lead) {
     var rank = rank_in(lead)
     if level_in(lead) == 2 {
       proof descending(large.band, large.minima, cell, 2, rank)
-      @add_groups(layout, large, cell, rank + 1)
-      rank = 0  // It's the minimum of its own group.
+      @add_parts<2>(layout, large, cell, rank + 1)
+      rank = 0  // It's the minimum of its own block at level 1.
     }
 
-    // The blocks from this rank on are the cell's own, which is opened below, and the later ones.
+    // The parts from this rank on are the cell's own, which is opened below, and the later ones.
     proof descending(large.band, large.minima, cell, 1, rank)
-    @add_blocks(layout, large, cell, rank + 1)
+    @add_parts<1>(layout, large, cell, rank + 1)
   }
 
   @open(layout, cell)
 }
 
-// Adds leads for the groups of blocks in `cell`'s table at level 2, from rank `first` on.
-simd fn Comb.add_groups(edit self, layout: Layout, large: LargeBand, cell: Cell, first: Int) {
-  proved require @is_sound(layout), is_large(layout, large), large.band.has(cell), 0 <= first <= 16
-  claim @extends(old self, layout) and @covers_ranks(layout, large, 2, cell, first, 16)
+// Adds leads for the parts of `cell`'s table at a level, from rank `first` on. It's compiled for
+// each level, since a level that's only known at run time slows some searches by a tenth.
+simd fn Comb.add_parts<M: Meter + Plain, level>(
+  edit self,
+  layout: Layout,
+  large: LargeBand,
+  cell: Cell,
+  first: Int,
+) {
+  proved require @is_sound(layout), is_large(layout, large), large.band.has(cell)
+  proved require 0 < level <= top_level, 0 <= first <= 16
+  claim @extends(old self, layout) and @covers_ranks(layout, large, level, cell, first, 16)
 
   var skipped = first
-  while large.minima.next_part(large.band, 2, cell, skipped, @region) is some((rank, least)) {
+  while large.minima.next_part(large.band, level, cell, skipped, @region) is some((rank, least)) {
     invariant first <= skipped <= 16
       and @extends(old self, layout)
-      and @covers_ranks(layout, large, 2, cell, first, skipped)
+      and @covers_ranks(layout, large, level, cell, first, skipped)
     decreases 16 - skipped
 
-    // A sold-out group has its minimum in its corner, and one read rules it out.
-    is_corner = least.row % group_side == 0 and least.column % group_side == 0
-    proof entry_is_part(large, 2, cell, rank)
-    if (is_corner or @is_worth_reading(least)) and @put_off(layout, large, least, 2, rank) {
-      return
-    }
-
-    @add_blocks(layout, large, least, 0)
-    skipped = rank + 1
-  }
-}
-
-// Adds leads for the blocks in `cell`'s table at level 1, from rank `first` on.
-simd fn Comb.add_blocks(edit self, layout: Layout, large: LargeBand, cell: Cell, first: Int) {
-  proved require @is_sound(layout), is_large(layout, large), large.band.has(cell), 0 <= first <= 16
-  claim @extends(old self, layout) and @covers_ranks(layout, large, 1, cell, first, 16)
-
-  var skipped = first
-  while large.minima.next_part(large.band, 1, cell, skipped, @region) is some((rank, least)) {
-    invariant first <= skipped <= 16
-      and @extends(old self, layout)
-      and @covers_ranks(layout, large, 1, cell, first, skipped)
-    decreases 16 - skipped
-
-    proof entry_is_part(large, 1, cell, rank)
-    if @is_worth_reading(least) and @put_off(layout, large, least, 1, rank) { return }
-    @open(layout, least)
+    proof entry_is_part(large, level, cell, rank)
+    if @is_worth_reading(level, least) and @put_off(layout, large, least, level, rank) { return }
+    if level == 2 { @add_parts<1>(layout, large, least, 0) } else { @open(layout, least) }
     skipped = rank + 1
   }
 }
@@ -226,7 +210,13 @@ simd fn Comb.add_blocks(edit self, layout: Layout, large: LargeBand, cell: Cell,
 // A large band's tables only say where a minimum is, so a lead costs a read. On a route with few
 // fares in each block, those could add up to most of its prices. They'd seldom put anything off if
 // the stay is too short or too long, and never if the named days have no trip.
-inline fn Comb.is_worth_reading(self, least: Cell) -> Bool {
+inline fn Comb.is_worth_reading(self, level: Level, least: Cell) -> Bool {
+  // A sold-out part has its minimum in its corner. At the top level, one read rules out 16 blocks.
+  part_side = side_of(top_level - 1)
+  if level == top_level and least.row % part_side == 0 and least.column % part_side == 0 {
+    return true
+  }
+
   @region.left <= least.column <= @region.right and (@has_met_days or @days.has(least))
 }
 
@@ -404,6 +394,4 @@ inline fn Comb.key_at(edit self, layout: Layout, cell: Cell) -> Key {
 
 const no_key = 1 << 56
 
-// A group is the blocks of one table at level 1.
-const group_side = side_of(1)
 const top_side = side_of(top_level)
