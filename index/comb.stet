@@ -27,6 +27,12 @@ import ./region { Region }
 // A key, then a level in 2 bits, then a rank in 4.
 type Lead = Int where 0 <= it < 1 << 62
 
+// It's above every key, so `min` passes over it. The loops that read a block use it in place of
+// none, which would slow a search by about a fifth.
+const no_key = 1 << 56
+
+const top_side = side_of(top_level)
+
 // It's told of each code that a comb reads, so that tests can limit those. A real search is
 // Unmetered, since counting would slow it by up to a tenth.
 pub trait Meter { note_read(edit self, is_price: Bool) }
@@ -391,7 +397,3 @@ inline fn Comb.key_at(edit self, layout: Layout, cell: Cell) -> Key {
   @meter.note_read(is_price: code < layout.sold_out())
   key_of(code, cell)
 }
-
-const no_key = 1 << 56
-
-const top_side = side_of(top_level)
