@@ -5,9 +5,8 @@
 // the dearest. So a comb only uses them to put off blocks and strips, and reads no other day's
 // cells in a block that it opens.
 //
-// It keeps a queue of leads. A lead is a cell's key, and no cell that it stands for has a smaller
-// one. At level 0 it stands for the rest of that cell's block. A large band also has leads at the
-// levels above, which stand for the parts of a table from one rank on, as a walk's do.
+// It keeps a queue of leads, as lead.stet describes. A sheet's are all at depth 0, and so stand for
+// the rest of a block. A large band also has leads for its tables at levels 1 and 2.
 
 part proofs/comb
 
@@ -15,21 +14,19 @@ must only panic explicitly
 
 import ./band { Band, block_side, shares_block, shares_strip, strip_size }
 import ./days { Days, week }
-import ./grid { Cell, Key, cell_in, code_in, key_of }
+import ./grid { Cell, Key, cell_in, code_in, key_limit, key_of }
 import ./layout { LargeBand, Layout }
+import ./lead { Lead, depth_in, key_in, lead_limit, lead_of, leads_per_key, rank_in }
 import ./minima {
-  Level, Rank, are_together, descending, entry_is_least, is_ranked, reach_is_above, reaches,
+  Depth, Level, Rank, are_together, descending, entry_is_least, is_ranked, reach_is_above, reaches,
   side_of, top_level,
 }
 import ./queue { Queue }
 import ./region { Region }
 
-// A key, then a level in 2 bits, then a rank in 4.
-type Lead = Int where 0 <= it < 1 << 62
-
 // It's above every key, so `min` passes over it. The loops that read a block use it in place of
 // none, which would slow a search by about a fifth.
-const no_key = 1 << 56
+const no_key = key_limit
 
 const top_side = side_of(top_level)
 
@@ -134,11 +131,11 @@ pub simd fn Comb.next(edit self, layout: Layout) -> Key? {
     invariant @is_for(layout)
       and every cell: Cell { @has_left(band, cell) == (old self).has_left(band, cell) }
 
-    invariant 0 <= last < 1 << 62 and every lead: Int {
+    invariant 0 <= last < lead_limit and every lead: Int {
       if @leads.count(lead) > 0 { lead >= last }
     }
 
-    decreases ((1 << 62) - last, @leads.count(last))
+    decreases (lead_limit - last, @leads.count(last))
 
     proof leads_are_below(self, layout)
     least = try @leads.pop_least()
@@ -155,12 +152,6 @@ pub simd fn Comb.next(edit self, layout: Layout) -> Key? {
 
 inline fn Comb.fits(self, cell: Cell) -> Bool { @region.has(cell) and @days.has(cell) }
 
-inline fn key_in(lead: Lead) -> Key { lead / 64 }
-
-inline fn level_in(lead: Lead) -> Int { lead / 16 % 4 }
-
-inline fn rank_in(lead: Lead) -> Rank { lead % 16 }
-
 // Adds leads for all that's left of what a lead stood for.
 inline fn Comb.follow(edit self, layout: Layout, lead: Lead) {
   proved require @is_sound(layout), is_lead(layout, lead)
@@ -170,9 +161,9 @@ inline fn Comb.follow(edit self, layout: Layout, lead: Lead) {
   }
 
   cell = cell_in(key_in(lead))
-  if layout is :large(large) and level_in(lead) > 0 {
+  if layout is :large(large) and depth_in(lead) > 0 {
     var rank = rank_in(lead)
-    if level_in(lead) == 2 {
+    if depth_in(lead) == top_level + 1 {
       proof descending(large.band, large.minima, cell, 2, rank)
       @add_parts<2>(layout, large, cell, rank + 1)
       rank = 0  // It's the minimum of its own block at level 1.
@@ -242,21 +233,21 @@ inline fn Comb.put_off(
 
   key = @key_at(layout, least)
   if key < @floor { return false }
-  @add(layout, key, level, rank)
+  @add(layout, key, level + 1, rank)
   true
 }
 
 // If a lead is sold out, then so is all that it stands for.
-inline fn Comb.add(edit self, layout: Layout, key: Key, level: Level, rank: Rank) {
-  proved require @is_sound(layout), can_lead(layout, key, level, rank)
+inline fn Comb.add(edit self, layout: Layout, key: Key, depth: Depth, rank: Rank) {
+  proved require @is_sound(layout), can_lead(layout, key, depth, rank)
   claim @has_gained(old self, layout, key)
   claim every other: Cell {
-    if leads_to(layout, key, level, rank, other) { @covers(layout, other) }
+    if leads_to(layout, key, depth, rank, other) { @covers(layout, other) }
   }
 
-  proof lead_is_made(layout, key, level, rank)
+  proof lead_is_made(layout, key, depth, rank)
   if code_in(key) >= layout.sold_out() { return }
-  @leads.push(key * 64 + level * 16 + rank)
+  @leads.push(lead_of(key, depth, rank))
   @has_met_days = @has_met_days or @days.has(cell_in(key))
 }
 

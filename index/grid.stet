@@ -16,7 +16,9 @@ pub type Code = Int where 0 <= it <= max_code
 pub const max_code = max_span * max_span
 
 // A code, a row and a column in one number, so that one comparison orders two trips.
-pub type Key = Int where 0 <= it < 1 << 56
+pub type Key = Int where 0 <= it < key_limit
+
+pub const key_limit = 1 << 56
 
 pub fn key_of(code: Code, cell: Cell) -> Key {
   claim code_in(result) == code and cell_in(result) == cell

@@ -1,8 +1,7 @@
 // Goes through a region's cells from the least key up, and opens a block only when its minimum is
 // the least that's left.
 //
-// The walk keeps a queue of leads. A lead is a cell that's the minimum of one part of a block, and
-// it stands for that part and for all those ranked after it. Each cell that's still to come belongs
+// The walk keeps a queue of leads, as lead.stet describes. Each cell that's still to come belongs
 // to exactly one lead, and has no smaller a key, which is why none is skipped, repeated or out of
 // order.
 
@@ -12,6 +11,7 @@ must only panic explicitly
 
 import ./band { Band }
 import ./grid { Cell, Key, cell_in, code_in, key_of }
+import ./lead { Lead, depth_in, key_in, lead_limit, lead_of, leads_per_key, rank_in }
 import ./minima {
   Depth, Level, Minima, Rank, descending, entry_is_least, is_entry, is_ranked, reach_is_above,
   reaches, side_bits, top_level,
@@ -21,10 +21,6 @@ import ./region { Region }
 
 // A walk starts at the lowest level at which its region spans at most this many blocks.
 const max_first_blocks = 16
-
-// A key, then a depth in 2 bits, then a rank in 4. The depth is the block's level plus one, or 0
-// for a lead that only stands for the rest of its strip.
-type Lead = Int where 0 <= it < 1 << 62
 
 // It has given the keys below `floor`, or leaves them out.
 pub type Walk {
@@ -103,7 +99,7 @@ pub simd fn Walk.next(edit self, band: Band, minima: Minima) -> Key? {
     // Some lead stands for each cell that's left. Opening a lead only adds greater ones, so each
     // pass takes a greater lead than the last, or uses up a copy of the same one.
     invariant @is_for(band, minima) and @floor == old @floor and identical(@region, old @region)
-    decreases ((1 << 62) - @last_taken(), @leads.count(@last_taken()))
+    decreases (lead_limit - @last_taken(), @leads.count(@last_taken()))
 
     key = try @follow_lead(band, minima)
     if key >= @floor and @region.has(cell_in(key)) {
@@ -135,7 +131,7 @@ inline fn Walk.follow_lead(edit self, band: Band, minima: Minima) -> Key? {
   prove if least is some(lead) { opened.leads.count(lead) > 0 }
   @taken = least.map(lead => Lead(lead))
   proof taking(opened, self, band, minima)
-  (try @taken) >> 6
+  key_in(try @taken)
 }
 
 // Adds leads for all that a lead stood for, apart from its own cell. It reads one strip at most,
@@ -151,14 +147,13 @@ inline fn Walk.open(edit self, band: Band, minima: Minima, lead: Lead) {
     }
   }
 
-  key = lead >> 6
-  depth = (lead >> 4) & 3
+  key = key_in(lead)
   cell = cell_in(key)
   proof lead_has_parts(band, minima, lead)
 
   // In the blocks below the lead's own, its cell is the minimum, and so has rank 0.
-  var rank = lead & 15
-  for level in reverse 0..depth {
+  var rank = rank_in(lead)
+  for level in reverse 0..depth_in(lead) {
     invariant @extends(old self, band, minima, key)
       and 0 <= rank < 16
       and is_entry(minima, cell, level, rank)
@@ -223,7 +218,6 @@ inline fn Walk.add(edit self, band: Band, minima: Minima, key: Key, depth: Depth
 
   proof reach_is_above(band, minima, cell, depth, rank)
   if code_in(key) == band.sold_out { return }
-  lead = (key << 6) | (depth << 4) | rank
-  proof lead_is_made(band, minima, key, depth, rank, lead)
-  @leads.push(lead)
+  proof lead_is_made(band, minima, key, depth, rank)
+  @leads.push(lead_of(key, depth, rank))
 }

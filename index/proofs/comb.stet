@@ -15,34 +15,34 @@ spec fn is_strip_minimum(band: Band, cell: Cell, key: Key) -> Bool {
   }
 }
 
-// Whether a key is a cell's, and above level 0, whether that cell has this rank in its table.
-spec fn can_lead(layout: Layout, key: Key, level: Level, rank: Rank) -> Bool {
+// Whether a key is a cell's, and above depth 0, whether that cell has this rank in its table.
+spec fn can_lead(layout: Layout, key: Key, depth: Depth, rank: Rank) -> Bool {
   cell = cell_in(key)
   key == layout.band().key(cell)
     and can_open(layout, cell)
-    and (level == 0 or layout is :large(large) and large.minima.entry(level, cell, rank) == cell)
+    and (depth == 0
+      or depth > 1
+        and layout is :large(large)
+        and large.minima.entry(depth - 1, cell, rank) == cell)
 }
 
-spec fn leads_to(layout: Layout, key: Key, level: Level, rank: Rank, other: Cell) -> Bool {
-  if level == 0 {
+spec fn leads_to(layout: Layout, key: Key, depth: Depth, rank: Rank, other: Cell) -> Bool {
+  if depth == 0 {
     return shares_block(cell_in(key), other) and key <= layout.band().key(other)
   }
 
-  layout is :large(large)
-    and reaches(large.band, large.minima, cell_in(key), level + 1, rank, other)
+  layout is :large(large) and reaches(large.band, large.minima, cell_in(key), depth, rank, other)
 }
 
 spec fn is_lead(layout: Layout, lead: Lead) -> Bool {
   opaque
-  level_in(lead) <= top_level
-    and can_lead(layout, key_in(lead), level_in(lead), rank_in(lead))
+  can_lead(layout, key_in(lead), depth_in(lead), rank_in(lead))
     and code_in(key_in(lead)) < layout.band().sold_out
 }
 
 spec fn stands_for(layout: Layout, lead: Lead, other: Cell) -> Bool {
   opaque
-  level_in(lead) <= top_level
-    and leads_to(layout, key_in(lead), level_in(lead), rank_in(lead), other)
+  leads_to(layout, key_in(lead), depth_in(lead), rank_in(lead), other)
 }
 
 // Whether a lead stands for a cell, if that cell is left.
@@ -75,7 +75,7 @@ spec fn Comb.is_sound(self, layout: Layout) -> Bool {
     and @region.right < layout.band().columns
     and @leads.is_valid()
     and every lead: Int {
-      if @leads.count(lead) > 0 { 0 <= lead < 1 << 62 and is_lead(layout, lead) }
+      if @leads.count(lead) > 0 { 0 <= lead < lead_limit and is_lead(layout, lead) }
     }
 }
 
@@ -96,7 +96,7 @@ spec fn Comb.has_only_read(self, before: Comb<M>) -> Bool {
 spec fn Comb.has_gained(self, before: Comb<M>, layout: Layout, least: Key) -> Bool {
   @is_sound(layout) and @has_same_cells(before) and every lead: Int {
     @leads.count(lead) == before.leads.count(lead)
-      or @leads.count(lead) > before.leads.count(lead) and lead >= least * 64
+      or @leads.count(lead) > before.leads.count(lead) and lead >= least * leads_per_key
   }
 }
 
@@ -129,24 +129,24 @@ spec fn Comb.is_found(self, band: Band, cell: Cell, least: Int) -> Bool {
       and shares_block(cell_in(least), cell)
 }
 
-proof fn lead_is_made(layout: Layout, key: Key, level: Level, rank: Rank) {
-  spec lead = key * 64 + level * 16 + rank
+proof fn lead_is_made(layout: Layout, key: Key, depth: Depth, rank: Rank) {
+  spec lead = lead_of(key, depth, rank)
 
-  require layout.is_valid(), can_lead(layout, key, level, rank)
+  require layout.is_valid(), can_lead(layout, key, depth, rank)
 
   claim is_lead(layout, lead) == (code_in(key) < layout.band().sold_out)
   claim every other: Cell {
-    stands_for(layout, lead, other) == leads_to(layout, key, level, rank, other)
+    stands_for(layout, lead, other) == leads_to(layout, key, depth, rank, other)
   }
 
   claim every other: Cell {
-    if layout.band().has(other) and leads_to(layout, key, level, rank, other) {
+    if layout.band().has(other) and leads_to(layout, key, depth, rank, other) {
       key <= layout.band().key(other)
     }
   }
 
-  if level > 0 and layout is :large(large) {
-    reach_is_above(large.band, large.minima, cell_in(key), level + 1, rank)
+  if depth > 0 and layout is :large(large) {
+    reach_is_above(large.band, large.minima, cell_in(key), depth, rank)
   }
 }
 
@@ -164,7 +164,7 @@ proof fn leads_are_below<M: Meter + Plain>(comb: Comb<M>, layout: Layout) {
     }
   } by {
     if comb.leads.count(lead) > 0 {
-      lead_is_made(layout, key_in(lead), level_in(lead), rank_in(lead))
+      lead_is_made(layout, key_in(lead), depth_in(lead), rank_in(lead))
     }
   }
 }

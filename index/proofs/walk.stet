@@ -1,11 +1,5 @@
 part of walk
 
-spec fn key_in(lead: Lead) -> Key { lead / 64 }
-
-spec fn depth_in(lead: Lead) -> Depth { lead / 16 % 4 }
-
-spec fn rank_in(lead: Lead) -> Rank { lead % 16 }
-
 spec fn is_lead(band: Band, minima: Minima, lead: Lead) -> Bool {
   opaque
   cell = cell_in(key_in(lead))
@@ -38,7 +32,7 @@ spec fn Walk.is_sound(self, band: Band, minima: Minima) -> Bool {
     and code_in(@floor) <= band.sold_out
     and @leads.is_valid()
     and every lead: Int {
-      if @leads.count(lead) > 0 { 0 <= lead < 1 << 62 and is_lead(band, minima, lead) }
+      if @leads.count(lead) > 0 { 0 <= lead < lead_limit and is_lead(band, minima, lead) }
     }
 }
 
@@ -73,7 +67,7 @@ spec fn Walk.extends(self, before: Walk, band: Band, minima: Minima, key: Int) -
     and @taken == before.taken
     and every lead: Int {
       @leads.count(lead) == before.leads.count(lead)
-        or @leads.count(lead) > before.leads.count(lead) and lead >= (key + 1) * 64
+        or @leads.count(lead) > before.leads.count(lead) and lead >= (key + 1) * leads_per_key
     }
 }
 
@@ -82,9 +76,6 @@ proof fn lead_has_parts(band: Band, minima: Minima, lead: Lead) {
 
   require is_lead(band, minima, lead)
 
-  claim lead >> 6 == key_in(lead)
-    and (lead >> 4) & 3 == depth_in(lead)
-    and lead & 15 == rank_in(lead)
   claim band.has(cell) and key_in(lead) == band.key(cell) and band.code(cell) < band.sold_out
   claim is_entry(minima, cell, depth_in(lead), rank_in(lead))
   claim every other: Cell {
@@ -93,21 +84,19 @@ proof fn lead_has_parts(band: Band, minima: Minima, lead: Lead) {
   }
 }
 
-proof fn lead_is_made(band: Band, minima: Minima, key: Key, depth: Depth, rank: Rank, lead: Int) {
+proof fn lead_is_made(band: Band, minima: Minima, key: Key, depth: Depth, rank: Rank) {
   spec cell = cell_in(key)
+  spec lead = lead_of(key, depth, rank)
 
-  require lead == (key << 6) | (depth << 4) | rank
   require band.has(cell),
     key == band.key(cell),
     band.code(cell) < band.sold_out,
     is_entry(minima, cell, depth, rank)
 
-  claim key * 64 <= lead < 1 << 62 and is_lead(band, minima, lead)
+  claim key * leads_per_key <= lead and is_lead(band, minima, lead)
   claim every other: Cell {
     stands_for(band, minima, lead, other) == reaches(band, minima, cell, depth, rank, other)
   }
-
-  prove lead == key * 64 + depth * 16 + rank
 }
 
 proof fn taking(before: Walk, after: Walk, band: Band, minima: Minima) {
