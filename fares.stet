@@ -14,13 +14,13 @@ must not panic
 import codec
 import masks
 import time { Date }
-import ./index/band { Band, Grid, in_strip, strip_size }
+import ./index/band { Band, in_strip, strip_size }
 import ./index/bookmark { Bookmark, Pair, pair_of, pairs_differ, spellings_differ }
 import ./index/calendar { Stretch, date_of, number_of }
 import ./index/comb { Comb, Unmetered }
 import ./index/days { Days, Phase, week }
 import ./index/feed { Entry, Extent, Feed }
-import ./index/grid { Cell, Coordinate, Key, Span, cell_in, code_in, key_of, max_span }
+import ./index/grid { Cell, Coordinate, Grid, Key, Span, cell_in, code_in, key_of, max_span }
 import ./index/layout { LargeBand, Layout, layout_of }
 import ./index/prices { Natural, PriceList, is_rising }
 import ./index/ranking { are_among, has_more_than, no_price, rank }

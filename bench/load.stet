@@ -13,8 +13,8 @@ const departures = 330
 const longest_stay = 30
 const page_size = 10
 
-// Requests are made up in batches, while the clock is stopped.
-const batch_size = 200
+// Requests are made up a round at a time, while the clock is stopped.
+const requests_per_round = 200
 
 const first_day = Date { year: 2027, month: 1, day: 8 }
 
@@ -126,8 +126,8 @@ fn main() {
   }
 
   var digest = Digest {}, searching = 0s
-  for _ in 0..search_count by batch_size {
-    requests = List.filled_by(batch_size, _ => some_request(edit rng))
+  for _ in 0..search_count by requests_per_round {
+    requests = List.filled_by(requests_per_round, _ => some_request(edit rng))
     start = Clock.monotonic()
     for request in requests { serve(routes[request.route], request, edit digest) }
     searching += Clock.monotonic() - start

@@ -5,7 +5,7 @@ part proofs/band
 must only panic explicitly
 
 import ./feed { Feed }
-import ./grid { Cell, Code, Key, Span, cell_in, code_in, key_of }
+import ./grid { Cell, Code, Grid, Key, Span, cell_in, code_in, key_of }
 import ./narrow { Narrow }
 import ./region { Interval }
 
@@ -68,10 +68,10 @@ pub simd fn Band.new(
       and band.columns == columns
       and band.sold_out == sold_out
       and (every at in 0..ranks.size {
-        if grid.cell_of(feed, at) is some(cell) { band.code(cell) == ranks[at] }
+        if feed.cell_of(at, grid) is some(cell) { band.code(cell) == ranks[at] }
       })
       and every cell: Cell {
-        band.code(cell) == sold_out or any at in 0..ranks.size { grid.cell_of(feed, at) == cell }
+        band.code(cell) == sold_out or any at in 0..ranks.size { feed.cell_of(at, grid) == cell }
       }
   }
 
@@ -92,7 +92,7 @@ pub simd fn Band.new(
 
   prove every at in 0..ranks.size {
     positions[at]
-      == if grid.cell_of(feed, at) is some(cell) {
+      == if feed.cell_of(at, grid) is some(cell) {
         position_of(cell, columns)
       } else {
         u32.max_value()
@@ -124,18 +124,6 @@ pub simd fn Band.new(
   }
 
   band
-}
-
-// Where a band lies in the calendar.
-pub spec data Grid { first_day: Int, shortest_stay: Int, rows: Span, columns: Span }
-
-pub spec fn Grid.cell_at(self, day: Int, nights: Int) -> Cell? {
-  (row, column) = (day - @first_day, nights - @shortest_stay)
-  if 0 <= row < @rows and 0 <= column < @columns { Cell { row, column } } else { none }
-}
-
-pub spec fn Grid.cell_of(self, feed: Feed, at: Int) -> Cell? {
-  if 0 <= at < feed.prices.size { @cell_at(feed.days[at], feed.nights[at]) } else { none }
 }
 
 inline fn position(row: u16, column: u16, columns: Span) -> u32 {

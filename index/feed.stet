@@ -2,6 +2,7 @@
 
 must only panic explicitly
 
+import ./grid { Cell, Grid }
 import ./ranking { no_price }
 
 pub data Feed { days: List<i32>, nights: List<i32>, prices: List<Int> }
@@ -17,6 +18,10 @@ pub spec fn Feed.has_same_dates(self, a: Int, b: Int) -> Bool {
     and 0 <= b < @prices.size
     and @days[a] == @days[b]
     and @nights[a] == @nights[b]
+}
+
+pub spec fn Feed.cell_of(self, at: Int, grid: Grid) -> Cell? {
+  if 0 <= at < @prices.size { grid.cell_at(@days[at], @nights[at]) } else { none }
 }
 
 pub spec fn Feed.has_conflict(self) -> Bool {

@@ -9,6 +9,14 @@ pub type Coordinate = Int where 0 <= it < 1 << 14
 
 pub data Cell { row: Coordinate, column: Coordinate }
 
+// Where a grid lies in the calendar.
+pub spec data Grid { first_day: Int, shortest_stay: Int, rows: Span, columns: Span }
+
+pub spec fn Grid.cell_at(self, day: Int, nights: Int) -> Cell? {
+  (row, column) = (day - @first_day, nights - @shortest_stay)
+  if 0 <= row < @rows and 0 <= column < @columns { Cell { row, column } } else { none }
+}
+
 // A price's position in the sorted list of a route's distinct prices, so codes compare as their
 // prices do. A grid has no more prices than cells.
 pub type Code = Int where 0 <= it <= max_code

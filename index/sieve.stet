@@ -1,9 +1,11 @@
-// Goes through a region of a sheet from the least key up, a batch of up to 16 at a time.
+// Goes through a region of a sheet from the least key up, a handful of up to 16 at a time.
 //
-// For each batch, the table of minima gives a bound that enough cells are known to be within. Only
-// the strips whose minimum is within it are read, and a shortlist keeps their least keys. All that
-// a batch needs from the last one is a floor, so a resumed search costs no more than one that was
-// kept.
+// For each handful, the table of minima gives a bound that enough cells are known to be within.
+// Only the strips whose minimum is within it are read, and a shortlist keeps their least keys.
+//
+// All that a handful needs from the last one is a floor, so a search can resume from any key. But
+// it then reads the earlier cells' strips again for every page, so it takes several times as long
+// to reach the end as a search that's kept, which builds up a backlog.
 
 part proofs/sieve
 
@@ -26,24 +28,24 @@ const min_cells_to_skip = 512
 // A bound for more keys than this would let most strips through.
 const max_sure_keys = 12
 
-// Each batch reads again the strips of all the cells before it. So a search that goes on for longer
-// than this gathers its keys in ever larger lots, and sorts those.
-const max_sifted_batches = 12
+// Each handful reads again the strips of all the cells before it. So a search that goes on for
+// longer than this gathers its keys in ever larger lots, and sorts those.
+const max_sifted_handfuls = 12
 
-type SiftedBatches = Int where 0 <= it <= max_sifted_batches
+type SiftedHandfuls = Int where 0 <= it <= max_sifted_handfuls
 
 pub type Count = Int where 0 <= it <= 16
 
-// It has yet to give the keys in `batch[given..found]`, then those in `backlog`, and then those
+// It has yet to give the keys in `handful[given..found]`, then those in `backlog`, and then those
 // from `floor` up.
 pub type Sieve {
   area: Area,
   floor: ShortKey,
-  pub readonly batch: Lanes = [blank; 16],
+  pub readonly handful: Lanes = [blank; 16],
   given: Count = 0,
   found: Count = 0,
-  is_last_batch: Bool = false,
-  sifted_batches: SiftedBatches = 0,
+  is_last_handful: Bool = false,
+  sifted_handfuls: SiftedHandfuls = 0,
   first_key: ShortKey = 0,
   backlog: List<ShortKey> = [],  // The least is last.
   strips_read: Int = 0,          // Only tests read this, so it may wrap around.
@@ -79,7 +81,7 @@ pub inline fn Sieve.start(sheet: Sheet, region: Region, floor: Key) -> Sieve {
   Sieve { area: Area.of(region), floor: sheet.shorten(floor) }
 }
 
-// Starts to fetch what the first batch will read. A route is seldom in the cache, so waiting for
+// Starts to fetch what the first handful will read. A route is seldom in the cache, so waiting for
 // the minima and then for the strips would take longer than fetching some strips that aren't
 // needed.
 pub inline fn Sieve.prefetch(sheet: Sheet, region: Region) {
@@ -93,12 +95,12 @@ pub inline fn Sieve.prefetch(sheet: Sheet, region: Region) {
 }
 
 // Moves past some of the next `wanted` keys, and past none only if there are no more on sale.
-// Returns where they start and end in `batch`.
+// Returns where they start and end in `handful`.
 pub inline fn Sieve.next_few(edit self, sheet: Sheet, wanted: Size) -> (Count, Count) {
   require wanted > 0
   proved require @is_for(sheet)
   claim @is_for(sheet) and result.0 <= result.1 <= result.0 + wanted
-  claim @has_given(old self, sheet, @batch[result.0..result.1])
+  claim @has_given(old self, sheet, @handful[result.0..result.1])
 
   @refill(sheet, wanted)
   start = @given
@@ -135,20 +137,20 @@ pub inline fn Sieve.next(edit self, sheet: Sheet) -> ShortKey? {
 
   @refill(sheet, max_sure_keys)
   (start, end) = @next_few(sheet, 1)
-  if start < end { @batch[start] } else { none }
+  if start < end { @handful[start] } else { none }
 }
 
-// Starts the next batch if this one has all been given.
+// Starts the next handful if this one has all been given.
 inline fn Sieve.refill(edit self, sheet: Sheet, wanted: Size) {
   proved require @is_for(sheet)
-  claim @is_for(sheet) and (@given < @found or @is_last_batch)
+  claim @is_for(sheet) and (@given < @found or @is_last_handful)
   claim every key: ShortKey { @has_left(sheet, key) == (old self).has_left(sheet, key) }
 
-  if @given < @found or @is_last_batch { return }
-  if @sifted_batches < max_sifted_batches {
+  if @given < @found or @is_last_handful { return }
+  if @sifted_handfuls < max_sifted_handfuls {
     @sift(sheet, wanted)
-    if @sifted_batches == 0 { @first_key = @batch[0] }
-    @sifted_batches += 1
+    if @sifted_handfuls == 0 { @first_key = @handful[0] }
+    @sifted_handfuls += 1
   } else {
     @draw_on_backlog(sheet)
   }
@@ -198,8 +200,9 @@ inline fn Area.is_read_whole(self, sheet: Sheet, wanted: Size) -> Bool {
   is_small and @strip_count() <= max(sheet.strip_count() / 4, min(wanted, max_sure_keys))
 }
 
-// The table of minima is read in groups of 16 columns.
-inline fn Area.group_count(self) -> Int { @width().ceil_div(16) }
+// A swath is 16 of an area's columns, counting from its left side, so it needn't line up with the
+// band's blocks. The table of minima is read a swath at a time.
+inline fn Area.swath_count(self) -> Int { @width().ceil_div(16) }
 
 // Returns the first and the last row of 16 columns. Those past the right side have no rows.
 inline fn Area.rows_from(self, left: Column) -> ([i32; 16], [i32; 16]) {
@@ -226,10 +229,10 @@ inline fn Area.rows_from(self, left: Column) -> ([i32; 16], [i32; 16]) {
   (first, last)
 }
 
-// Finds the next batch.
+// Finds the next handful.
 simd fn Sieve.sift(edit self, sheet: Sheet, wanted: Size) {
   proved require @has_valid_lists(sheet), @given == @found, @backlog.is_empty()
-  claim @has_next_batch(old self, sheet) and @backlog.is_empty()
+  claim @has_next_handful(old self, sheet) and @backlog.is_empty()
 
   (area, floor) = (@area, @floor)
   var shortlist = Shortlist.new(), bound = blank
@@ -248,12 +251,12 @@ simd fn Sieve.sift(edit self, sheet: Sheet, wanted: Size) {
   least = shortlist.least()
   found = count_within(least, complete, sold_out)
 
-  @batch = lanes_of(lane => least[lane] +% floor)
-  proof batch_is_next(shortlist, sheet, area, floor, bound, complete, least, found, @batch)
+  @handful = lanes_of(lane => least[lane] +% floor)
+  proof handful_is_next(shortlist, sheet, area, floor, bound, complete, least, found, @handful)
   @given = 0
   @found = found
-  @is_last_batch = (found < 16) & (complete >= sold_out)
-  if found > 0 { @floor = @batch[found - 1] + 1 }
+  @is_last_handful = (found < 16) & (complete >= sold_out)
+  if found > 0 { @floor = @handful[found - 1] + 1 }
 }
 
 // Counts the heights that are at most `complete` and below `sold_out`.
@@ -295,17 +298,17 @@ inline fn sift_within(
   claim has_sifted(shortlist, sheet, area, floor, bound, Progress.finish())
 
   var places: Places = [0; max_places], strips: Size = 0
-  for group in 0..area.group_count() {
+  for swath in 0..area.swath_count() {
     invariant has_sifted(
       shortlist,
       sheet,
       area,
       floor,
       bound,
-      Progress.in_group(area.left + 16 * group, 0),
+      Progress.in_swath(area.left + 16 * swath, 0),
     )
 
-    left = area.left + 16 * group
+    left = area.left + 16 * swath
     count = list_strips(sheet, area, bound, left, edit places)
     for at in 0..count {
       invariant has_sifted(
@@ -314,7 +317,7 @@ inline fn sift_within(
         area,
         floor,
         bound,
-        Progress.in_group(left, place_after(places, at)),
+        Progress.in_swath(left, place_after(places, at)),
       )
 
       place = places[at]
@@ -363,7 +366,7 @@ inline fn sift_strip(
 
 simd fn Sieve.draw_on_backlog(edit self, sheet: Sheet) {
   proved require @has_valid_lists(sheet), @given == @found, @first_key <= @floor
-  claim @has_next_batch(old self, sheet) and @floor >= old @floor
+  claim @has_next_handful(old self, sheet) and @floor >= old @floor
 
   spec start = @next_key()
   while @backlog.is_empty() and @floor < sheet.first_sold_out() {
@@ -385,12 +388,12 @@ simd fn Sieve.draw_on_backlog(edit self, sheet: Sheet) {
   while @found < 16 and @backlog.pop() is some(key) {
     invariant @given == 0 and @found <= whole.size and @backlog == whole[..whole.size - @found]
 
-    @batch[@found] = key
+    @handful[@found] = key
     @found += 1
   }
 
-  proof drawing(sheet, @area, whole, start, @floor, @batch, @found)
-  @is_last_batch = @found < 16 and @floor == sheet.first_sold_out()
+  proof drawing(sheet, @area, whole, start, @floor, @handful, @found)
+  @is_last_handful = @found < 16 and @floor == sheet.first_sold_out()
 }
 
 // Fills the backlog with the keys from `floor` through `bound`. Returns how many strips it read.
@@ -405,17 +408,17 @@ inline fn gather(
   claim is_backlog(sheet, area, backlog, floor, bound + 1)
 
   var places: Places = [0; max_places], strips: Size = 0
-  for group in 0..area.group_count() {
+  for swath in 0..area.swath_count() {
     invariant has_gathered(
       backlog,
       sheet,
       area,
       floor,
       bound,
-      Progress.in_group(area.left + 16 * group, 0),
+      Progress.in_swath(area.left + 16 * swath, 0),
     )
 
-    left = area.left + 16 * group
+    left = area.left + 16 * swath
     count = list_strips(sheet, area, bound, left, edit places)
     for at in 0..count {
       invariant has_gathered(
@@ -424,7 +427,7 @@ inline fn gather(
         area,
         floor,
         bound,
-        Progress.in_group(left, place_after(places, at)),
+        Progress.in_swath(left, place_after(places, at)),
       )
 
       place = places[at]
@@ -541,10 +544,10 @@ inline fn bound_for(sheet: Sheet, area: Area, floor: ShortKey, wanted: Size) -> 
   claim is_bound(sheet, area, floor, result)
 
   var least = [blank; 16]
-  for group in 0..area.group_count() {
+  for swath in 0..area.swath_count() {
     invariant every lane in 0..16 { is_bound(sheet, area, floor, least[lane]) }
 
-    left = area.left + 16 * group
+    left = area.left + 16 * swath
     (first, last) = area.rows_from(left)
     for tier in area.first_tier()..area.last_tier() + 1 {
       keys = sheet.least_keys(tier, left)
@@ -566,7 +569,7 @@ inline fn bound_for(sheet: Sheet, area: Area, floor: ShortKey, wanted: Size) -> 
 // A strip's tier times `max_columns`, plus its column.
 type Place = u16
 
-// There's room for all the strips of a group.
+// There's room for all the strips of a swath.
 type Places = [Place; max_places]
 
 const end_of_places = max_rows / strip_size * max_columns

@@ -10,7 +10,7 @@ fn best(band: Band, region: Region, count: Int) -> (List<ShortKey>, Int) {
   while keys.size < count {
     (start, end) = sieve.next_few(sheet, count - keys.size)
     if start == end { break }
-    keys.extend(sieve.batch[start..end])
+    keys.extend(sieve.handful[start..end])
   }
 
   (keys, strip_size * sieve.strips_read)

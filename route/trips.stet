@@ -12,7 +12,7 @@ inline fn Search.add_few(edit self, wanted: Size, edit trips: List<Trip>) {
 
   if edit @cursor is :sieve(sheet, sieve) {
     (start, end) = sieve.next_few(sheet, wanted)
-    keys = sieve.batch[start..end]
+    keys = sieve.handful[start..end]
     spec given = keys
     if keys.last() is some(last) {
       proof keys_keep_order(sheet, last, last)

@@ -7,47 +7,47 @@ spec fn Area.is_on(self, sheet: Sheet) -> Bool {
 // What a sieve keeps true between calls.
 pub spec fn Sieve.is_for(self, sheet: Sheet) -> Bool {
   @has_valid_lists(sheet)
-    and (not @is_last_batch or has_none_from(sheet, @area, @batch_end()))
-    and (@sifted_batches == max_sifted_batches or @backlog.is_empty())
-    and (@is_last_batch or @first_key <= @floor)
+    and (not @is_last_handful or has_none_from(sheet, @area, @handful_end()))
+    and (@sifted_handfuls == max_sifted_handfuls or @backlog.is_empty())
+    and (@is_last_handful or @first_key <= @floor)
 }
 
 spec fn Sieve.has_valid_lists(self, sheet: Sheet) -> Bool {
   @area.is_on(sheet)
     and @floor <= sheet.sold_out_key()
-    and is_batch(sheet, @area, @batch, @given, @found, @next_key(), @batch_end())
-    and is_backlog(sheet, @area, @backlog, @batch_end(), @floor)
+    and is_handful(sheet, @area, @handful, @given, @found, @next_key(), @handful_end())
+    and is_backlog(sheet, @area, @backlog, @handful_end(), @floor)
 }
 
 spec fn Sieve.next_key(self) -> ShortKey {
-  if @given < @found { @batch[@given] } else { @batch_end() }
+  if @given < @found { @handful[@given] } else { @handful_end() }
 }
 
-spec fn Sieve.batch_end(self) -> ShortKey { @backlog.last() else @floor }
+spec fn Sieve.handful_end(self) -> ShortKey { @backlog.last() else @floor }
 
 spec fn has_none_from(sheet: Sheet, area: Area, floor: Int) -> Bool {
   every key: ShortKey { key < floor or not is_wanted(sheet, area, key) }
 }
 
-// Whether `batch[start..end]` has the wanted keys in `low..high`, rising.
-spec fn is_batch(
+// Whether `handful[start..end]` has the wanted keys in `low..high`, rising.
+spec fn is_handful(
   sheet: Sheet,
   area: Area,
-  batch: Lanes,
+  handful: Lanes,
   start: Count,
   end: Count,
   low: Int,
   high: Int,
 ) -> Bool {
   (every at in start..end {
-    is_wanted(sheet, area, batch[at]) and low <= batch[at] < high
+    is_wanted(sheet, area, handful[at]) and low <= handful[at] < high
   })
     and (every at in start..end {
-      every earlier in start..at { batch[earlier] < batch[at] }
+      every earlier in start..at { handful[earlier] < handful[at] }
     })
     and every key: ShortKey {
       if is_wanted(sheet, area, key) and low <= key < high {
-        any at in start..end { batch[at] == key }
+        any at in start..end { handful[at] == key }
       }
     }
 }
@@ -66,11 +66,11 @@ spec fn is_backlog(sheet: Sheet, area: Area, keys: [ShortKey], low: Int, high: I
     }
 }
 
-// Whether it has a new batch, or knows that there's none, and has the same keys left as before.
-spec fn Sieve.has_next_batch(self, before: Sieve, sheet: Sheet) -> Bool {
+// Whether it has a new handful, or knows that there's none, and has the same keys left as before.
+spec fn Sieve.has_next_handful(self, before: Sieve, sheet: Sheet) -> Bool {
   @has_valid_lists(sheet)
     and @given == 0
-    and (if @is_last_batch { has_none_from(sheet, @area, @batch_end()) } else { @found > 0 })
+    and (if @is_last_handful { has_none_from(sheet, @area, @handful_end()) } else { @found > 0 })
     and @floor >= before.floor
     and every key: ShortKey { @has_left(sheet, key) == before.has_left(sheet, key) }
 }
@@ -81,17 +81,17 @@ proof fn drawing(
   whole: [ShortKey],
   low: Int,
   floor: ShortKey,
-  batch: Lanes,
+  handful: Lanes,
   found: Count,
 ) {
   spec rest = whole[..max(whole.size - found, 0)]
   spec middle = rest.last() else floor
-  spec next = if found > 0 { batch[0] } else { middle }
+  spec next = if found > 0 { handful[0] } else { middle }
 
   require is_backlog(sheet, area, whole, low, floor), found <= whole.size
-  require every at in 0..found { batch[at] == whole[whole.size - 1 - at] }
+  require every at in 0..found { handful[at] == whole[whole.size - 1 - at] }
 
-  claim is_batch(sheet, area, batch, 0, found, next, middle)
+  claim is_handful(sheet, area, handful, 0, found, next, middle)
   claim is_backlog(sheet, area, rest, middle, floor)
   claim every key: ShortKey {
     if is_wanted(sheet, area, key) { (key >= low) == (key >= next) }
@@ -114,7 +114,7 @@ spec fn Progress.by_tiers(tier: Int, column: Int) -> Progress {
   Progress { left: 0, end: max_columns, place: tier * max_columns + column }
 }
 
-spec fn Progress.in_group(left: Int, place: Int) -> Progress {
+spec fn Progress.in_swath(left: Int, place: Int) -> Progress {
   Progress { left, end: left + 16, place }
 }
 
@@ -233,7 +233,7 @@ proof fn lanes_have_heights(
   claim are_heights(numbers, sheet, area, floor, tier * max_columns + column)
 }
 
-// A bound is one of the keys that are left, so that a batch can't be empty while there are any.
+// A bound is one of the keys that are left, so that a handful can't be empty while there are any.
 spec fn is_bound(sheet: Sheet, area: Area, floor: ShortKey, bound: ShortKey) -> Bool {
   bound == blank or bound >= floor and is_in(sheet, area, bound)
 }
@@ -246,7 +246,7 @@ proof fn low_bits_count(mask: u16) {
   claim every lane in 0..16 { has_bit(mask, lane) == (lane < mask.count_ones()) }
 }
 
-proof fn batch_is_next(
+proof fn handful_is_next(
   shortlist: Shortlist,
   sheet: Sheet,
   area: Area,
@@ -255,10 +255,10 @@ proof fn batch_is_next(
   complete: u32,
   least: Lanes,
   found: Count,
-  batch: Lanes,
+  handful: Lanes,
 ) {
   spec sold_out = sheet.sold_out_key() - floor
-  spec end = if found > 0 { batch[found - 1] + 1 } else { floor }
+  spec end = if found > 0 { handful[found - 1] + 1 } else { floor }
 
   require floor <= sheet.sold_out_key(), is_bound(sheet, area, floor, bound)
   require has_sifted(
@@ -274,18 +274,19 @@ proof fn batch_is_next(
     if number <= complete and shortlist.accounts_for(number) { shortlist.has(number) }
   }
 
-  require shortlist.starts_with(least), every lane in 0..16 { batch[lane] == least[lane] +% floor }
+  require shortlist.starts_with(least),
+    every lane in 0..16 { handful[lane] == least[lane] +% floor }
   require every lane in 0..16 {
     (lane < found) == (least[lane] <= complete and least[lane] < sold_out)
   }
 
-  claim is_batch(sheet, area, batch, 0, found, floor, end)
+  claim is_handful(sheet, area, handful, 0, found, floor, end)
   claim found > 0 or complete >= sold_out
   claim if found < 16 and complete >= sold_out { has_none_from(sheet, area, end) }
 
   prove every key: ShortKey {
     if is_wanted(sheet, area, key) and floor <= key <= floor + complete {
-      found == 16 and key > batch[15] or any at in 0..found { batch[at] == key }
+      found == 16 and key > handful[15] or any at in 0..found { handful[at] == key }
     }
   } by {
     prove shortlist.has(key -% floor)

@@ -333,7 +333,7 @@ spec fn RouteError.encloses_feed(self, feed: Feed) -> Bool {
 proof fn prices_fit_cells(feed: Feed, grid: Grid) {
   require not feed.has_conflict()
   require every row in 0..feed.prices.size {
-    feed.prices[row] < 0 or grid.cell_of(feed, row) is not none
+    feed.prices[row] < 0 or feed.cell_of(row, grid) is not none
   }
 
   claim not has_more_than(feed.prices, grid.rows * grid.columns)
@@ -354,7 +354,7 @@ proof fn prices_fit_cells(feed: Feed, grid: Grid) {
 
 // Numbers the cells row by row, and returns that of the first fare with a price.
 spec fn cell_number(feed: Feed, grid: Grid, price: Int) -> Int {
-  cell = grid.cell_of(feed, feed.prices.find(price) else 0) else return 0
+  cell = feed.cell_of(feed.prices.find(price) else 0, grid) else return 0
   cell.row * grid.columns + cell.column
 }
 
@@ -364,7 +364,7 @@ spec fn has_feed(band: Band, grid: Grid, feed: Feed, prices: [Natural]) -> Bool 
     and band.columns == grid.columns
     and band.sold_out == prices.size
     and (every row in 0..feed.prices.size {
-      if grid.cell_of(feed, row) is some(cell) {
+      if feed.cell_of(row, grid) is some(cell) {
         (prices.get(band.code(cell)) else no_price) == feed.prices[row]
       } else {
         feed.prices[row] == no_price
@@ -372,7 +372,7 @@ spec fn has_feed(band: Band, grid: Grid, feed: Feed, prices: [Natural]) -> Bool 
     })
     and every cell: Cell {
       band.code(cell) == band.sold_out
-        or any row in 0..feed.prices.size { grid.cell_of(feed, row) == cell }
+        or any row in 0..feed.prices.size { feed.cell_of(row, grid) == cell }
     }
 }
 
