@@ -1,17 +1,10 @@
-// A small route in April 2027, whose trips are called A to F.
+// Six trips in April 2027, which are called A to F in every test that uses them.
 
-import fares { Fare, Price, Route, Stay, Trip }
+import fares { Fare, Price, Route, Stay }
 import time { Date }
+import ./samples { Dates, date }
 
-pub data Dates { departs: Date, returns: Date }
-
-pub fn Dates.at(self, price: Price) -> Trip { Trip { departs: @departs, returns: @returns, price } }
-
-pub fn Dates.fare(self, price: Price?) -> Fare {
-  Fare { departs: @departs, returns: @returns, price }
-}
-
-pub fn april(day: Int) -> Date { Date { year: 2027, month: 4, day } }
+pub fn april(day: Int) -> Date { date(2027, 4, day) }
 
 pub const a = Dates { departs: april(1), returns: april(8) }
 pub const b = Dates { departs: april(2), returns: april(5) }
@@ -19,6 +12,8 @@ pub const c = Dates { departs: april(3), returns: april(12) }
 pub const d = Dates { departs: april(6), returns: april(20) }
 pub const e = Dates { departs: april(9), returns: april(16) }
 pub const f = Dates { departs: april(10), returns: april(17) }
+
+pub fn three_fares() -> List<Fare> { [a.fare(31_900), b.fare(19_900), d.fare(28_400)] }
 
 pub fn april_route(price_of_b: Price = 19_900) -> Route {
   feed = [

@@ -1,15 +1,13 @@
 // The owner's cases, which have to hold however the package is arranged.
 
 import fares { Fare, Query, Route, Stay, Weekday }
-import time { Date }
-import ./april { Dates, a, april, b, d }
-
-fn feed() -> List<Fare> { [a.fare(31_900), b.fare(19_900), d.fare(28_400)] }
+import ./april { a, april, b, d, three_fares }
+import ./samples { Dates, date, stay_from }
 
 fn batch() -> List<Fare> { [b.fare(30_000), a.fare(100)] }
 
 test "a feed is refused for its departures, then for its stays, and then for a conflict" {
-  late = Date { year: 2072, month: 4, day: 9 }
+  late = date(2072, 4, 9)
   faults = [
     b.fare(20_900),
     Fare { departs: april(2), returns: late, price: 30_000 },
@@ -22,11 +20,11 @@ test "a feed is refused for its departures, then for its stays, and then for a c
     (1, "the fares for 2027-04-02 to 2027-04-05 disagree"),
   )
 
-  expect Route.new(feed() + faults[..count]) fails error and "{error}" == expected
+  expect Route.new(three_fares() + faults[..count]) fails error and "{error}" == expected
 }
 
 test "once prices change, `after` goes by the last trip's price and a bookmark by its dates" {
-  var route = Route.new(feed())
+  var route = Route.new(three_fares())
   first = route.page(Query {}, 1)
   expect first.trips == [b.at(19_900)]
 
@@ -36,7 +34,7 @@ test "once prices change, `after` goes by the last trip's price and a bookmark b
 }
 
 test "a bookmark keeps its spelling, and leaves the same dates out of another route" {
-  first = Route.new(feed()).page(Query {}, 2)
+  first = Route.new(three_fares()).page(Query {}, 2)
   expect first.trips == [b.at(19_900), d.at(28_400)] and first.bookmark == "At_Fg9TaTrLa-wZUTbGQ"
 
   longer = Dates { departs: april(2), returns: april(6) }
@@ -45,7 +43,7 @@ test "a bookmark keeps its spelling, and leaves the same dates out of another ro
 }
 
 test "a copy of a route or of a search doesn't change with the original" {
-  var route = Route.new(feed())
+  var route = Route.new(three_fares())
   kept = copy route
   route.apply(batch())
   expect route.cheapest(Query {}, 1) == [a.at(100)]
@@ -59,24 +57,20 @@ test "a copy of a route or of a search doesn't change with the original" {
   expect twin.more(5) == [d.at(28_400), a.at(31_900)]
 }
 
-fn stay_from(departs: Date, nights: Int) -> Dates {
-  Dates { departs, returns: departs.plus_days(nights) else panic("no such date") }
-}
-
 test "a fortnightly route has the same best five of 14 nights whether or not Saturday is named" {
   route = Route.new(List.filled_by(2 * 156, at => {
     (flight, nights) = (at / 2, 7 + at % 2 * 7)
-    departs = stay_from(Date { year: 2027, month: 1, day: 9 }, 14 * flight).returns
+    departs = stay_from(date(2027, 1, 9), 14 * flight).returns
     stay_from(departs, nights).fare(4000 * nights + 100 * (37 * flight % 50))
   }))
 
   departs_on: Weekday? = each(none, :saturday)
   expect route.cheapest(Query { departs_on, stay: Stay { shortest: 14, longest: 14 } }, 5) == [
-    stay_from(Date { year: 2027, month: 1, day: 9 }, 14).at(56_000),
-    stay_from(Date { year: 2028, month: 12, day: 9 }, 14).at(56_000),
-    stay_from(Date { year: 2030, month: 11, day: 9 }, 14).at(56_000),
-    stay_from(Date { year: 2032, month: 10, day: 9 }, 14).at(56_000),
-    stay_from(Date { year: 2027, month: 11, day: 27 }, 14).at(56_100),
+    stay_from(date(2027, 1, 9), 14).at(56_000),
+    stay_from(date(2028, 12, 9), 14).at(56_000),
+    stay_from(date(2030, 11, 9), 14).at(56_000),
+    stay_from(date(2032, 10, 9), 14).at(56_000),
+    stay_from(date(2027, 11, 27), 14).at(56_100),
   ]
 }
 

@@ -1,11 +1,25 @@
 // Dates and fares for the other tests.
 
-import fares { Fare, Price, Trip, Window }
+import fares { Fare, Price, Query, Route, Trip, Window }
 import time { Date }
+
+pub fn date(year: Int, month: Int, day: Int) -> Date { Date { year, month, day } }
+
+pub data Dates { departs: Date, returns: Date }
+
+pub fn Dates.at(self, price: Price) -> Trip { Trip { departs: @departs, returns: @returns, price } }
+
+pub fn Dates.fare(self, price: Price?) -> Fare {
+  Fare { departs: @departs, returns: @returns, price }
+}
+
+pub fn stay_from(departs: Date, nights: Int) -> Dates {
+  Dates { departs, returns: departs.plus_days(nights) else panic("no such date") }
+}
 
 // Day 0 is late in a year before a leap year, so the tests cross a new year and a February 29.
 pub fn day(number: Int) -> Date {
-  Date { year: 2027, month: 12, day: 20 }.plus_days(number) else panic("no such date")
+  date(2027, 12, 20).plus_days(number) else panic("no such date")
 }
 
 pub fn fare(departs: Int, returns: Int, price: Price?) -> Fare {
@@ -30,3 +44,5 @@ pub fn calendar(count: Int, stays: Int, price: fn(Int, Int) -> Price?) -> List<F
 
   all
 }
+
+pub fn all_trips(route: Route) -> List<Trip> { route.search(Query {}).list() }

@@ -1,6 +1,5 @@
 import fares { Fare, Query, Route, Stay, Trip }
-import time { Date }
-import ./samples { calendar, day, days, fare, trip }
+import ./samples { calendar, date, days, fare, trip }
 
 test "trips come by price, then by departure, then by return" {
   route = Route.new([
@@ -70,8 +69,8 @@ test "a search gives more until it runs out, and then stays empty" {
 }
 
 test "the first and the last dates of the calendar work" {
-  first = Date { year: 0, month: 1, day: 1 }
-  last = Date { year: 9999, month: 12, day: 31 }
+  first = date(0, 1, 1)
+  last = date(9999, 12, 31)
   (departs, returns) = each((first, first), (first, last), (last, last))
   route = Route.new([Fare { departs, returns, price: 7 }])
   expect route.cheapest(Query {}, 2) == [Trip { departs, returns, price: 7 }]
