@@ -2,9 +2,7 @@ import random
 import ./days { Phase }
 import ./layout { layout_of }
 import ./region { Interval }
-import ./samples { Prices, band_of, band_with_prices }
-
-const all = Interval { low: 0, high: 999 }
+import ./samples { Prices, at_least, band_of, band_with_prices, everything, whole }
 
 // Sold-out cells and the minima of a sheet's blocks count as codes, but not as prices.
 data Reads { codes: Int = 0, prices: Int = 0 }
@@ -25,10 +23,6 @@ fn best(band: Band, region: Region, days: Days, count: Int, floor: Key = 0) -> (
   var comb = Comb.start(layout, region, days, floor, Reads {}), keys = List<Key>()
   while keys.size < count and comb.next(layout) is some(key) { keys.push(key) }
   (keys, comb.meter.codes)
-}
-
-fn whole(band: Band) -> Region {
-  Region.of(band.rows, band.columns, all, all, all) else panic("the band has cells")
 }
 
 test "a comb gives the keys that a plain scan finds" (seed: u32, out: Phase?, back: Phase?) {
@@ -68,7 +62,7 @@ test "the best ten read under a fifth of a year's prices, or a 25th if both days
   }
 }
 
-test "they read no more if the named days are the dearest, or are sold out" {
+test "the best ten read under a fifth, or a 25th, even if the named days are dearest or sold out" {
   (rows, columns) = some_shape()
   is_on_sale = each(true, false)
   band = band_of(rows, columns, (row, column) => {
@@ -99,7 +93,7 @@ test "the best ten of a route that only flies on the named day leave most of its
   expect keys.size == 10 and codes_read < rows * columns / 7 / 5
 }
 
-test "so do those of a season's route that only flies on the named day" {
+test "the best five of a season's route that only flies on the named day leave most unread" {
   slope = each(-1, 0, 1, 7919)
   band = band_of(112, 14, (row, column) => {
     if row % 7 == 4 { (50_000 + (row * 14 + column) * slope) % 100_003 } else { none }
@@ -117,7 +111,7 @@ fn weekly_price(row: Int, column: Int) -> Int? {
 }
 
 fn from_column(band: Band, left: Int) -> Region {
-  Region.of(band.rows, band.columns, all, Interval { low: left, high: 999 }, all)
+  Region.of(band.rows, band.columns, everything, at_least(left), everything)
     else panic("the band has that column")
 }
 
@@ -128,7 +122,7 @@ test "the best five of a weekly route of 78 weeks, without its shortest stays, l
   expect keys.size == 5 and codes_read < 1092 / 2
 }
 
-test "so do those of a weekly route of 52 weeks that has one fare of 182 nights" {
+test "the best five of a weekly route of 52 weeks, with one fare of 182 nights, leave most unread" {
   band = band_of(51 * 7 + 1, 182, (row, column) => {
     if (row, column) == (0, 181) { 900_000 } else { weekly_price(row, column) }
   })
@@ -137,7 +131,7 @@ test "so do those of a weekly route of 52 weeks that has one fare of 182 nights"
   expect keys.size == 5 and codes_read <= 729 / 2
 }
 
-test "so do those of a weekly route of 78 weeks that has only one stay" {
+test "the best five of a weekly route of 78 weeks, with only one stay, leave most unread" {
   band = band_of(77 * 7 + 1, 1, weekly_price)
   (keys, codes_read) = best(band, whole(band), :rows(0), 5)
   expect keys.size == 5 and codes_read < 78 / 2

@@ -1,5 +1,5 @@
 import random
-import ./samples { band_of }
+import ./samples { band_of, whole }
 
 test "each block lists its parts' minima in order" {
   (rows, columns) = each((1, 1), (16, 16), (17, 33), (270, 18), (18, 270))
@@ -7,8 +7,6 @@ test "each block lists its parts' minima in order" {
   var rng = random.new(rows)
   band = band_of(rows, columns, (_, _) => if rng.chance(0.7) { rng.below(90) } else { none })
   minima = Minima.of(band)
-  all = Interval { low: 0, high: 999 }
-  whole = try Region.of(rows, columns, all, all, all)
 
   (side, height, width) = [(16, 16, 1), (64, 16, 16), (256, 64, 64)][level]
   var blocks = Map<(Int, Int), Map<(Int, Int), Key>>()
@@ -24,7 +22,7 @@ test "each block lists its parts' minima in order" {
   for (down, across), parts in blocks {
     corner = Cell { row: down * side, column: across * side }
     var listed = List<Cell>(), skipped = 0
-    while minima.next_part(band, level, corner, skipped, whole) is some((rank, cell)) {
+    while minima.next_part(band, level, corner, skipped, whole(band)) is some((rank, cell)) {
       listed.push(cell)
       skipped = rank + 1
     }

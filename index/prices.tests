@@ -14,7 +14,7 @@ test "prices read back, however far apart they are" {
   for code, expected in prices { expect list.get(u32(code)) == expected }
 }
 
-test "it counts the prices below any price" (some_prices: List<Natural>, other: Natural) {
+test "a price list counts the prices below any price" (some_prices: List<Natural>, other: Natural) {
   prices = Set.of(some_prices).keys().sorted()
   list = PriceList.of(prices)
   for price in prices + [other, 0, Int.max_value()] {

@@ -1,6 +1,8 @@
 type Step = push(Int) | pop
 
-test "it pops what a sorted list would, on both sides of its switch to a heap" (steps: List<Step>) {
+test "a queue pops what a sorted list would, before and after it becomes a heap" (
+  steps: List<Step>,
+) {
   var queue = Queue.new()
   var model = List.filled_by(each(0, max_few - 1, max_few + 1), at => at * 7 % 11)
   for item in model { queue.push(item) }

@@ -1,10 +1,20 @@
-// Bands for the other tests in this folder.
+// Bands and regions for the other tests in this folder.
 
 import random
 import ./band { Band }
 import ./feed { Feed }
 import ./grid { Span }
 import ./ranking { no_price, rank }
+import ./region { Interval, Region }
+
+pub const everything = Interval { low: Int.min_value(), high: Int.max_value() }
+
+pub fn at_least(low: Int) -> Interval { Interval { ..everything, low } }
+
+pub fn whole(band: Band) -> Region {
+  Region.of(band.rows, band.columns, everything, everything, everything)
+    else panic("the band has cells")
+}
 
 pub fn band_of(rows: Span, columns: Span, price: fn(Int, Int) -> Int?) -> Band {
   feed = Feed {

@@ -1,7 +1,9 @@
 import ./band { Band }
 import ./grid { key_of }
 import ./region { Interval }
-import ./samples { Prices, band_of, band_with_prices, band_with_sale, year_of }
+import ./samples {
+  Prices, at_least, band_of, band_with_prices, band_with_sale, everything, whole, year_of,
+}
 
 // Returns the first `count` keys, and how many codes were read to find them.
 fn best(band: Band, region: Region, count: Int) -> (List<ShortKey>, Int) {
@@ -16,8 +18,6 @@ fn best(band: Band, region: Region, count: Int) -> (List<ShortKey>, Int) {
   (keys, strip_size * sieve.strips_read)
 }
 
-const all = Interval { low: 0, high: 999 }
-
 fn days(first: Int, count: Int) -> Interval { Interval { low: first, high: first + count - 1 } }
 
 test "the best five of a week or two in spring leave most of its prices unread" {
@@ -30,7 +30,8 @@ test "the best five of a week or two in spring leave most of its prices unread" 
 }
 
 test "the best ten of a whole year read under a fiftieth of its prices" {
-  (keys, codes_read) = best(year_of(each(Prices.all)), try Region.of(365, 60, all, all, all), 10)
+  band = year_of(each(Prices.all))
+  (keys, codes_read) = best(band, whole(band), 10)
   expect keys.size == 10 and codes_read < 365 * 60 / 50
 }
 
@@ -40,8 +41,8 @@ test "the best ten of a month, of short stays or of three days either way read e
     (month, season, week) = (days(start, 31), days(start, 91), days(start, 7))
     for (departs, stays, returns, strips) in [
       (month, Interval { low: 7, high: 14 }, month, 3 * 8),
-      (season, Interval { low: 2, high: 3 }, all, 7 * 2),
-      (week, all, days(start + 14, 7), 2 * 13),
+      (season, Interval { low: 2, high: 3 }, everything, 7 * 2),
+      (week, everything, days(start + 14, 7), 2 * 13),
     ] {
       (keys, codes_read) = best(band, try Region.of(365, 60, departs, stays, returns), 10)
       expect keys.size == 10 and codes_read <= strips * strip_size
@@ -52,7 +53,7 @@ test "the best ten of a month, of short stays or of three days either way read e
 
 test "the best five of a route with only a month on sale leave most of its prices unread" {
   band = band_with_prices(32, 15, each(Prices.all))
-  (keys, codes_read) = best(band, try Region.of(32, 15, all, all, all), 5)
+  (keys, codes_read) = best(band, whole(band), 5)
   expect keys.size == 5 and codes_read < 32 * 15 / 2
 }
 
@@ -62,7 +63,7 @@ test "the best ten in a sale read under a fiftieth of the prices, however many t
   // The sale is either the route's lowest price, or only the lowest of the later departures.
   first_row = each(0, 160)
   band = band_with_sale(rows, columns, price_count, first_row)
-  region = try Region.of(rows, columns, Interval { low: first_row, high: 999 }, all, all)
+  region = try Region.of(rows, columns, at_least(first_row), everything, everything)
   (keys, codes_read) = best(band, region, 10)
   expect keys.size == 10 and codes_read < rows * columns / 50
 }
@@ -76,12 +77,12 @@ test "no key is lost when all the cheapest are in one lane" {
     sheet.shorten(key_of(band.code_at(cell), cell))
   })
 
-  expect best(band, try Region.of(rows, 20, all, all, all), 9999).0 == expected.sorted()
+  expect best(band, whole(band), 9999).0 == expected.sorted()
 }
 
 test "reading a whole year to the end reads each price only a few times" {
   band = year_of(each(Prices.all))
-  (keys, codes_read) = best(band, try Region.of(365, 60, all, all, all), 99_999)
+  (keys, codes_read) = best(band, whole(band), 99_999)
   expect keys.size == 365 * 60 and keys.is_sorted()
   expect codes_read < 16 * 365 * 60
 }
