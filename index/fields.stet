@@ -58,14 +58,3 @@ pub proof fn flushing(bytes: [u8], at: Int, word: u64, used: Int) {
 
   claim rest >> (used % 8) == 0 and word_matches(rest, bytes, 8 * (at + used / 8), 0, used % 8)
 }
-
-// Changing the bytes from `end` on leaves the numbers before them alone.
-pub proof fn earlier_numbers_stay(before: [u8], after: [u8], end: Int, first_bit: Int, width: Int) {
-  require after.size == before.size,
-    0 <= first_bit,
-    0 <= width,
-    first_bit + width <= 8 * end,
-    end <= before.size
-  require every byte in 0..end { after[byte] == before[byte] }
-  claim number_at(after, first_bit, width) == number_at(before, first_bit, width)
-}
