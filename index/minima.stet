@@ -103,7 +103,6 @@ inline fn Minima.add_level(edit self, band: Band, level: Level) {
 
     for across in 0..blocks_across {
       spec before = self
-      proof block_is_on_band(band, level, down, across)
       places = @rank_parts(band, level, Cell { row: down * side, column: across * side })
       @tables.push(places)
       proof adding_table(before, self, band, level, down, across, places)
@@ -182,7 +181,7 @@ inline fn Minima.least_in_block(self, band: Band, level: Level, corner: Cell) ->
 
   proof first_is_least(self, band, level, corner)
   cell = cell_at(@table_for(level, corner, proof_only(band))[0], corner)
-  prove cell == @entry(level, corner, 0) by { entry_is_at(self, level, corner, 0) }
+  prove cell == @entry(level, corner, 0)
   key_of(band.code_at(cell), cell)
 }
 

@@ -218,6 +218,5 @@ inline fn Walk.add(edit self, band: Band, minima: Minima, key: Key, depth: Depth
 
   proof reach_is_above(band, minima, cell, depth, rank)
   if code_in(key) == band.sold_out { return }
-  proof lead_is_made(band, minima, key, depth, rank)
   @leads.push(lead_of(key, depth, rank))
 }

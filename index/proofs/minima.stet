@@ -92,15 +92,6 @@ proof fn levels_stay(before: Minima, after: Minima, band: Band, count: Depth) {
   }
 }
 
-proof fn block_is_on_band(band: Band, level: Level, down: Int, across: Int) {
-  spec side = side_of(level)
-
-  require 0 <= down < band.rows.ceil_div(side), 0 <= across < band.columns.ceil_div(side)
-
-  claim 0 <= down * side < band.rows and 0 <= across * side < band.columns
-  claim is_block(band, level, Cell { row: down * side, column: across * side })
-}
-
 proof fn adding_table(
   before: Minima,
   after: Minima,

@@ -84,21 +84,6 @@ proof fn lead_has_parts(band: Band, minima: Minima, lead: Lead) {
   }
 }
 
-proof fn lead_is_made(band: Band, minima: Minima, key: Key, depth: Depth, rank: Rank) {
-  spec cell = cell_in(key)
-  spec lead = lead_of(key, depth, rank)
-
-  require band.has(cell),
-    key == band.key(cell),
-    band.code(cell) < band.sold_out,
-    is_entry(minima, cell, depth, rank)
-
-  claim key * leads_per_key <= lead and is_lead(band, minima, lead)
-  claim every other: Cell {
-    stands_for(band, minima, lead, other) == reaches(band, minima, cell, depth, rank, other)
-  }
-}
-
 proof fn taking(before: Walk, after: Walk, band: Band, minima: Minima) {
   require before.is_sound(band, minima), after.has_same_cells(before), after.leads.is_valid()
   require every cell: Cell {

@@ -76,7 +76,6 @@ proof fn changed_feed_is_right(
     if error.is_fault_in(feed) { error.is_true_after(route, batch, first_departure) }
   }
 
-  prove every trip: Trip { route.sells(trip) == route.has_entry(trip.entry()) }
   prove every trip: Trip {
     feed.has(trip.entry()) == route.would_sell(batch, first_departure, trip)
   }
