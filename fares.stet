@@ -14,7 +14,7 @@ must not panic
 import codec
 import masks
 import time { Date }
-import ./index/band { Band, in_strip, strip_size }
+import ./index/band { Band, strip_size }
 import ./index/bookmark { Bookmark, Pair, pair_of, pairs_differ, spellings_differ }
 import ./index/calendar { Stretch, date_of, number_of }
 import ./index/comb { Comb, Unmetered }

@@ -9,7 +9,7 @@ import masks { Lane16 }
 import cursor/low_bits as bits { number_at }
 import ./band { Band, block_side, in_strip, shares_block, shares_strip, strip_size }
 import ./fields
-import ./grid { Cell, Code, Key, cell_in, code_in, key_of }
+import ./grid { Cell, Key, cell_in, code_in, key_of }
 import ./lanes { Lanes, blank, lanes_of }
 
 const column_bits = 7

@@ -1,4 +1,4 @@
-import fares { Fare, Price, Route, RouteError, Stay }
+import fares { Price, Route, RouteError, Stay }
 import ./samples { calendar, day, days, fare }
 
 test "a route gives back its prices, and none for other dates" {
