@@ -22,7 +22,7 @@ pub type Lead = Int where 0 <= it < lead_limit
 pub inline fn lead_of(key: Key, depth: Depth, rank: Rank) -> Lead {
   claim key_in(result) == key and depth_in(result) == depth and rank_in(result) == rank
 
-  key * leads_per_key + depth * rank_count + rank
+  (key * leads_per_key) | (depth * rank_count) | rank
 }
 
 pub inline fn key_in(lead: Lead) -> Key { lead / leads_per_key }
