@@ -253,7 +253,7 @@ inline fn Comb.add(edit self, layout: Layout, key: Key, depth: Depth, rank: Rank
 
 // Adds a lead for what's left of `cell`'s block.
 inline fn Comb.open(edit self, layout: Layout, cell: Cell) {
-  proved require @is_sound(layout), can_open(layout, cell)
+  proved require @is_sound(layout), layout is :small(_) or layout.band().has(cell)
   claim @extends(old self, layout)
   claim every other: Cell {
     if shares_block(other, cell) { @covers(layout, other) }
@@ -276,7 +276,7 @@ inline fn Comb.open(edit self, layout: Layout, cell: Cell) {
 inline fn Comb.least_by_column(edit self, layout: Layout, cell: Cell) -> Int {
   spec band = layout.band()
 
-  proved require @is_sound(layout), can_open(layout, cell)
+  proved require @is_sound(layout)
   claim @has_only_read(old self) and @is_found(band, cell, result)
   claim every other: Cell {
     if @has_left(band, other) and shares_block(other, cell) { result <= band.key(other) }
@@ -291,12 +291,7 @@ inline fn Comb.least_by_column(edit self, layout: Layout, cell: Cell) -> Int {
       }
     }
 
-    if @days.phase_in(column) is none { continue }
-
-    // A large band's tables only say where a minimum is, and a sheet's say how low it is too.
-    strip = Cell { row: cell.row, column }
-    minimum = if layout is :small(sheet) { sheet.strip_minimum(strip) } else { none }
-    least = min(least, @least_in_strip(layout, strip, minimum))
+    least = min(least, @least_in_strip(layout, Cell { row: cell.row, column }, none))
   }
 
   least
@@ -339,12 +334,13 @@ inline fn Comb.least_by_rank(edit self, layout: Layout, large: LargeBand, cell: 
   least
 }
 
-// It's `least_by_column` for one strip. If the caller knows the strip's minimum, and that's left,
-// it reads nothing. Otherwise it would read most prices of a route that only flies on these days.
-inline fn Comb.least_in_strip(edit self, layout: Layout, cell: Cell, minimum: Key?) -> Int {
+// It's `least_by_column` for one strip. It stops at the strip's minimum if that's left, or else it
+// would read most prices of a route that only flies on these days. A sheet's table has the minimum,
+// but a large band's only says where it is, so the caller may have read it as `known`.
+inline fn Comb.least_in_strip(edit self, layout: Layout, cell: Cell, known: Key?) -> Int {
   spec band = layout.band()
 
-  proved require @is_sound(layout), if minimum is some(key) { is_strip_minimum(band, cell, key) }
+  proved require @is_sound(layout), if known is some(key) { is_strip_minimum(band, cell, key) }
   claim @has_only_read(old self) and @is_found(band, cell, result)
   claim every other: Cell {
     if @has_left(band, other) and shares_strip(other, cell) { result <= band.key(other) }
@@ -356,6 +352,8 @@ inline fn Comb.least_in_strip(edit self, layout: Layout, cell: Cell, minimum: Ke
   (first, last) = (max(rows.low, top), min(rows.high, top + strip_size - 1))
   if first > last { return no_key }
 
+  strip = Cell { row: first, column }
+  minimum = if layout is :small(sheet) { sheet.strip_minimum(strip) } else { known }
   if minimum is some(key)
       and cell_in(key).row % week == phase
       and rows.has(cell_in(key).row)

@@ -381,7 +381,6 @@ pub inline fn Sheet.strip_minimum(self, cell: Cell) -> Key {
 pub inline fn Sheet.block_minimum(self, corner: Cell) -> Key {
   proved require @band.has(corner), corner.row % block_side == 0, corner.column % block_side == 0
   claim result == @band.key(cell_in(result)) and shares_block(cell_in(result), corner)
-  claim @band.stores(cell_in(result))
   claim every cell: Cell {
     if @band.has(cell) and shares_block(cell, corner) { result <= @band.key(cell) }
   }

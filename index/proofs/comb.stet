@@ -4,11 +4,6 @@ spec fn is_large(layout: Layout, large: LargeBand) -> Bool {
   layout is :large(own) and identical(own.band, large.band) and identical(own.minima, large.minima)
 }
 
-// A sheet's lead may be below the last row, in a strip that sticks out.
-spec fn can_open(layout: Layout, cell: Cell) -> Bool {
-  if layout is :small(_) { layout.band().stores(cell) } else { layout.band().has(cell) }
-}
-
 spec fn is_strip_minimum(band: Band, cell: Cell, key: Key) -> Bool {
   key == band.key(cell_in(key)) and shares_strip(cell_in(key), cell) and every other: Cell {
     if band.has(other) and shares_strip(other, cell) { key <= band.key(other) }
@@ -18,12 +13,11 @@ spec fn is_strip_minimum(band: Band, cell: Cell, key: Key) -> Bool {
 // Whether a key is a cell's, and above depth 0, whether that cell has this rank in its table.
 spec fn can_lead(layout: Layout, key: Key, depth: Depth, rank: Rank) -> Bool {
   cell = cell_in(key)
-  key == layout.band().key(cell)
-    and can_open(layout, cell)
-    and (depth == 0
-      or depth > 1
-        and layout is :large(large)
-        and large.minima.entry(depth - 1, cell, rank) == cell)
+  key == layout.band().key(cell) and match layout {
+    :small(_) => depth == 0
+    :large(large) => large.band.has(cell)
+      and (depth == 0 or depth > 1 and large.minima.entry(depth - 1, cell, rank) == cell)
+  }
 }
 
 spec fn leads_to(layout: Layout, key: Key, depth: Depth, rank: Rank, other: Cell) -> Bool {
